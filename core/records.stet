@@ -1,0 +1,60 @@
+// The records that a user supplies, and what makes a set of them usable.
+
+// One labeled example. Each position in `numbers` or `categories` is one feature.
+pub data Record {
+  label: Text,
+  numbers: List<F64> = [],
+  categories: List<Text> = [],
+  is_test: Bool = false,
+}
+
+// A training record that can't be compared with the others. `position` is its place in the input.
+pub data BadRecord { position: Size, flaw: Flaw }
+
+pub type Flaw =
+  | number_count(expected: Size, found: Size)
+  | category_count(expected: Size, found: Size)
+  | not_finite(column: Size)
+
+BadRecord is Shown {
+  fn text(self) -> Text {
+    detail = match @flaw {
+      :number_count(expected, found) =>
+        "has {found.with_noun("number", "numbers")}, but the first training record has {expected}"
+      :category_count(expected, found) => "has {found.with_noun("category", "categories")}, but the first training record has {expected}"
+      :not_finite(column) => "has a NaN or an infinity as number {column}"
+    }
+
+    "record {@position} {detail}"
+  }
+}
+
+// Whether all training records have the same features, and only finite numbers.
+pub spec fn are_usable(records: [Record]) -> Bool {
+  every a in records {
+    a.is_test
+      or (a.numbers.all(x => x.is_finite()) and every b in records {
+        b.is_test or (a.numbers.size == b.numbers.size and a.categories.size == b.categories.size)
+      })
+  }
+}
+
+// Fails at the first training record that can't be used. Test records are only ever handed back, so
+// they may hold anything.
+pub fn check(records: [Record]) fails BadRecord {
+  claim succeeds == are_usable(records)
+
+  first = records.first_where(record => not record.is_test) else return
+  for position, record in records {
+    if not record.is_test and record.flaw(first) is some(flaw) { fail BadRecord { position, flaw } }
+  }
+}
+
+fn Record.flaw(self, first: Record) -> Flaw? {
+  if @numbers.size != first.numbers.size { return :number_count(first.numbers.size, @numbers.size) }
+  if @categories.size != first.categories.size {
+    return :category_count(first.categories.size, @categories.size)
+  }
+
+  :not_finite(try @numbers.find_where(x => not x.is_finite()))
+}
