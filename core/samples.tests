@@ -1,0 +1,26 @@
+// Datasets that several modules' tests share.
+
+import random
+import ./records { Record }
+
+// Records of one class that lie along a line.
+pub fn line(label: Str, xs: [F64]) -> List<Record> { xs.map(x => Record { label, numbers: [x] }) }
+
+pub fn held_out(records: [Record]) -> List<Record> {
+  records.map(record => Record { ..record, is_test: true })
+}
+
+// Three overlapping classes of unequal size, with some test records. The numbers are coarse, so
+// ties and duplicates are common.
+pub fn scatter(seed: Int, size: Size) -> List<Record> {
+  var rng = random.new(seed)
+  List.filled_by(size, _ => {
+    class = [0, 0, 0, 0, 1, 1, 2][rng.below(7)]
+    Record {
+      label: ["good", "worn", "faulty"][class],
+      numbers: [F64(2 * class + rng.below(5)), 250.0 * F64(rng.below(4))],
+      categories: [["steel", "brass"][rng.below(2)]],
+      is_test: rng.below(6) == 0,
+    }
+  })
+}

@@ -1,0 +1,95 @@
+import ./samples { held_out, line, scatter }
+
+test "neighbors come nearest first, without the record itself" {
+  space = Space.new(line("a", [0.0, 9.0, 2.0, 1.0]))
+  expect space.nearest(0, 2) == [3, 2]
+  expect space.nearest(0, Int.max_value()) == [3, 2, 1]
+  expect Space.new(line("a", [0.0])).nearest(0, 5).is_empty()
+}
+
+test "a test record is nobody's neighbor" {
+  space = Space.new(held_out(line("a", [0.0])) + line("a", [0.0, 5.0]))
+  expect space.nearest(1, 5) == [2]
+}
+
+test "a tie goes to the record's own class, and then to the earlier record" {
+  space = Space.new(line("a", [1.0, 3.0]) + line("b", [2.0, 3.0, 1.0]))
+  expect space.nearest(2, 3) == [3, 4, 0]
+}
+
+test "a feature's unit doesn't matter, however large or small it is" {
+  unit = each(1.0, 1000.0, -4e307, 5e-324)
+  points = [(0.0, 0.0), (0.0, 3.0), (4.0, 0.0), (1.0, 1.0), (-4.0, 4.0)]
+  space = Space.new(points.map(((x, y)) => Record { label: "a", numbers: [x * unit, y] }))
+  expect space.nearest(0, 4) == [3, 2, 1, 4]
+}
+
+test "a feature that never varies doesn't matter" {
+  constant = each(0.0, 0.1, F64.max_value())
+  space = Space.new([0.0, 9.0, 2.0].map(x => Record { label: "a", numbers: [constant, x] }))
+  expect space.nearest(0, 2) == [2, 1]
+}
+
+test "a different category counts as one standard deviation" {
+  // The deviation is about 2.4.
+  brass = Record { label: "a", numbers: [0.0], categories: ["brass"] }
+  steel =
+    [0.0, 3.0, -2.0, -3.0, 3.0].map(x => Record { ..brass, numbers: [x], categories: ["steel"] })
+  expect Space.new(steel + [brass]).nearest(0, 3) == [2, 5, 1]
+}
+
+// The plain version measures every record as it was given, and sorts them all.
+fn plain_nearest(records: [Record], position: Size, count: Size) -> List<Size> {
+  own = records[position]
+  training = records.filter(record => not record.is_test)
+  deviations = List.filled_by(
+    own.numbers.size,
+    column => plain_deviation(training.map(record => record.numbers[column])),
+  )
+
+  var others = List<(F64, Bool, Size)>()
+  for at, other in records {
+    if at == position or other.is_test { continue }
+
+    var distance = 0.0
+    for column, deviation in deviations {
+      if deviation == 0.0 { continue }
+      gap = (other.numbers[column] - own.numbers[column]) * (1.0 / deviation)
+      distance += gap * gap
+    }
+
+    for column, category in own.categories {
+      if other.categories[column] != category { distance += 1.0 }
+    }
+
+    others.push((distance, other.label != own.label, at))
+  }
+
+  others.sort_with((a, b) => a < b)
+  others.first_items(count).map(other => other.2)
+}
+
+fn plain_deviation(xs: [F64]) -> F64 {
+  var total = 0.0, squares = 0.0
+  for x in xs { total += x }
+  for x in xs { squares += (x - total / F64(xs.size)).powi(2) }
+  (squares / F64(xs.size)).sqrt()
+}
+
+fn expect_plain_answers(records: [Record], count: Size, step: Int) {
+  space = Space.new(records)
+  for position in 0..records.size by step {
+    if records[position].is_test { continue }
+    expect space.nearest(position, count) == plain_nearest(records, position, count)
+  }
+}
+
+test "the search gives the plain version's answers" (seed: Int, size: u8, count: u8) {
+  expect_plain_answers(scatter(seed, size % 40), 1 + count % 12, 1)
+}
+
+test "the search gives the plain version's answers across blocks" {
+  training = scatter(1, 3 * block_size).filter(record => not record.is_test)
+  size = each(block_size - 1, block_size, block_size + 1, 2 * block_size + 7)
+  expect_plain_answers(training[..size], each(5, 600), 64)
+}
