@@ -1,0 +1,44 @@
+// Makes one new record from two parents.
+
+import ./records { Record }
+
+pub spec fn is_between(x: F64, a: F64, b: F64) -> Bool { a <= x <= b or b <= x <= a }
+
+// Whether each of the child's numbers lies between its parents'.
+pub spec fn lies_between(child: Record, first: Record, second: Record) -> Bool {
+  child.numbers.size == first.numbers.size
+    and child.numbers.size == second.numbers.size
+    and every i, x in child.numbers { is_between(x, first.numbers[i], second.numbers[i]) }
+}
+
+// Returns the training record that's a fraction `blend` of the way from `first` to `second`. All
+// its categories come from the nearer parent, since a mixture could be one that can't exist.
+pub fn child_of(first: Record, second: Record, blend: F64) -> Record {
+  require first.numbers.size == second.numbers.size
+
+  claim result.label == first.label and not result.is_test
+  claim result.categories == first.categories or result.categories == second.categories
+  claim if first.numbers.all(x => x.is_finite()) and second.numbers.all(x => x.is_finite()) {
+    lies_between(result, first, second)
+  }
+
+  Record {
+    label: first.label,
+    numbers: List.filled_by(
+      first.numbers.size,
+      i => mix(first.numbers[i], second.numbers[i], blend),
+    ),
+    categories: if blend < 0.5 { first.categories } else { second.categories },
+  }
+}
+
+fn mix(a: F64, b: F64, blend: F64) -> F64 {
+  claim if a.is_finite() and b.is_finite() { is_between(result, a, b) }
+
+  // The shorter a + (b - a) * blend overflows for huge numbers of opposite signs.
+  mixed = a * (1.0 - blend) + b * blend
+
+  // Rounding can leave that just outside the parents, even when they're equal.
+  (low, high) = if a <= b { (a, b) } else { (b, a) }
+  mixed.max_ignoring_nan(low).min_ignoring_nan(high)
+}
