@@ -1,0 +1,180 @@
+// Chooses the parents of a class's new records, or explains why there are none.
+
+import random { Rng }
+import ./records { Record }
+import ./survey { Neighborhood }
+
+// How many new records a borderline record starts for each one that a safe record starts.
+const borderline_turns = 3
+
+// An invented record is the fraction `blend` of the way from `first` to `second`, which are
+// positions in the input.
+pub data Lineage { first: Size, second: Size, blend: F64 }
+
+// A class has to grow, but has no suitable pair of parents. `isolated` counts those of its training
+// records that are isolated.
+pub data NoParents { label: Text, reason: Shortage, training: Size, isolated: Size, test: Size }
+
+pub type Shortage =
+  | too_few_records  // The class has fewer than two training records.
+  | too_isolated     // It has two or more, but fewer than two that aren't isolated.
+  | no_close_pair    // Two or more aren't isolated, but none of those is another's neighbor.
+
+NoParents is Shown {
+  fn text(self) -> Text {
+    why = match @reason {
+      :too_few_records => "it takes two training records"
+      :too_isolated => "it takes two records that aren't isolated"
+      :no_close_pair => "its records have only isolated ones of their class as neighbors"
+    }
+
+    counts = "{@training} for training, {@isolated} of them isolated, and {@test} for testing"
+    "class \"{@label}\" lacks suitable parents: {why} (it has {counts})"
+  }
+}
+
+// A record that can be a first parent, and those that can be its second.
+data Starter { position: Size, partners: List<Size> }
+
+// Whether this is a training record of the class that has been classed, and isn't isolated.
+pub spec fn may_be_parent(
+  records: [Record],
+  around: [Neighborhood?],
+  label: Str,
+  at: Size,
+) -> Bool {
+  at < records.size
+    and records[at].label == label
+    and not records[at].is_test
+    and at < around.size
+    and around[at] is some(found)
+    and found.kind != :isolated
+}
+
+// The second parent has to be one of the first's neighbors among all classes. If it were only the
+// nearest of its own class, the line between them could cross another class's ground.
+pub spec fn is_suitable_pair(
+  records: [Record],
+  around: [Neighborhood?],
+  label: Str,
+  first: Size,
+  second: Size,
+) -> Bool {
+  first != second
+    and may_be_parent(records, around, label, first)
+    and may_be_parent(records, around, label, second)
+    and around[first] is some(found)
+    and found.neighbors.has(second)
+}
+
+pub spec fn has_suitable_pair(records: [Record], around: [Neighborhood?], label: Str) -> Bool {
+  any first in 0..records.size {
+    any second in 0..records.size { is_suitable_pair(records, around, label, first, second) }
+  }
+}
+
+// Draws the parents and blends of `count` new records. `around` has each record's neighborhood.
+pub fn draw(
+  records: [Record],
+  around: [Neighborhood?],
+  label: Str,
+  count: Size,
+  edit rng: Rng,
+) -> List<Lineage> fails NoParents {
+  require around.size == records.size
+
+  claim succeeds == has_suitable_pair(records, around, label)
+  claim if succeeds {
+    result.size == count and every drawn in result {
+      is_suitable_pair(records, around, label, drawn.first, drawn.second)
+    }
+  }
+
+  var turns = turns_to_start(records, around, label)
+  if turns.is_empty() { fail explain(records, around, label) }
+
+  // Going round a shuffled list spreads the new records more evenly than independent draws would.
+  rng.shuffle(edit turns)
+  var lineages = List<Lineage>()
+  for i in 0..count {
+    starter = turns[i % turns.size]
+    second = starter.partners[rng.below(starter.partners.size)]
+    lineages.push(Lineage { first: starter.position, second, blend: rng.float() })
+  }
+
+  lineages
+}
+
+// Lists each record that has a partner, once for each of its turns.
+fn turns_to_start(records: [Record], around: [Neighborhood?], label: Str) -> List<Starter> {
+  require around.size == records.size
+
+  claim result.is_empty() == not has_suitable_pair(records, around, label)
+  claim every starter in result { starter.is_suitable(records, around, label) }
+
+  var turns = List<Starter>()
+  for position in 0..records.size {
+    invariant every starter in turns { starter.is_suitable(records, around, label) }
+    invariant if turns.is_empty() {
+      every first in 0..position {
+        every second in 0..records.size {
+          not is_suitable_pair(records, around, label, first, second)
+        }
+      }
+    }
+
+    partners = partners_of(records, around, label, position)
+    if partners.is_empty() { continue }
+    count = if around[position]?.kind == :borderline { borderline_turns } else { 1 }
+    turns.grow_by(count, Starter { position, partners })
+  }
+
+  prove if not turns.is_empty() {
+    is_suitable_pair(records, around, label, turns[0].position, turns[0].partners[0])
+  }
+
+  turns
+}
+
+spec fn Starter.is_suitable(self, records: [Record], around: [Neighborhood?], label: Str) -> Bool {
+  @partners.size > 0
+    and every second in @partners { is_suitable_pair(records, around, label, @position, second) }
+}
+
+fn partners_of(records: [Record], around: [Neighborhood?], label: Str, first: Size) -> List<Size> {
+  require around.size == records.size
+
+  claim every second in result { is_suitable_pair(records, around, label, first, second) }
+  claim every second in 0..records.size {
+    if is_suitable_pair(records, around, label, first, second) { result.has(second) }
+  }
+
+  found = around[first] else return []
+  if not is_eligible(records, around, label, first) { return [] }
+  found.neighbors.filter(at => at != first and is_eligible(records, around, label, at))
+}
+
+fn is_eligible(records: [Record], around: [Neighborhood?], label: Str, at: Size) -> Bool {
+  around[at]?.kind is some(:safe | :borderline)
+    and records[at].label == label
+    and not records[at].is_test
+}
+
+fn explain(records: [Record], around: [Neighborhood?], label: Str) -> NoParents {
+  var training: Size = 0, isolated: Size = 0, test: Size = 0
+  for at, record in records {
+    if record.label != label { continue }
+    if record.is_test { test += 1 } else { training += 1 }
+    if around[at]?.kind == :isolated { isolated += 1 }
+  }
+
+  reason: Shortage = if training < 2 {
+    :too_few_records
+  } else if training - isolated < 2 {
+    :too_isolated
+  } else {
+    :no_close_pair
+  }
+
+  NoParents { label, reason, training, isolated, test }
+}
