@@ -1,0 +1,72 @@
+// Sorts the training records into classes, and says which of those are rare.
+
+import ./records { Record }
+
+// The positions of each label's training records.
+pub type Classes = Map<Text, List<Size>>
+
+// How many training rows each class should end with.
+pub type Targets = Map<Text, Size>
+
+pub spec fn training_count(records: [Record], label: Str) -> Int {
+  records.count(record => not record.is_test and record.label == label)
+}
+
+// Whether `members` has the position of each of the label's training records, once.
+pub spec fn is_class(records: [Record], label: Str, members: [Size]) -> Bool {
+  members.size == training_count(records, label)
+    and members.all_distinct(at => at)
+    and every at in members {
+      at < records.size and records[at].label == label and not records[at].is_test
+    }
+}
+
+pub spec fn are_classes(records: [Record], targets: Targets, classes: Classes) -> Bool {
+  (every label, members in classes { is_class(records, label, members) }) and every label: Text {
+    classes.has(label) or (training_count(records, label) == 0 and not targets.has(label))
+  }
+}
+
+// A label that has a target but no training records gets an empty class.
+pub fn group(records: [Record], targets: Targets) -> Classes {
+  claim are_classes(records, targets, result)
+
+  var classes = Map<Text, List<Size>>()
+  for at, record in records {
+    invariant every label, members in classes { is_class(records[..at], label, members) }
+    invariant every label: Text {
+      classes.has(label) or training_count(records[..at], label) == 0
+    }
+
+    if not record.is_test { classes.get_or_insert(record.label, []).push(at) }
+  }
+
+  for label, _ in targets {
+    if not classes.has(label) { classes[label] = [] }
+  }
+
+  classes
+}
+
+// A class is rare if it has to grow, or if it's smaller than one that has to be thinned. Only rare
+// records' neighbors are searched for, which is what keeps a huge common class cheap.
+pub fn rare_labels(classes: Classes, targets: Targets) -> Set<Text> {
+  claim every label, members in classes {
+    if targets.get(label) is some(target) and target > members.size { result.has(label) }
+  }
+
+  var largest_thinned = 0
+  for label, members in classes {
+    if targets.get(label) is some(target) and target < members.size {
+      largest_thinned = max(largest_thinned, members.size)
+    }
+  }
+
+  var rare = Set<Text>()
+  for label, members in classes {
+    grows = targets.get(label) is some(target) and target > members.size
+    if grows or members.size < largest_thinned { rare.add(label) }
+  }
+
+  rare
+}

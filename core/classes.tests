@@ -1,0 +1,28 @@
+import ./samples { held_out, line }
+
+fn parts() -> List<Record> {
+  line("faulty", [0.0])
+    + held_out(line("faulty", [0.0]))
+    + line("worn", [1.0, 2.0])
+    + line("good", [3.0, 4.0, 5.0])
+}
+
+test "a class has its training records, and a target's label always has a class" {
+  expect group(parts(), Map.of_pairs([("lost", 1)]))
+      .entry_list()
+      .map(entry => (entry.key, entry.value))
+    == [("faulty", [0]), ("worn", [2, 3]), ("good", [4, 5, 6]), ("lost", [])]
+}
+
+fn rare_for(pairs: [(Text, Size)]) -> List<Text> {
+  targets = Map.of_pairs(pairs)
+  rare_labels(group(parts(), targets), targets).keys()
+}
+
+test "a class is rare if it grows, or is smaller than one that's thinned" {
+  expect rare_for([]).is_empty()
+  expect rare_for([("faulty", 1), ("good", 3)]).is_empty()
+  expect rare_for([("good", 4)]) == ["good"]
+  expect rare_for([("worn", 1)]) == ["faulty"]
+  expect rare_for([("worn", 1), ("good", 1)]) == ["faulty", "worn"]
+}
