@@ -3,7 +3,11 @@
 
 pub module
 
+import random
+import ./core/classes
+import ./core/parents
 import ./core/records as input
+import ./core/rows
 import ./core/survey
 
 pub type Record = input.Record
@@ -12,10 +16,43 @@ pub type Flaw = input.Flaw
 pub type Kind = survey.Kind
 pub type Neighborhood = survey.Neighborhood
 pub type NeighborCount = survey.NeighborCount
+pub type Targets = classes.Targets
+pub type Row = rows.Row
+pub type Origin = rows.Origin
+pub type Lineage = parents.Lineage
+pub type NoParents = parents.NoParents
+pub type Shortage = parents.Shortage
 
 pub data Options {
   // How many nearest neighbors decide a record's kind, and are considered as its partners.
   neighbors: NeighborCount = 5,
+  // The same records, targets and options always give the same dataset.
+  seed: Int = 0,
+}
+
+pub data Dataset {
+  // The new training set: the records that were kept, in their input order, then the invented ones.
+  rows: List<Row>,
+  // The records that were marked for testing, as they were given.
+  test: List<Record>,
+  // An item for each input record, which is none unless it's a training record of a rare class.
+  neighborhoods: List<Neighborhood?>,
+}
+
+// Grows or thins each class until it has its target's number of training rows. A class that has no
+// target stays as it is. Test records don't count toward a target, and affect nothing.
+pub fn to_targets(records: [Record], targets: Targets, options: Options = Options {}) -> Dataset
+    fails BadRecord | NoParents {
+  input.check(records)
+  groups = classes.group(records, targets)
+  neighborhoods = survey.survey(records, classes.rare_labels(groups, targets), options.neighbors)
+  var rng = random.new(options.seed)
+
+  Dataset {
+    rows: rows.resample(records, targets, groups, neighborhoods, edit rng),
+    test: records.filter(record => record.is_test),
+    neighborhoods,
+  }
 }
 
 // Classes the training records that have this label. The result has an item for each record, which

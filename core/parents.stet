@@ -84,6 +84,7 @@ pub fn draw(
   require around.size == records.size
 
   claim succeeds == has_suitable_pair(records, around, label)
+  claim if fails NoParents(problem) { problem.label == label }
   claim if succeeds {
     result.size == count and every drawn in result {
       is_suitable_pair(records, around, label, drawn.first, drawn.second)

@@ -7,6 +7,8 @@ import ./survey { Neighborhood }
 // Counts, for each record, the rare records of other classes that have it as a neighbor. Isolated
 // ones are left out: they may be noise, and clearing the ground around them would reward it.
 pub fn crowding(records: [Record], around: [Neighborhood?]) -> List<Size> {
+  claim result.size == records.size
+
   var counts = List<Size>.filled(records.size, 0)
   for at, record in records {
     found = around[at] else continue
@@ -22,7 +24,7 @@ pub fn crowding(records: [Record], around: [Neighborhood?]) -> List<Size> {
 // Returns `count` of the positions in `members`. Those that crowd the most rare records are the
 // first to go, and chance decides among equals.
 pub fn keep(members: [Size], crowded: [Size], count: Size, edit rng: Rng) -> List<Size> {
-  require count <= members.size, every at in members { at < crowded.size }
+  proved require count <= members.size, every at in members { at < crowded.size }
 
   claim result.size == count and every at in result { members.has(at) }
   claim if members.all_distinct(at => at) { result.all_distinct(at => at) }

@@ -1,0 +1,136 @@
+// Builds the rows of the new training set, a class at a time.
+
+import random { Rng }
+import ./blend { child_of, lies_between }
+import ./classes { Classes, Targets, are_classes, is_class, training_count }
+import ./parents { Lineage, NoParents, has_suitable_pair, is_suitable_pair }
+import ./records { Record, are_usable }
+import ./survey { Neighborhood }
+import ./thinning
+
+// A row is the input's record at some position, or was invented from two of them.
+pub type Origin = original(Size) | invented(Lineage)
+
+pub data Row { record: Record, origin: Origin }
+
+// Whether a row is what its origin says, and that origin is allowed.
+pub spec fn Row.is_sound(self, records: [Record], around: [Neighborhood?]) -> Bool {
+  not @record.is_test and match @origin {
+    :original(at) => at < records.size and identical(@record, records[at])
+    :invented(from) => is_suitable_pair(records, around, @record.label, from.first, from.second)
+      and lies_between(@record, records[from.first], records[from.second])
+      and (@record.categories == records[from.first].categories
+        or @record.categories == records[from.second].categories)
+  }
+}
+
+pub spec fn count_of_class(rows: [Row], label: Str) -> Int {
+  rows.count(row => row.record.label == label)
+}
+
+// A class that has no target stays as it is.
+pub spec fn target_of(records: [Record], targets: Targets, label: Str) -> Int {
+  if targets.get(label) is some(target) { target } else { training_count(records, label) }
+}
+
+pub spec fn lacks_parents(
+  records: [Record],
+  targets: Targets,
+  around: [Neighborhood?],
+  label: Str,
+) -> Bool {
+  target_of(records, targets, label) > training_count(records, label)
+    and not has_suitable_pair(records, around, label)
+}
+
+// Returns the records that are kept, in their input order, and then the invented ones.
+pub fn resample(
+  records: [Record],
+  targets: Targets,
+  classes: Classes,
+  around: [Neighborhood?],
+  edit rng: Rng,
+) -> List<Row> fails NoParents {
+  proved require are_usable(records),
+    are_classes(records, targets, classes),
+    around.size == records.size
+
+  claim if succeeds {
+    every label: Text {
+      count_of_class(result, label) == target_of(records, targets, label)
+    }
+  }
+
+  claim if succeeds {
+    every row in result { row.is_sound(records, around) }
+  }
+
+  claim if fails {
+    fails NoParents(problem) and lacks_parents(records, targets, around, problem.label)
+  }
+
+  crowded = thinning.crowding(records, around)
+  var rows = List<Row>()
+  for label, members in classes {
+    invariant every row in rows { row.is_sound(records, around) }
+    invariant every other: Text {
+      count_of_class(rows, other)
+        == if _rest.has(other) { 0 } else { target_of(records, targets, other) }
+    }
+
+    target = targets.get(label) else members.size
+    resized = resize(records, around, crowded, label, members, target, edit rng)
+    prove every other: Text {
+      count_of_class(resized, other) == if other == label { target } else { 0 }
+    }
+
+    rows.append(resized)
+  }
+
+  rows.sort_by_int(row => if row.origin is :original(at) { at } else { records.size })
+  rows
+}
+
+// Returns one class's rows.
+fn resize(
+  records: [Record],
+  around: [Neighborhood?],
+  crowded: [Size],
+  label: Str,
+  members: [Size],
+  target: Size,
+  edit rng: Rng,
+) -> List<Row> fails NoParents {
+  proved require are_usable(records), is_class(records, label, members)
+  proved require around.size == records.size, crowded.size == records.size
+
+  claim fails == (target > members.size and not has_suitable_pair(records, around, label))
+  claim if fails NoParents(problem) { problem.label == label }
+  claim if succeeds {
+    result.size == target
+      and every row in result { row.record.label == label and row.is_sound(records, around) }
+  }
+
+  if target < members.size {
+    return thinning.keep(members, crowded, target, edit rng).map(at => original(records, at))
+  }
+
+  var rows = members.map(at => original(records, at))
+  if target > members.size {
+    lineages = parents.draw(records, around, label, target - members.size, edit rng)
+    rows.append(lineages.map(from => invention(records, from)))
+  }
+
+  rows
+}
+
+fn original(records: [Record], at: Size) -> Row {
+  Row { record: records[at], origin: :original(at) }
+}
+
+fn invention(records: [Record], from: Lineage) -> Row {
+  Row {
+    record: child_of(records[from.first], records[from.second], from.blend),
+    origin: :invented(from),
+  }
+}
