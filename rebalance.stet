@@ -43,9 +43,51 @@ pub data Dataset {
 // target stays as it is. Test records don't count toward a target, and affect nothing.
 pub fn to_targets(records: [Record], targets: Targets, options: Options = Options {}) -> Dataset
     fails BadRecord | NoParents {
+  // Each class ends at exactly its target count.
+  claim if succeeds {
+    every label: Text {
+      rows.count_of_class(result.rows, label) == rows.target_of(records, targets, label)
+    }
+  }
+
+  // Nothing is refused but unusable records, and a class that has to grow and has no suitable pair.
+  claim (fails BadRecord) == not input.are_usable(records)
+  claim if fails NoParents(problem) {
+    rows.lacks_parents(
+      records,
+      targets,
+      survey_rare(records, targets, classes.group(records, targets), options),
+      problem.label,
+    )
+  }
+
+  // Each row is an unchanged training record, or lies between a suitable pair of its own class.
+  claim if succeeds {
+    every row in result.rows { row.is_sound(records, result.neighborhoods) }
+  }
+
+  // No parent is a test record, or has only other classes as its neighbors.
+  claim if succeeds {
+    every row in result.rows {
+      if row.origin is :invented(from) {
+        every parent in [from.first, from.second] {
+          not records[parent].is_test
+            and result.neighborhoods[parent] is some(found)
+            and any at in found.neighbors {
+              records.get(at) is some(other) and other.label == row.record.label
+            }
+        }
+      }
+    }
+  }
+
+  claim if succeeds {
+    identical(result.test, records.filter(record => record.is_test))
+  }
+
   input.check(records)
   groups = classes.group(records, targets)
-  neighborhoods = survey.survey(records, classes.rare_labels(groups, targets), options.neighbors)
+  neighborhoods = survey_rare(records, targets, groups, options)
   var rng = random.new(options.seed)
 
   Dataset {
@@ -53,6 +95,15 @@ pub fn to_targets(records: [Record], targets: Targets, options: Options = Option
     test: records.filter(record => record.is_test),
     neighborhoods,
   }
+}
+
+fn survey_rare(
+  records: [Record],
+  targets: Targets,
+  groups: classes.Classes,
+  options: Options,
+) -> List<Neighborhood?> {
+  survey.survey(records, classes.rare_labels(groups, targets), options.neighbors)
 }
 
 // Classes the training records that have this label. The result has an item for each record, which
