@@ -66,6 +66,14 @@ pub fn to_targets(records: [Record], targets: Targets, options: Options = Option
     every row in result.rows { row.is_sound(records, result.neighborhoods) }
   }
 
+  // No record is repeated, and none is dropped unless its class is above its target.
+  claim if succeeds {
+    rows.repeats_no_record(result.rows) and every label: Text {
+      rows.originals_of_class(result.rows, label)
+        == min(rows.target_of(records, targets, label), classes.training_count(records, label))
+    }
+  }
+
   // No parent is a test record, or has only other classes as its neighbors.
   claim if succeeds {
     every row in result.rows {

@@ -28,6 +28,20 @@ pub spec fn count_of_class(rows: [Row], label: Str) -> Int {
   rows.count(row => row.record.label == label)
 }
 
+pub spec fn originals_of_class(rows: [Row], label: Str) -> Int {
+  rows.count(row => row.record.label == label and row.origin is :original(_))
+}
+
+pub spec fn repeats_no_record(rows: [Row]) -> Bool {
+  every i in 0..rows.size {
+    every j in 0..i {
+      rows[i].origin is :invented(_)
+        or rows[j].origin is :invented(_)
+        or rows[i].origin != rows[j].origin
+    }
+  }
+}
+
 // A class that has no target stays as it is.
 pub spec fn target_of(records: [Record], targets: Targets, label: Str) -> Int {
   if targets.get(label) is some(target) { target } else { training_count(records, label) }
@@ -62,7 +76,14 @@ pub fn resample(
   }
 
   claim if succeeds {
-    every row in result { row.is_sound(records, around) }
+    every label: Text {
+      originals_of_class(result, label)
+        == min(target_of(records, targets, label), training_count(records, label))
+    }
+  }
+
+  claim if succeeds {
+    repeats_no_record(result) and every row in result { row.is_sound(records, around) }
   }
 
   claim if fails {
@@ -72,7 +93,20 @@ pub fn resample(
   crowded = thinning.crowding(records, around)
   var rows = List<Row>()
   for label, members in classes {
-    invariant every row in rows { row.is_sound(records, around) }
+    invariant every row in rows {
+      row.is_sound(records, around) and not _rest.has(row.record.label)
+    }
+
+    invariant repeats_no_record(rows)
+    invariant every other: Text {
+      originals_of_class(rows, other)
+        == if _rest.has(other) {
+          0
+        } else {
+          min(target_of(records, targets, other), training_count(records, other))
+        }
+    }
+
     invariant every other: Text {
       count_of_class(rows, other)
         == if _rest.has(other) { 0 } else { target_of(records, targets, other) }
@@ -82,6 +116,11 @@ pub fn resample(
     resized = resize(records, around, crowded, label, members, target, edit rng)
     prove every other: Text {
       count_of_class(resized, other) == if other == label { target } else { 0 }
+    }
+
+    prove every other: Text {
+      originals_of_class(resized, other)
+        == if other == label { min(target, members.size) } else { 0 }
     }
 
     rows.append(resized)
@@ -106,6 +145,10 @@ fn resize(
 
   claim fails == (target > members.size and not has_suitable_pair(records, around, label))
   claim if fails NoParents(problem) { problem.label == label }
+  claim if succeeds {
+    repeats_no_record(result) and originals_of_class(result, label) == min(target, members.size)
+  }
+
   claim if succeeds {
     result.size == target
       and every row in result { row.record.label == label and row.is_sound(records, around) }
