@@ -1,4 +1,4 @@
-import ./core/samples { held_out, line }
+import ./core/samples { held_out, line, scatter }
 
 // A cluster of faulty parts that ends among good ones, and one faulty part that's far from the
 // rest.
@@ -116,4 +116,83 @@ test "the seed decides the dataset, and the order of the targets doesn't" {
   reversed = targets_of([("good", 3), ("faulty", 20)])
   expect to_targets(parts(), reversed) == dataset
   expect to_targets(parts(), reversed, Options { seed: 1 }) != dataset
+}
+
+// The tests below are of what the claims leave out, on generated datasets.
+
+data Job { seed: Int, size: u8, neighbors: u8, good: u8, worn: u8, faulty: u8 }
+
+fn Job.records(self) -> List<Record> { scatter(@seed, 20 + @size % 40) }
+
+fn Job.targets(self) -> Targets {
+  targets_of([("good", @good % 40), ("worn", @worn % 40), ("faulty", @faulty % 40)])
+}
+
+fn Job.options(self) -> Options { Options { neighbors: 1 + @neighbors % 7, seed: @seed } }
+
+// Returns none if a class lacks parents.
+fn Job.run(self, records: [Record]) -> Dataset? {
+  to_targets(records, @targets(), @options()) catch NoParents(_) { return none }
+}
+
+test "an invented row is just what its parents and blend give" (job: Job) {
+  records = job.records()
+  dataset = job.run(records) else return
+  for row in dataset.rows {
+    :invented(Lineage { first, second, blend }) = row.origin else continue
+    expect 0.0 <= blend < 1.0
+    expect row.record.categories == records[if blend < 0.5 { first } else { second }].categories
+    for i, x in row.record.numbers {
+      start = records[first].numbers[i]
+      expect x.is_near(start + blend * (records[second].numbers[i] - start), 1e-9)
+    }
+  }
+}
+
+test "test records have no effect on the training rows" (job: Job, extra: Record) {
+  records = job.records()
+  with_test = job.run([Record { ..extra, is_test: true }] + records)
+  without = job.run(records.filter(record => not record.is_test))
+  expect with_test.map(dataset => dataset.rows.map(row => row.record))
+    == without.map(dataset => dataset.rows.map(row => row.record))
+}
+
+// Whether two of the class's records are neighbors, and each has a neighbor of its class.
+fn can_grow(records: [Record], label: Str, options: Options) -> Bool {
+  kin = classify(records, label, options).map(found => if found is some(one) {
+    one.neighbors.filter(at => records[at].label == label)
+  } else {
+    []
+  })
+
+  kin.any(near => near.any(at => not kin[at].is_empty()))
+}
+
+test "a job is refused only if a class that has to grow has no pair of neighbors" (job: Job) {
+  records = job.records()
+  is_possible = job.targets().all(
+    (label, target) => target
+        <= records.count(record => record.label == label and not record.is_test)
+      or can_grow(records, label, job.options())
+  )
+  expect (job.run(records) is not none) == is_possible
+}
+
+test "the generated jobs include both successes and refusals" {
+  met = List.filled_by(100, seed => {
+    job = Job { seed, size: u8(seed), neighbors: u8(seed), good: 10, worn: 20, faulty: 20 }
+    job.run(job.records()) is not none
+  })
+
+  expect 50 < met.count(is_met => is_met) < 100
+}
+
+test "any finite numbers can be rebalanced" (rare: [F64; 3], common: [F64; 2]) {
+  records = line("faulty", rare) + line("good", common)
+  targets = targets_of([("faulty", 9), ("good", 1)])
+  if records.all(record => record.numbers[0].is_finite()) {
+    expect to_targets(records, targets).rows.all(row => row.record.numbers[0].is_finite())
+  } else {
+    expect to_targets(records, targets) fails BadRecord { .. }
+  }
 }
