@@ -12,3 +12,12 @@
 4. My test records never leak into training. They're never parents, they affect nothing that's drawn or thinned, and they come back unchanged.
 5. Every row says truthfully where it came from: it's one of my records, unchanged and not repeated, or just what its parents and blend give.
 6. The same records, targets and seed give the same dataset.
+
+## Other rules
+- A class is rare if it has to grow, or if it's smaller than a class that has to be thinned. Only rare classes have `neighborhoods`.
+- Of equally distant neighbors, those of the record's own class come first, and then the earlier ones. With fewer other training records than `neighbors`, all of them are neighbors.
+- At a blend of exactly one half, the categories are the second parent's.
+- A target for a label that has no training records is met if it's 0, and otherwise fails with `NoParents`.
+- If several classes lack parents, the failure names the one whose training records appear first. Labels with none come last.
+- Test records aren't checked, so they may have missing values or other features.
+- Labels and categories are compared exactly, including case and spaces.
