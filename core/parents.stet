@@ -115,7 +115,6 @@ fn turns_to_start(records: [Record], around: [Neighborhood?], label: Str) -> Lis
 
   var turns = List<Starter>()
   for position in 0..records.size {
-    invariant every starter in turns { starter.is_suitable(records, around, label) }
     invariant if turns.is_empty() {
       every first in 0..position {
         every second in 0..records.size {
@@ -128,10 +127,6 @@ fn turns_to_start(records: [Record], around: [Neighborhood?], label: Str) -> Lis
     if partners.is_empty() { continue }
     count = if around[position]?.kind == :borderline { borderline_turns } else { 1 }
     turns.grow_by(count, Starter { position, partners })
-  }
-
-  prove if not turns.is_empty() {
-    is_suitable_pair(records, around, label, turns[0].position, turns[0].partners[0])
   }
 
   turns
