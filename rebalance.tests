@@ -106,6 +106,15 @@ test "a class that can't grow is explained, but one that needn't grow needs no p
   expect to_targets(records, targets_of([("cracked", 1)])).count("cracked") == 1
 }
 
+test "labels that differ only in case or spaces are different classes" {
+  other = each("Faulty", "faulty ")
+  records = line("faulty", [0.0, 2.0]) + line(other, [1.0])
+  expect kinds(classify(records, "faulty", Options { neighbors: 1 })) == [:isolated, :isolated]
+
+  dataset = to_targets(records, targets_of([("faulty", 4)]))
+  expect dataset.count("faulty") == 4 and dataset.count(other) == 1
+}
+
 test "a bad record is refused before anything is drawn" {
   records = parts() + [Record { label: "good" }]
   expect to_targets(records, Map()) fails BadRecord { position: 14, flaw: :number_count(1, 0) }

@@ -15,6 +15,15 @@ test "a borderline record starts three times as many as a safe one, and an isola
   expect not drawn.any(one => one.second == 5)
 }
 
+test "a small growth comes from all over the class, and uses no turn twice" {
+  records = line("faulty", List.filled_by(2000, at => F64(at)))
+  drawn = draw_faulty(records, 2, 400)
+  expect Set.of(drawn.map(one => one.first)).size == 400
+  for quarter in 0..4 {
+    expect 70 < drawn.count(one => one.first / 500 == quarter) < 130
+  }
+}
+
 test "every partner is used, and the blends cover the line between the parents" {
   drawn = draw_faulty(line("faulty", [0.0, 1.0, 2.0]), 2, 1000)
   expect Set.of(drawn.map(one => (one.first, one.second))).size == 6

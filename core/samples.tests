@@ -24,3 +24,18 @@ pub fn scatter(seed: Int, size: Size) -> List<Record> {
     }
   })
 }
+
+// Up to four features of each sort, so that there may be none. The labels and categories differ
+// only in ways that a loose comparison would overlook.
+pub fn look_alikes(seed: Int, size: Size) -> List<Record> {
+  texts = ["steel", "Steel", "steel ", " steel", ""]
+  var rng = random.new(seed)
+  numbers = rng.below(5)
+  categories = rng.below(5)
+  List.filled_by(size, _ => Record {
+    label: texts[rng.below(texts.size)],
+    numbers: List.filled_by(numbers, column => F64(rng.between(-3, 3)) * 0.1.powi(column)),
+    categories: List.filled_by(categories, _ => texts[rng.below(texts.size)]),
+    is_test: rng.below(6) == 0,
+  })
+}

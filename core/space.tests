@@ -1,4 +1,4 @@
-import ./samples { held_out, line, scatter }
+import ./samples { held_out, line, look_alikes, scatter }
 
 test "neighbors come nearest first, without the record itself" {
   space = Space.new(line("a", [0.0, 9.0, 2.0, 1.0]))
@@ -36,6 +36,20 @@ test "a different category counts as one standard deviation" {
   steel =
     [0.0, 3.0, -2.0, -3.0, 3.0].map(x => Record { ..brass, numbers: [x], categories: ["steel"] })
   expect Space.new(steel + [brass]).nearest(0, 3) == [2, 5, 1]
+}
+
+test "every category counts toward the distance" {
+  rows = [["a", "b", "c"], ["a", "x", "x"], ["x", "x", "x"], ["a", "b", "x"], ["a", "b", "c"]]
+  space = Space.new(rows.map(row => Record { label: "a", categories: row.map(text => Text(text)) }))
+  expect space.nearest(0, 4) == [4, 3, 1, 2]
+}
+
+test "labels and categories are compared exactly" {
+  (text, other) = each(("steel", "Steel"), ("steel", "steel "), ("\u{e9}", "e\u{301}"), ("", " "))
+  texts = [text, other, text]
+  expect Space.new(texts.map(label => Record { label })).nearest(0, 2) == [2, 1]
+  expect Space.new(texts.map(one => Record { label: "a", categories: [one] })).nearest(0, 2)
+    == [2, 1]
 }
 
 // The plain version measures every record as it was given, and sorts them all.
@@ -86,6 +100,14 @@ fn expect_plain_answers(records: [Record], count: Size, step: Int) {
 
 test "the search gives the plain version's answers" (seed: Int, size: u8, count: u8) {
   expect_plain_answers(scatter(seed, size % 40), 1 + count % 12, 1)
+}
+
+test "the search gives the plain version's answers for any features" (
+  seed: Int,
+  size: u8,
+  count: u8,
+) {
+  expect_plain_answers(look_alikes(seed, size % 40), 1 + count % 12, 1)
 }
 
 test "the search gives the plain version's answers across blocks" {
