@@ -61,7 +61,8 @@ pub fn to_targets(records: [Record], targets: Targets, options: Options = Option
     )
   }
 
-  // Each row is an unchanged training record, or lies between a suitable pair of its own class.
+  // Each row is an unchanged training record, or lies between a suitable pair of its own class,
+  // just where its blend says.
   claim if succeeds {
     every row in result.rows { row.is_sound(records, result.neighborhoods) }
   }

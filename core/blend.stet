@@ -11,6 +11,20 @@ pub spec fn lies_between(child: Record, first: Record, second: Record) -> Bool {
     and every i, x in child.numbers { is_between(x, first.numbers[i], second.numbers[i]) }
 }
 
+// The number that's a fraction `blend` of the way from `a` to `b`, and not rounded past either.
+pub spec fn blended(a: F64, b: F64, blend: F64) -> F64 {
+  x = a * (1.0 - blend) + b * blend
+  if is_between(x, a, b) { x } else if x > a and x > b { max(a, b) } else { min(a, b) }
+}
+
+// Whether the child has just the features that its parents and blend give.
+pub spec fn is_blend_of(child: Record, first: Record, second: Record, blend: F64) -> Bool {
+  child.categories == (if blend < 0.5 { first.categories } else { second.categories })
+    and child.numbers.size == first.numbers.size
+    and child.numbers.size == second.numbers.size
+    and every i, x in child.numbers { x == blended(first.numbers[i], second.numbers[i], blend) }
+}
+
 // Returns the training record that's a fraction `blend` of the way from `first` to `second`. All
 // its categories come from the nearer parent, since a mixture could be one that can't exist.
 pub fn child_of(first: Record, second: Record, blend: F64) -> Record {
@@ -19,7 +33,7 @@ pub fn child_of(first: Record, second: Record, blend: F64) -> Record {
   claim result.label == first.label and not result.is_test
   claim result.categories == first.categories or result.categories == second.categories
   claim if first.numbers.all(x => x.is_finite()) and second.numbers.all(x => x.is_finite()) {
-    lies_between(result, first, second)
+    lies_between(result, first, second) and is_blend_of(result, first, second, blend)
   }
 
   Record {
@@ -34,6 +48,12 @@ pub fn child_of(first: Record, second: Record, blend: F64) -> Record {
 
 fn mix(a: F64, b: F64, blend: F64) -> F64 {
   claim if a.is_finite() and b.is_finite() { is_between(result, a, b) }
+  claim if a.is_finite() and b.is_finite() { result == blended(a, b, blend) }
+
+  // For numbers of an everyday size, that's the point on the line, give or take some rounding.
+  claim if a.abs() <= 1e6 and b.abs() <= 1e6 and 0.0 <= blend <= 1.0 {
+    (result - (a + (b - a) * blend)).abs() <= 1e-8
+  }
 
   // The shorter a + (b - a) * blend overflows for huge numbers of opposite signs.
   mixed = a * (1.0 - blend) + b * blend

@@ -88,6 +88,7 @@ pub fn draw(
   claim if succeeds {
     result.size == count and every drawn in result {
       is_suitable_pair(records, around, label, drawn.first, drawn.second)
+        and 0.0 <= drawn.blend < 1.0
     }
   }
 

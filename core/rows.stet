@@ -1,7 +1,7 @@
 // Builds the rows of the new training set, a class at a time.
 
 import random { Rng }
-import ./blend { child_of, lies_between }
+import ./blend { child_of, is_blend_of, lies_between }
 import ./classes { Classes, Targets, are_classes, is_class, training_count }
 import ./parents { Lineage, NoParents, has_suitable_pair, is_suitable_pair }
 import ./records { Record, are_usable }
@@ -19,8 +19,8 @@ pub spec fn Row.is_sound(self, records: [Record], around: [Neighborhood?]) -> Bo
     :original(at) => at < records.size and identical(@record, records[at])
     :invented(from) => is_suitable_pair(records, around, @record.label, from.first, from.second)
       and lies_between(@record, records[from.first], records[from.second])
-      and (@record.categories == records[from.first].categories
-        or @record.categories == records[from.second].categories)
+      and 0.0 <= from.blend < 1.0
+      and is_blend_of(@record, records[from.first], records[from.second], from.blend)
   }
 }
 
