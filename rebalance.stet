@@ -3,11 +3,11 @@
 
 pub module
 
-import random
 import ./core/classes
 import ./core/parents
 import ./core/records as input
 import ./core/rows
+import ./core/split as splits { Split }
 import ./core/survey
 
 pub type Record = input.Record
@@ -53,12 +53,9 @@ pub fn to_targets(records: [Record], targets: Targets, options: Options = Option
   // Nothing is refused but unusable records, and a class that has to grow and has no suitable pair.
   claim (fails BadRecord) == not input.are_usable(records)
   claim if fails NoParents(problem) {
-    rows.lacks_parents(
-      records,
-      targets,
-      survey_rare(records, targets, classes.group(records, targets), options),
-      problem.label,
-    )
+    training = Split.new(records).training
+    around = survey_rare(training, targets, classes.group(training, targets), options)
+    rows.lacks_parents(training, targets, around, problem.label)
   }
 
   // Each row is an unchanged training record, or lies between a suitable pair of its own class,
@@ -95,24 +92,32 @@ pub fn to_targets(records: [Record], targets: Targets, options: Options = Option
   }
 
   input.check(records)
-  groups = classes.group(records, targets)
-  neighborhoods = survey_rare(records, targets, groups, options)
-  var rng = random.new(options.seed)
-
-  Dataset {
-    rows: rows.resample(records, targets, groups, neighborhoods, edit rng),
-    test: records.filter(record => record.is_test),
-    neighborhoods,
+  split = Split.new(records)
+  groups = classes.group(split.training, targets)
+  around = survey_rare(split.training, targets, groups, options)
+  neighborhoods = split.place_neighborhoods(around)
+  resampled = rows.resample(split.training, targets, groups, around, options.seed) catch problem {
+    fail parents.explain(records, neighborhoods, problem.label)
   }
+
+  spec by_slot = resampled
+  placed = split.place_rows(resampled)
+  proof splits.keeps_kinds(split, records, around, neighborhoods)
+  proof splits.keeps_rows_sound(split, records, around, neighborhoods, by_slot, placed)
+  proof splits.keeps_counts(split, by_slot, placed)
+
+  Dataset { rows: placed, test: records.filter(record => record.is_test), neighborhoods }
 }
 
 fn survey_rare(
-  records: [Record],
+  training: [read Record],
   targets: Targets,
   groups: classes.Classes,
   options: Options,
 ) -> List<Neighborhood?> {
-  survey.survey(records, classes.rare_labels(groups, targets), options.neighbors)
+  proved require input.are_training(training)
+
+  survey.survey(training, classes.rare_labels(groups, targets), options.neighbors)
 }
 
 // Classes the training records that have this label. The result has an item for each record, which
@@ -133,5 +138,9 @@ pub fn classify(records: [Record], label: Str, options: Options = Options {}) ->
   input.check(records)
   var rare = Set<Text>()
   rare.add(label)
-  survey.survey(records, rare, options.neighbors)
+  split = Split.new(records)
+  around = survey.survey(split.training, rare, options.neighbors)
+  neighborhoods = split.place_neighborhoods(around)
+  proof splits.keeps_kinds(split, records, around, neighborhoods)
+  neighborhoods
 }

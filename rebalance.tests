@@ -35,6 +35,11 @@ test "test records aren't classed, and don't keep a record from being isolated" 
   expect classify(records, "faulty", three) == classify(parts(), "faulty", three) + [none, none]
 }
 
+test "a test record is nobody's neighbor" {
+  found = classify(held_out(line("a", [0.0])) + line("a", [0.0, 5.0]), "a")
+  expect found[1] == Neighborhood { kind: :safe, neighbors: [2] }
+}
+
 test "records with only categories are classed" {
   records = [("a", "x"), ("a", "x"), ("a", "y"), ("b", "y")].map(((label, category)) => Record {
     label,

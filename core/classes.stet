@@ -1,6 +1,6 @@
 // Sorts the training records into classes, and says which of those are rare.
 
-import ./records { Record }
+import ./records { Record, are_training }
 
 // The positions of each label's training records.
 pub type Classes = Map<Text, List<Size>>
@@ -28,7 +28,9 @@ pub spec fn are_classes(records: [Record], targets: Targets, classes: Classes) -
 }
 
 // A label that has a target but no training records gets an empty class.
-pub fn group(records: [Record], targets: Targets) -> Classes {
+pub fn group(records: [read Record], targets: Targets) -> Classes {
+  proved require are_training(records)
+
   claim are_classes(records, targets, result)
 
   var classes = Map<Text, List<Size>>()
@@ -38,7 +40,7 @@ pub fn group(records: [Record], targets: Targets) -> Classes {
       classes.has(label) or training_count(records[..at], label) == 0
     }
 
-    if not record.is_test { classes.get_or_insert(record.label, []).push(at) }
+    classes.get_or_insert(record.label, []).push(at)
   }
 
   for label, _ in targets {

@@ -1,4 +1,4 @@
-import ./samples { held_out, line }
+import ./samples { held_out, line, training_in }
 
 fn parts() -> List<Record> {
   line("faulty", [0.0])
@@ -8,15 +8,15 @@ fn parts() -> List<Record> {
 }
 
 test "a class has its training records, and a target's label always has a class" {
-  expect group(parts(), Map.of_pairs([("lost", 1)]))
+  expect group(training_in(parts()), Map.of_pairs([("lost", 1)]))
       .entry_list()
       .map(entry => (entry.key, entry.value))
-    == [("faulty", [0]), ("worn", [2, 3]), ("good", [4, 5, 6]), ("lost", [])]
+    == [("faulty", [0]), ("worn", [1, 2]), ("good", [3, 4, 5]), ("lost", [])]
 }
 
 fn rare_for(pairs: [(Text, Size)]) -> List<Text> {
   targets = Map.of_pairs(pairs)
-  rare_labels(group(parts(), targets), targets).keys()
+  rare_labels(group(training_in(parts()), targets), targets).keys()
 }
 
 test "a class is rare if it grows, or is smaller than one that's thinned" {

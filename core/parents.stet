@@ -1,7 +1,7 @@
 // Chooses the parents of a class's new records, or explains why there are none.
 
 import random { Rng }
-import ./records { Record }
+import ./records { Record, are_training }
 import ./survey { Neighborhood }
 
 // How many new records a borderline record starts for each one that a safe record starts.
@@ -32,6 +32,9 @@ NoParents is Shown {
     "class \"{@label}\" lacks suitable parents: {why} (it has {counts})"
   }
 }
+
+// A class has no suitable pair. `explain` turns this into a NoParents.
+pub data NoPair { label: Text }
 
 // A record that can be a first parent, and those that can be its second.
 data Starter { position: Size, partners: List<Size> }
@@ -75,16 +78,17 @@ pub spec fn has_suitable_pair(records: [Record], around: [Neighborhood?], label:
 
 // Draws the parents and blends of `count` new records. `around` has each record's neighborhood.
 pub fn draw(
-  records: [Record],
+  records: [read Record],
   around: [Neighborhood?],
   label: Str,
   count: Size,
   edit rng: Rng,
-) -> List<Lineage> fails NoParents {
+) -> List<Lineage> fails NoPair {
   require around.size == records.size
+  proved require are_training(records)
 
   claim succeeds == has_suitable_pair(records, around, label)
-  claim if fails NoParents(problem) { problem.label == label }
+  claim if fails NoPair(problem) { problem.label == label }
   claim if succeeds {
     result.size == count and every drawn in result {
       is_suitable_pair(records, around, label, drawn.first, drawn.second)
@@ -93,7 +97,7 @@ pub fn draw(
   }
 
   var turns = turns_to_start(records, around, label)
-  if turns.is_empty() { fail explain(records, around, label) }
+  if turns.is_empty() { fail NoPair { label } }
 
   // Going round a shuffled list spreads the new records more evenly than independent draws would.
   rng.shuffle(edit turns)
@@ -108,8 +112,9 @@ pub fn draw(
 }
 
 // Lists each record that has a partner, once for each of its turns.
-fn turns_to_start(records: [Record], around: [Neighborhood?], label: Str) -> List<Starter> {
+fn turns_to_start(records: [read Record], around: [Neighborhood?], label: Str) -> List<Starter> {
   require around.size == records.size
+  proved require are_training(records)
 
   claim result.is_empty() == not has_suitable_pair(records, around, label)
   claim every starter in result { starter.is_suitable(records, around, label) }
@@ -138,8 +143,14 @@ spec fn Starter.is_suitable(self, records: [Record], around: [Neighborhood?], la
     and every second in @partners { is_suitable_pair(records, around, label, @position, second) }
 }
 
-fn partners_of(records: [Record], around: [Neighborhood?], label: Str, first: Size) -> List<Size> {
+fn partners_of(
+  records: [read Record],
+  around: [Neighborhood?],
+  label: Str,
+  first: Size,
+) -> List<Size> {
   require around.size == records.size
+  proved require are_training(records)
 
   claim every second in result { is_suitable_pair(records, around, label, first, second) }
   claim every second in 0..records.size {
@@ -151,13 +162,12 @@ fn partners_of(records: [Record], around: [Neighborhood?], label: Str, first: Si
   found.neighbors.filter(at => at != first and is_eligible(records, around, label, at))
 }
 
-fn is_eligible(records: [Record], around: [Neighborhood?], label: Str, at: Size) -> Bool {
-  around[at]?.kind is some(:safe | :borderline)
-    and records[at].label == label
-    and not records[at].is_test
+fn is_eligible(records: [read Record], around: [Neighborhood?], label: Str, at: Size) -> Bool {
+  around[at]?.kind is some(:safe | :borderline) and records[at].label == label
 }
 
-fn explain(records: [Record], around: [Neighborhood?], label: Str) -> NoParents {
+// Says why a class has no suitable pair. `records` is the whole input, with its test records.
+pub fn explain(records: [Record], around: [Neighborhood?], label: Str) -> NoParents {
   var training: Size = 0, isolated: Size = 0, test: Size = 0
   for at, record in records {
     if record.label != label { continue }

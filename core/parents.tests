@@ -1,10 +1,15 @@
 import random
 import ./samples { held_out, line }
+import ./split { Split }
 import ./survey { survey }
 
 fn draw_faulty(records: [Record], neighbors: Int, count: Size) -> List<Lineage> {
   var rng = random.new(1)
-  draw(records, survey(records, Set.of(["faulty"]), neighbors), "faulty", count, edit rng)
+  split = Split.new(records)
+  around = survey(split.training, Set.of(["faulty"]), neighbors)
+  draw(split.training, around, "faulty", count, edit rng) catch problem {
+    fail explain(records, split.place_neighborhoods(around), problem.label)
+  }
 }
 
 test "a borderline record starts three times as many as a safe one, and an isolated one none" {

@@ -39,6 +39,15 @@ pub spec fn are_usable(records: [Record]) -> Bool {
   }
 }
 
+pub spec fn training_of(records: [Record]) -> [Record] {
+  records.filter(record => not record.is_test)
+}
+
+// Whether the records are usable, and none is marked for testing.
+pub spec fn are_training(records: [Record]) -> Bool {
+  are_usable(records) and every record in records { not record.is_test }
+}
+
 // Fails at the first training record that can't be used. Test records are only ever handed back, so
 // they may hold anything.
 pub fn check(records: [Record]) fails BadRecord {

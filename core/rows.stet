@@ -3,8 +3,8 @@
 import random { Rng }
 import ./blend { child_of, is_blend_of, lies_between }
 import ./classes { Classes, Targets, are_classes, is_class, training_count }
-import ./parents { Lineage, NoParents, has_suitable_pair, is_suitable_pair }
-import ./records { Record, are_usable }
+import ./parents { Lineage, NoPair, has_suitable_pair, is_suitable_pair }
+import ./records { Record, are_training }
 import ./survey { Neighborhood }
 import ./thinning
 
@@ -59,13 +59,13 @@ pub spec fn lacks_parents(
 
 // Returns the records that are kept, in their input order, and then the invented ones.
 pub fn resample(
-  records: [Record],
+  records: [read Record],
   targets: Targets,
   classes: Classes,
   around: [Neighborhood?],
-  edit rng: Rng,
-) -> List<Row> fails NoParents {
-  proved require are_usable(records),
+  seed: Int,
+) -> List<Row> fails NoPair {
+  proved require are_training(records),
     are_classes(records, targets, classes),
     around.size == records.size
 
@@ -87,11 +87,11 @@ pub fn resample(
   }
 
   claim if fails {
-    fails NoParents(problem) and lacks_parents(records, targets, around, problem.label)
+    fails NoPair(problem) and lacks_parents(records, targets, around, problem.label)
   }
 
   crowded = thinning.crowding(records, around)
-  var rows = List<Row>()
+  var rows = List<Row>(), rng = random.new(seed)
   for label, members in classes {
     invariant every row in rows {
       row.is_sound(records, around) and not _rest.has(row.record.label)
@@ -132,19 +132,19 @@ pub fn resample(
 
 // Returns one class's rows.
 fn resize(
-  records: [Record],
+  records: [read Record],
   around: [Neighborhood?],
   crowded: [Size],
   label: Str,
   members: [Size],
   target: Size,
   edit rng: Rng,
-) -> List<Row> fails NoParents {
-  proved require are_usable(records), is_class(records, label, members)
+) -> List<Row> fails NoPair {
+  proved require are_training(records), is_class(records, label, members)
   proved require around.size == records.size, crowded.size == records.size
 
   claim fails == (target > members.size and not has_suitable_pair(records, around, label))
-  claim if fails NoParents(problem) { problem.label == label }
+  claim if fails NoPair(problem) { problem.label == label }
   claim if succeeds {
     repeats_no_record(result) and originals_of_class(result, label) == min(target, members.size)
   }
@@ -167,11 +167,11 @@ fn resize(
   rows
 }
 
-fn original(records: [Record], at: Size) -> Row {
+fn original(records: [read Record], at: Size) -> Row {
   Row { record: records[at], origin: :original(at) }
 }
 
-fn invention(records: [Record], from: Lineage) -> Row {
+fn invention(records: [read Record], from: Lineage) -> Row {
   Row {
     record: child_of(records[from.first], records[from.second], from.blend),
     origin: :invented(from),

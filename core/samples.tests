@@ -2,6 +2,10 @@
 
 import random
 import ./records { Record }
+import ./split { Split }
+
+// The training records, as the modules that never see a test record take them.
+pub fn training_in(records: [Record]) -> List<read Record> { Split.new(records).training }
 
 // Records of one class that lie along a line.
 pub fn line(label: Str, xs: [F64]) -> List<Record> { xs.map(x => Record { label, numbers: [x] }) }

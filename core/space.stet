@@ -11,37 +11,27 @@ const block_size = 512
 
 // The training records, stored by column so that distances can be worked out in vectors. A record's
 // slot is its index in each of these lists.
-pub type Space {
-  positions: List<Size>,
-  labels: List<Int>,
-  numbers: List<NumberColumn>,
-  categories: List<List<Int>>,
-}
+pub type Space { labels: List<Int>, numbers: List<NumberColumn>, categories: List<List<Int>> }
 
 // A difference of two values, times the weight, is in standard deviations.
 data NumberColumn { values: List<F64>, weight: F64 }
 
-data Candidate { distance: F64, is_other_class: Bool, position: Size }
+data Candidate { distance: F64, is_other_class: Bool, slot: Size }
 
-// The records must have passed `records.check`.
-pub fn Space.new(records: [Record]) -> Space {
-  var positions = List<Size>()
-  for position, record in records {
-    if not record.is_test { positions.push(position) }
-  }
-
-  first = records.first_where(record => not record.is_test)
-  labels = codes(positions.map(at => records[at].label[..]))
+// The records must be training records that have passed `records.check`.
+pub fn Space.new(records: [read Record]) -> Space {
+  first = records.first()
+  labels = codes(records.map(record => record.label[..]))
   numbers = List.filled_by(
     first?.numbers.size else 0,
-    column => NumberColumn.new(positions.map(at => records[at].numbers[column])),
+    column => NumberColumn.new(records.map(record => record.numbers[column])),
   )
   categories = List.filled_by(
     first?.categories.size else 0,
-    column => codes(positions.map(at => records[at].categories[column][..])),
+    column => codes(records.map(record => record.categories[column][..])),
   )
 
-  Space { positions, labels, numbers, categories }
+  Space { labels, numbers, categories }
 }
 
 // Replaces each text with a number that only equal texts share.
@@ -70,25 +60,22 @@ fn NumberColumn.new(numbers: [F64]) -> NumberColumn {
   NumberColumn { values, weight: if deviation > 0.0 { 1.0 / deviation } else { 0.0 } }
 }
 
-// Returns the positions of the `count` other training records that are nearest to the one at
-// `position`, nearest first, or all of them if there are fewer.
-pub fn Space.nearest(self, position: Size, count: Int) -> List<Size> {
-  require count >= 1
-
-  slot = @positions.partition_point(at => at < position)
-  if @positions.get(slot) != position { panic("only a training record has neighbors") }
+// Returns the slots of the `count` other records that are nearest to the one in `slot`, nearest
+// first, or all of them if there are fewer.
+pub fn Space.nearest(self, slot: Size, count: Int) -> List<Size> {
+  require slot < @labels.size, count >= 1
 
   // The farthest candidate is on top, and a record that's beyond `reach` can't displace it.
   var best = Heap<Candidate>(), reach = F64.infinity(), block = [0.0; block_size]
-  for start in 0..@positions.size by block_size {
-    edit distances = block[..min(block_size, @positions.size - start)]
+  for start in 0..@labels.size by block_size {
+    edit distances = block[..min(block_size, @labels.size - start)]
     @measure(slot, start, edit distances)
     for offset, distance in distances {
       other = start + offset
       if distance > reach or other == slot { continue }
 
       is_other_class = @labels[other] != @labels[slot]
-      best.push(Candidate { distance, is_other_class, position: @positions[other] }, is_farther)
+      best.push(Candidate { distance, is_other_class, slot: other }, is_farther)
       if best.size > count { best.pop(is_farther) }
       if best.size == count and best.peek() is some(farthest) { reach = farthest.distance }
     }
@@ -96,13 +83,13 @@ pub fn Space.nearest(self, position: Size, count: Int) -> List<Size> {
 
   var found = best.into_list()
   found.sort_with((a, b) => is_farther(b, a))
-  found.map(candidate => candidate.position)
+  found.map(candidate => candidate.slot)
 }
 
 // In a tie, the record's own class comes first. If position alone decided, a file that's sorted by
 // label could make identical rare records look isolated.
 fn is_farther(a: Candidate, b: Candidate) -> Bool {
-  (a.distance, a.is_other_class, a.position) > (b.distance, b.is_other_class, b.position)
+  (a.distance, a.is_other_class, a.slot) > (b.distance, b.is_other_class, b.slot)
 }
 
 // Fills `distances` with those from the record in `slot` to the records from slot `start` on.

@@ -1,32 +1,30 @@
-import ./samples { held_out, line, look_alikes, scatter }
+import ./samples { line, look_alikes, scatter, training_in }
+import ./split { Split }
+
+fn space_of(records: [Record]) -> Space { Space.new(training_in(records)) }
 
 test "neighbors come nearest first, without the record itself" {
-  space = Space.new(line("a", [0.0, 9.0, 2.0, 1.0]))
+  space = space_of(line("a", [0.0, 9.0, 2.0, 1.0]))
   expect space.nearest(0, 2) == [3, 2]
   expect space.nearest(0, Int.max_value()) == [3, 2, 1]
-  expect Space.new(line("a", [0.0])).nearest(0, 5).is_empty()
-}
-
-test "a test record is nobody's neighbor" {
-  space = Space.new(held_out(line("a", [0.0])) + line("a", [0.0, 5.0]))
-  expect space.nearest(1, 5) == [2]
+  expect space_of(line("a", [0.0])).nearest(0, 5).is_empty()
 }
 
 test "a tie goes to the record's own class, and then to the earlier record" {
-  space = Space.new(line("a", [1.0, 3.0]) + line("b", [2.0, 3.0, 1.0]))
+  space = space_of(line("a", [1.0, 3.0]) + line("b", [2.0, 3.0, 1.0]))
   expect space.nearest(2, 3) == [3, 4, 0]
 }
 
 test "a feature's unit doesn't matter, however large or small it is" {
   unit = each(1.0, 1000.0, -4e307, 5e-324)
   points = [(0.0, 0.0), (0.0, 3.0), (4.0, 0.0), (1.0, 1.0), (-4.0, 4.0)]
-  space = Space.new(points.map(((x, y)) => Record { label: "a", numbers: [x * unit, y] }))
+  space = space_of(points.map(((x, y)) => Record { label: "a", numbers: [x * unit, y] }))
   expect space.nearest(0, 4) == [3, 2, 1, 4]
 }
 
 test "a feature that never varies doesn't matter" {
   constant = each(0.0, 0.1, F64.max_value())
-  space = Space.new([0.0, 9.0, 2.0].map(x => Record { label: "a", numbers: [constant, x] }))
+  space = space_of([0.0, 9.0, 2.0].map(x => Record { label: "a", numbers: [constant, x] }))
   expect space.nearest(0, 2) == [2, 1]
 }
 
@@ -35,20 +33,20 @@ test "a different category counts as one standard deviation" {
   brass = Record { label: "a", numbers: [0.0], categories: ["brass"] }
   steel =
     [0.0, 3.0, -2.0, -3.0, 3.0].map(x => Record { ..brass, numbers: [x], categories: ["steel"] })
-  expect Space.new(steel + [brass]).nearest(0, 3) == [2, 5, 1]
+  expect space_of(steel + [brass]).nearest(0, 3) == [2, 5, 1]
 }
 
 test "every category counts toward the distance" {
   rows = [["a", "b", "c"], ["a", "x", "x"], ["x", "x", "x"], ["a", "b", "x"], ["a", "b", "c"]]
-  space = Space.new(rows.map(row => Record { label: "a", categories: row.map(text => Text(text)) }))
+  space = space_of(rows.map(row => Record { label: "a", categories: row.map(text => Text(text)) }))
   expect space.nearest(0, 4) == [4, 3, 1, 2]
 }
 
 test "labels and categories are compared exactly" {
   (text, other) = each(("steel", "Steel"), ("steel", "steel "), ("\u{e9}", "e\u{301}"), ("", " "))
   texts = [text, other, text]
-  expect Space.new(texts.map(label => Record { label })).nearest(0, 2) == [2, 1]
-  expect Space.new(texts.map(one => Record { label: "a", categories: [one] })).nearest(0, 2)
+  expect space_of(texts.map(label => Record { label })).nearest(0, 2) == [2, 1]
+  expect space_of(texts.map(one => Record { label: "a", categories: [one] })).nearest(0, 2)
     == [2, 1]
 }
 
@@ -91,10 +89,11 @@ fn plain_deviation(xs: [F64]) -> F64 {
 }
 
 fn expect_plain_answers(records: [Record], count: Size, step: Int) {
-  space = Space.new(records)
-  for position in 0..records.size by step {
-    if records[position].is_test { continue }
-    expect space.nearest(position, count) == plain_nearest(records, position, count)
+  split = Split.new(records)
+  space = Space.new(split.training)
+  for slot in 0..split.training.size by step {
+    expect space.nearest(slot, count).map(other => split.positions[other])
+      == plain_nearest(records, split.positions[slot], count)
   }
 }
 

@@ -1,7 +1,7 @@
 // Classes each rare record as safe, borderline or isolated, by its nearest neighbors.
 
 import parallel
-import ./records { Record }
+import ./records { Record, are_training }
 import ./space { Space }
 
 // A record is safe if more than half of its neighbors are of its own class, isolated if none of
@@ -23,13 +23,16 @@ pub spec fn Neighborhood.is_classed_rightly(self, records: [Record], label: Str)
   }
 }
 
-// Returns an item for each record, which is none unless it's a training record of a rare class. The
-// records must have passed `records.check`.
-pub fn survey(records: [Record], rare: Set<Text>, count: NeighborCount) -> List<Neighborhood?> {
+// Returns an item for each record, which is none unless its class is rare.
+pub fn survey(
+  records: [read Record],
+  rare: Set<Text>,
+  count: NeighborCount,
+) -> List<Neighborhood?> {
+  proved require are_training(records)
+
   claim result.size == records.size
-  claim every at, record in records {
-    (result[at] is not none) == (rare.has(record.label) and not record.is_test)
-  }
+  claim every at, record in records { (result[at] is not none) == rare.has(record.label) }
 
   claim every at, record in records {
     if result[at] is some(found) { found.is_classed_rightly(records, record.label) }
@@ -38,12 +41,16 @@ pub fn survey(records: [Record], rare: Set<Text>, count: NeighborCount) -> List<
   space = Space.new(records)
   parallel.filled_by(records.size, at => {
     record = records[at]
-    if record.is_test or not rare.has(record.label) { return none }
+    if not rare.has(record.label) { return none }
     some(Neighborhood.new(records, record.label, space.nearest(at, count)))
   })
 }
 
-fn Neighborhood.new(records: [Record], label: Str, take neighbors: List<Size>) -> Neighborhood {
+fn Neighborhood.new(
+  records: [read Record],
+  label: Str,
+  take neighbors: List<Size>,
+) -> Neighborhood {
   claim result.is_classed_rightly(records, label)
 
   own = neighbors.count(at => records[at].label == label)

@@ -6,7 +6,7 @@ import ./survey { Neighborhood }
 
 // Counts, for each record, the rare records of other classes that have it as a neighbor. Isolated
 // ones are left out: they may be noise, and clearing the ground around them would reward it.
-pub fn crowding(records: [Record], around: [Neighborhood?]) -> List<Size> {
+pub fn crowding(records: [read Record], around: [Neighborhood?]) -> List<Size> {
   claim result.size == records.size
 
   var counts = List<Size>.filled(records.size, 0)

@@ -1,0 +1,189 @@
+// Sets the test records aside, and translates what's worked out without them back to the input.
+//
+// The modules that measure, draw and thin are only ever given `training`, so a test record can't
+// affect them. An index in `training` is called a slot, and one in the input a position.
+
+import ./parents { Lineage }
+import ./records { Record, are_training, are_usable, training_of }
+import ./rows { Origin, Row }
+import ./survey { Neighborhood }
+
+// `training` borrows the records, since they may fill much of memory.
+pub type Split {
+  pub readonly training: List<read Record>,
+  pub readonly positions: List<Size>,
+  input_size: Size,
+}
+  claim every j in 0..@positions.size {
+    every i in 0..j { @positions[i] < @positions[j] }
+  }
+  claim every at in @positions { at < @input_size }
+
+// Whether this has each of the input's training records, in order, with its position.
+pub spec fn Split.is_of(self, records: [Record]) -> Bool {
+  @input_size == records.size
+    and identical(@training, training_of(records))
+    and @positions.size == @training.size
+    and (every slot, at in @positions {
+      at < records.size and not records[at].is_test and identical(@training[slot], records[at])
+    })
+    and every at, record in records { record.is_test or @positions.has(at) }
+}
+
+pub fn Split.new(records: [Record]) -> Split {
+  claim result.is_of(records)
+  claim if are_usable(records) { are_training(result.training) }
+
+  var training = List<read Record>(), positions = List<Size>()
+  for position, record in records {
+    if record.is_test { continue }
+    training.push(record)
+    positions.push(position)
+  }
+
+  Split { training, positions, input_size: records.size }
+}
+
+// Whether `placed` has the same neighborhoods as `around`, by position instead of by slot.
+pub spec fn Split.places(self, around: [Neighborhood?], placed: [Neighborhood?]) -> Bool {
+  around.size == @positions.size
+    and placed.size == @input_size
+    and (every at, found in placed { found is none or @positions.has(at) })
+    and every slot, at in @positions { at < placed.size and @places_one(around[slot], placed[at]) }
+}
+
+spec fn Split.places_one(self, by_slot: Neighborhood?, by_position: Neighborhood?) -> Bool {
+  found = by_slot else return by_position is none
+  by_position is some(placed)
+    and placed.kind == found.kind
+    and placed.neighbors.size == found.neighbors.size
+    and every i, slot in found.neighbors {
+      slot < @positions.size and placed.neighbors[i] == @positions[slot]
+    }
+}
+
+// Turns an item for each slot into one for each position, which is none for a test record.
+pub fn Split.place_neighborhoods(self, around: [Neighborhood?]) -> List<Neighborhood?> {
+  proved require around.size == @positions.size
+
+  claim @places(around, result)
+
+  var placed = List<Neighborhood?>.filled(@input_size, none)
+  for slot, position in @positions {
+    invariant placed.size == @input_size
+    invariant every at, found in placed { found is none or @positions[..slot].has(at) }
+    invariant every done in 0..slot { @places_one(around[done], placed[@positions[done]]) }
+
+    found = around[slot] else continue
+    placed[position] = Neighborhood {
+      kind: found.kind,
+      neighbors: found.neighbors.map(neighbor => @positions[neighbor]),
+    }
+  }
+
+  placed
+}
+
+// Whether `placed` is the same row, with positions in its origin instead of slots.
+pub spec fn Split.places_row(self, row: Row, placed: Row) -> Bool {
+  identical(placed.record, row.record) and match row.origin {
+    :original(slot) => placed.origin is :original(at) and @positions.get(slot) == at
+    :invented(from) => placed.origin is :invented(to)
+      and @positions.get(from.first) == to.first
+      and @positions.get(from.second) == to.second
+      and identical(to.blend, from.blend)
+  }
+}
+
+// Replaces the slots in the rows' origins with positions.
+pub fn Split.place_rows(self, take rows: List<Row>) -> List<Row> {
+  claim result.size == old rows.size
+  claim every i, row in old rows { @places_row(row, result[i]) }
+
+  for edit row in rows { row.origin = @place(row.origin) }
+  rows
+}
+
+fn Split.place(self, origin: Origin) -> Origin {
+  match origin {
+    :original(slot) => :original(@positions[slot])
+    :invented(from) =>
+      :invented(Lineage { ..from, first: @positions[from.first], second: @positions[from.second] })
+  }
+}
+
+// What's true of the training records by slot is true of the input by position.
+
+pub proof fn keeps_kinds(
+  split: Split,
+  records: [Record],
+  around: [Neighborhood?],
+  placed: [Neighborhood?],
+) {
+  require split.is_of(records), split.places(around, placed)
+  require every slot, record in split.training {
+    if around[slot] is some(found) { found.is_classed_rightly(split.training, record.label) }
+  }
+
+  claim every at, record in records {
+    if placed[at] is some(found) { found.is_classed_rightly(records, record.label) }
+  }
+
+  prove every slot, at in split.positions {
+    if placed[at] is some(found) { found.is_classed_rightly(records, records[at].label) }
+  } by {
+    if around[slot] is some(found) and placed[at] is some(moved) {
+      keeps_kind(split, records, found, moved, records[at].label)
+    }
+  }
+}
+
+proof fn keeps_kind(
+  split: Split,
+  records: [Record],
+  found: Neighborhood,
+  placed: Neighborhood,
+  label: Str,
+) {
+  require split.is_of(records), split.places_one(found, placed)
+
+  claim placed.is_classed_rightly(records, label) == found.is_classed_rightly(split.training, label)
+
+  prove every n in 0..=found.neighbors.size {
+    placed.neighbors[..n].count(at => records.get(at) is some(other) and other.label == label)
+      == found.neighbors[..n].count(
+        at => split.training.get(at) is some(other) and other.label == label
+      )
+  }
+}
+
+pub proof fn keeps_rows_sound(
+  split: Split,
+  records: [Record],
+  around: [Neighborhood?],
+  placed: [Neighborhood?],
+  resampled: [Row],
+  moved: [Row],
+) {
+  require split.is_of(records), split.places(around, placed)
+  require moved.size == resampled.size,
+    every i, row in resampled { split.places_row(row, moved[i]) }
+  require every row in resampled { row.is_sound(split.training, around) }
+
+  claim every row in moved { row.is_sound(records, placed) }
+}
+
+pub proof fn keeps_counts(split: Split, resampled: [Row], moved: [Row]) {
+  require moved.size == resampled.size,
+    every i, row in resampled { split.places_row(row, moved[i]) }
+
+  claim every label: Text {
+    rows.count_of_class(moved, label) == rows.count_of_class(resampled, label)
+  }
+
+  claim every label: Text {
+    rows.originals_of_class(moved, label) == rows.originals_of_class(resampled, label)
+  }
+
+  claim if rows.repeats_no_record(resampled) { rows.repeats_no_record(moved) }
+}
