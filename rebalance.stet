@@ -58,6 +58,11 @@ pub fn to_targets(records: [Record], targets: Targets, options: Options = Option
     rows.lacks_parents(training, targets, around, problem.label)
   }
 
+  // Each neighborhood has its record's nearest neighbors, and the kind that they give it.
+  claim if succeeds {
+    survey.are_right(records, options.neighbors, result.neighborhoods)
+  }
+
   // Each row is an unchanged training record, or lies between a suitable pair of its own class,
   // just where its blend says.
   claim if succeeds {
@@ -102,7 +107,7 @@ pub fn to_targets(records: [Record], targets: Targets, options: Options = Option
 
   spec by_slot = resampled
   placed = split.place_rows(resampled)
-  proof splits.keeps_kinds(split, records, around, neighborhoods)
+  proof splits.keeps_neighborhoods_right(split, records, options.neighbors, around, neighborhoods)
   proof splits.keeps_rows_sound(split, records, around, neighborhoods, by_slot, placed)
   proof splits.keeps_counts(split, by_slot, placed)
 
@@ -125,6 +130,7 @@ fn survey_rare(
 pub fn classify(records: [Record], label: Str, options: Options = Options {}) -> List<Neighborhood?>
     fails BadRecord {
   claim succeeds == input.are_usable(records)
+  claim if succeeds { survey.are_right(records, options.neighbors, result) }
   claim if succeeds {
     result.size == records.size and every at, record in records {
       match result[at] {
@@ -141,6 +147,6 @@ pub fn classify(records: [Record], label: Str, options: Options = Options {}) ->
   split = Split.new(records)
   around = survey.survey(split.training, rare, options.neighbors)
   neighborhoods = split.place_neighborhoods(around)
-  proof splits.keeps_kinds(split, records, around, neighborhoods)
+  proof splits.keeps_neighborhoods_right(split, records, options.neighbors, around, neighborhoods)
   neighborhoods
 }

@@ -4,7 +4,10 @@
 // category that differs counts as much as one standard deviation. A distance is the sum of the
 // squares of those differences.
 
-import ./records { Record }
+part proofs/space
+
+import ./nearness
+import ./records { Record, are_training, training_of }
 
 // How many distances are worked out at a time. They should stay in the processor's first cache.
 const block_size = 512
@@ -15,16 +18,15 @@ pub type Space { labels: List<Int>, numbers: List<NumberColumn>, categories: Lis
   claim every column in @numbers { column.values.size == @labels.size }
   claim every column in @categories { column.size == @labels.size }
 
-pub spec fn Space.size(self) -> Int { @labels.size }
-
 // A difference of two values, times the weight, is in standard deviations.
 data NumberColumn { values: List<F64>, weight: F64 }
 
 data Candidate { distance: F64, is_other_class: Bool, slot: Size }
 
-// The records must be training records that have passed `records.check`.
 pub fn Space.new(records: [read Record]) -> Space {
-  claim result.size() == records.size
+  proved require are_training(records)
+
+  claim result.is_of(records)
 
   first = records.first()
   labels = codes(records.map(record => record.label[..]))
@@ -42,80 +44,60 @@ pub fn Space.new(records: [read Record]) -> Space {
 
 // Replaces each text with a number that only equal texts share.
 fn codes(texts: [Str]) -> List<Int> {
-  var seen = Map<Text, Int>()
-  texts.map(text => {
+  claim result.size == texts.size
+  claim every a in 0..texts.size {
+    every b in 0..texts.size { (result[a] == result[b]) == (texts[a] == texts[b]) }
+  }
+
+  var seen = Map<Text, Int>(), coded = List<Int>()
+  for at, text in texts {
+    invariant every _, code in seen { code < seen.size }
+    invariant every a, x in seen {
+      every b, y in seen { a == b or x != y }
+    }
+
+    invariant coded.size == at and every i in 0..at { seen.get(texts[i]) == coded[i] }
+
     next = seen.size
-    seen.get_or_insert(text, next)
-  })
+    coded.push(seen.get_or_insert(text, next))
+  }
+
+  coded
 }
 
 fn NumberColumn.new(numbers: [F64]) -> NumberColumn {
+  claim result.is_of(numbers)
+
   // Scaling by a power of two keeps squares from overflowing or vanishing. Unlike a division by the
   // deviation, it also leaves equal differences equal, so ties stay ties.
   var largest = 0.0
-  for x in numbers { largest = max(largest, x.abs()) }
+  for at, x in numbers {
+    invariant identical(largest, nearness.largest(numbers[..at]))
+
+    largest = max(largest, x.abs())
+  }
+
   (_, exponent) = largest.frexp()
   values = numbers.map(x => x.ldexp(-exponent))
 
   var total = 0.0, squares = 0.0
-  for x in values { total += x }
+  for at, x in values {
+    invariant identical(total, nearness.total(values[..at]))
+
+    total += x
+  }
+
   mean = total / F64(values.size)
-  for x in values { squares += (x - mean) * (x - mean) }
+  for at, x in values {
+    invariant identical(squares, nearness.squares(values[..at], mean))
+
+    squares += (x - mean) * (x - mean)
+  }
+
+  prove identical(values, numbers.map(x => nearness.scaled(x, numbers)))
   deviation = (squares / F64(values.size)).sqrt()
 
   NumberColumn { values, weight: if deviation > 0.0 { 1.0 / deviation } else { 0.0 } }
-}
-
-// The distance between two slots, over the first `numbers` columns and the first `categories`.
-spec fn Space.partial_distance(self, slot: Int, other: Int, numbers: Int, categories: Int) -> F64 {
-  require 0 <= slot < @labels.size, 0 <= other < @labels.size
-  require 0 <= numbers <= @numbers.size, 0 <= categories <= @categories.size
-  decreases numbers + categories
-
-  if categories > 0 {
-    column = @categories[categories - 1]
-    @partial_distance(slot, other, numbers, categories - 1)
-      + if column[other] == column[slot] { 0.0 } else { 1.0 }
-  } else if numbers > 0 {
-    column = @numbers[numbers - 1]
-    gap = (column.values[other] - column.values[slot]) * column.weight
-    @partial_distance(slot, other, numbers - 1, 0) + gap * gap
-  } else {
-    0.0
-  }
-}
-
-spec fn Space.distance(self, slot: Int, other: Int) -> F64 {
-  require 0 <= slot < @labels.size, 0 <= other < @labels.size
-
-  @partial_distance(slot, other, @numbers.size, @categories.size)
-}
-
-// `other` as a candidate for the neighbors of `slot`.
-spec fn Space.candidate(self, slot: Size, other: Size) -> Candidate {
-  require slot < @labels.size, other < @labels.size
-
-  Candidate {
-    distance: @distance(slot, other),
-    is_other_class: @labels[other] != @labels[slot],
-    slot: other,
-  }
-}
-
-// Whether `best` holds the `count` other slots before `end` that are nearest to `slot`.
-spec fn Space.are_best(self, slot: Size, count: Int, end: Int, best: [Candidate]) -> Bool {
-  require slot < @labels.size, end <= @labels.size
-
-  best.size == min(count, if slot < end { end - 1 } else { end })
-    and best.all_distinct(one => one.slot)
-    and (every one in best {
-      one.slot < end and one.slot != slot and identical(one, @candidate(slot, one.slot))
-    })
-    and every other in 0..end {
-      other == slot
-        or (any one in best { one.slot == other })
-        or (best.size == count and every one in best { is_farther(@candidate(slot, other), one) })
-    }
 }
 
 // Returns the slots of the `count` other records that are nearest to the one in `slot`, nearest
@@ -123,20 +105,7 @@ spec fn Space.are_best(self, slot: Size, count: Int, end: Int, best: [Candidate]
 pub fn Space.nearest(self, slot: Size, count: Int) -> List<Size> {
   require slot < @labels.size, count >= 1
 
-  claim result.size == min(count, @size() - 1)
-  claim every other in result { other < @size() and other != slot }
-  claim result.all_distinct(other => other)
-  claim every j in 0..result.size {
-    every i in 0..j {
-      is_farther(@candidate(slot, result[j]), @candidate(slot, result[i]))
-    }
-  }
-
-  claim every other in 0..@size() {
-    other == slot
-      or result.has(other)
-      or every near in result { is_farther(@candidate(slot, other), @candidate(slot, near)) }
-  }
+  claim @are_nearest(slot, count, result)
 
   // The farthest candidate is on top, and a record that's beyond `reach` can't displace it.
   var best = Heap<Candidate>(), reach = F64.infinity(), block = [0.0; block_size]
@@ -164,13 +133,6 @@ pub fn Space.nearest(self, slot: Size, count: Int) -> List<Size> {
   found.sort_with((a, b) => is_farther(b, a))
   prove @are_best(slot, count, @labels.size, found)
   found.map(candidate => candidate.slot)
-}
-
-// Whether any record that's beyond `reach` is sure to be turned away.
-spec fn is_within(best: [Candidate], count: Int, reach: F64) -> Bool {
-  reach == F64.infinity()
-    or (best.size == count
-      and every one in best { one.distance.ordered_bits() <= reach.ordered_bits() })
 }
 
 // Adds the next slot's candidate, drops the farthest if there are too many, and returns the reach.

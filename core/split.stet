@@ -3,6 +3,9 @@
 // The modules that measure, draw and thin are only ever given `training`, so a test record can't
 // affect them. An index in `training` is called a slot, and one in the input a position.
 
+part proofs/split
+
+import ./nearness { are_nearest, is_nearer }
 import ./parents { Lineage }
 import ./records { Record, are_training, are_usable, training_of }
 import ./rows { Origin, Row }
@@ -110,80 +113,4 @@ fn Split.place(self, origin: Origin) -> Origin {
     :invented(from) =>
       :invented(Lineage { ..from, first: @positions[from.first], second: @positions[from.second] })
   }
-}
-
-// What's true of the training records by slot is true of the input by position.
-
-pub proof fn keeps_kinds(
-  split: Split,
-  records: [Record],
-  around: [Neighborhood?],
-  placed: [Neighborhood?],
-) {
-  require split.is_of(records), split.places(around, placed)
-  require every slot, record in split.training {
-    if around[slot] is some(found) { found.is_classed_rightly(split.training, record.label) }
-  }
-
-  claim every at, record in records {
-    if placed[at] is some(found) { found.is_classed_rightly(records, record.label) }
-  }
-
-  prove every slot, at in split.positions {
-    if placed[at] is some(found) { found.is_classed_rightly(records, records[at].label) }
-  } by {
-    if around[slot] is some(found) and placed[at] is some(moved) {
-      keeps_kind(split, records, found, moved, records[at].label)
-    }
-  }
-}
-
-proof fn keeps_kind(
-  split: Split,
-  records: [Record],
-  found: Neighborhood,
-  placed: Neighborhood,
-  label: Str,
-) {
-  require split.is_of(records), split.places_one(found, placed)
-
-  claim placed.is_classed_rightly(records, label) == found.is_classed_rightly(split.training, label)
-
-  prove every n in 0..=found.neighbors.size {
-    placed.neighbors[..n].count(at => records.get(at) is some(other) and other.label == label)
-      == found.neighbors[..n].count(
-        at => split.training.get(at) is some(other) and other.label == label
-      )
-  }
-}
-
-pub proof fn keeps_rows_sound(
-  split: Split,
-  records: [Record],
-  around: [Neighborhood?],
-  placed: [Neighborhood?],
-  resampled: [Row],
-  moved: [Row],
-) {
-  require split.is_of(records), split.places(around, placed)
-  require moved.size == resampled.size,
-    every i, row in resampled { split.places_row(row, moved[i]) }
-  require every row in resampled { row.is_sound(split.training, around) }
-
-  claim every row in moved { row.is_sound(records, placed) }
-}
-
-pub proof fn keeps_counts(split: Split, resampled: [Row], moved: [Row]) {
-  require moved.size == resampled.size,
-    every i, row in resampled { split.places_row(row, moved[i]) }
-
-  claim every label: Text {
-    rows.count_of_class(moved, label) == rows.count_of_class(resampled, label)
-  }
-
-  claim every label: Text {
-    rows.originals_of_class(moved, label) == rows.originals_of_class(resampled, label)
-  }
-
-  claim if rows.repeats_no_record(resampled) { rows.repeats_no_record(moved) }
 }

@@ -1,8 +1,9 @@
 // Classes each rare record as safe, borderline or isolated, by its nearest neighbors.
 
 import parallel
+import ./nearness { are_nearest }
 import ./records { Record, are_training }
-import ./space { Space }
+import ./space as spaces { Space }
 
 // A record is safe if more than half of its neighbors are of its own class, isolated if none of
 // them is, and otherwise borderline.
@@ -23,6 +24,18 @@ pub spec fn Neighborhood.is_classed_rightly(self, records: [Record], label: Str)
   }
 }
 
+// Whether `around` has an item for each record, and each neighborhood in it is a training record's
+// `count` nearest neighbors, with the kind that they give it.
+pub spec fn are_right(records: [Record], count: Int, around: [Neighborhood?]) -> Bool {
+  around.size == records.size and every at, record in records {
+    if around[at] is some(found) {
+      not record.is_test
+        and are_nearest(records, at, count, found.neighbors)
+        and found.is_classed_rightly(records, record.label)
+    }
+  }
+}
+
 // Returns an item for each record, which is none unless its class is rare.
 pub fn survey(
   records: [read Record],
@@ -31,19 +44,30 @@ pub fn survey(
 ) -> List<Neighborhood?> {
   proved require are_training(records)
 
-  claim result.size == records.size
+  claim are_right(records, count, result)
   claim every at, record in records { (result[at] is not none) == rare.has(record.label) }
-
-  claim every at, record in records {
-    if result[at] is some(found) { found.is_classed_rightly(records, record.label) }
-  }
 
   space = Space.new(records)
   parallel.filled_by(records.size, at => {
     record = records[at]
     if not rare.has(record.label) { return none }
-    some(Neighborhood.new(records, record.label, space.nearest(at, count)))
+    some(Neighborhood.new(records, record.label, neighbors_of(records, space, at, count)))
   })
+}
+
+fn neighbors_of(
+  records: [read Record],
+  space: Space,
+  at: Size,
+  count: NeighborCount,
+) -> List<Size> {
+  proved require space.is_of(records), at < records.size
+
+  claim are_nearest(records, at, count, result)
+
+  neighbors = space.nearest(at, count)
+  proof spaces.finds_the_nearest(space, records, at, count, neighbors)
+  neighbors
 }
 
 fn Neighborhood.new(

@@ -1,0 +1,104 @@
+// Says which records are another's nearest neighbors, in terms of the records alone. It's only for
+// claims. space.stet does the real work, and is proved to agree, so they must share no code.
+
+import ./records { Record, training_of }
+
+// Whether `neighbors` has the positions of the `count` other training records that are nearest to
+// the one at `own`, nearest first, or all of them if there are fewer.
+pub spec fn are_nearest(records: [Record], own: Int, count: Int, neighbors: [Size]) -> Bool {
+  opaque
+
+  neighbors.size == min(count, training_of(records).size - 1)
+    and (every at in neighbors { is_other_training(records, own, at) })
+    and neighbors.all_distinct(at => at)
+    and (every j in 0..neighbors.size {
+      every i in 0..j { is_nearer(records, own, neighbors[i], neighbors[j]) }
+    })
+    and every other in 0..records.size {
+      if is_other_training(records, own, other) and not neighbors.has(other) {
+        every at in neighbors { is_nearer(records, own, at, other) }
+      }
+    }
+}
+
+pub spec fn is_other_training(records: [Record], own: Int, at: Int) -> Bool {
+  at != own and 0 <= at < records.size and not records[at].is_test
+}
+
+// Whether the record at `a` is nearer than the one at `b` to the one at `own`. In a tie, its own
+// class comes first, and then the earlier record. Distances' bits are in the same order as they
+// are.
+pub spec fn is_nearer(records: [Record], own: Int, a: Int, b: Int) -> Bool {
+  opaque
+
+  if not (0 <= own < records.size and 0 <= a < records.size and 0 <= b < records.size) {
+    return false
+  }
+
+  to_a = distance(training_of(records), records[own], records[a]).ordered_bits()
+  to_b = distance(training_of(records), records[own], records[b]).ordered_bits()
+  a_is_kin = records[a].label == records[own].label
+  b_is_kin = records[b].label == records[own].label
+  if to_a != to_b { to_a < to_b } else if a_is_kin != b_is_kin { a_is_kin } else { a < b }
+}
+
+// The square of each number's difference in standard deviations, plus 1 for each category that
+// differs. Floats round, so the order of the sums is part of the rule.
+pub spec fn distance(training: [Record], a: Record, b: Record) -> F64 {
+  opaque
+
+  plus_categories(over_numbers(training, a, b, a.numbers.size), a, b, a.categories.size)
+}
+
+pub spec fn over_numbers(training: [Record], a: Record, b: Record, columns: Int) -> F64 {
+  if columns <= 0 { return 0.0 }
+
+  column = columns - 1
+  feature = feature_of(training, column)
+  gap = (scaled(number(b, column), feature) - scaled(number(a, column), feature)) * weight(feature)
+  over_numbers(training, a, b, column) + gap * gap
+}
+
+pub spec fn plus_categories(start: F64, a: Record, b: Record, columns: Int) -> F64 {
+  if columns <= 0 { return start }
+
+  column = columns - 1
+  differs = a.categories.get(column) != b.categories.get(column)
+  plus_categories(start, a, b, column) + if differs { 1.0 } else { 0.0 }
+}
+
+// No training record that has been checked lacks a number.
+pub spec fn number(record: Record, column: Int) -> F64 { record.numbers.get(column) else 0.0 }
+
+pub spec fn feature_of(training: [Record], column: Int) -> [F64] {
+  training.map(record => number(record, column))
+}
+
+// A feature is scaled by the power of two that takes its largest number to just under 1.
+pub spec fn scaled(x: F64, feature: [F64]) -> F64 { x.ldexp(-largest(feature).frexp().1) }
+
+// One over the scaled feature's standard deviation, or 0 if it has none.
+pub spec fn weight(feature: [F64]) -> F64 {
+  deviation = deviation_of(feature.map(x => scaled(x, feature)))
+  if deviation > 0.0 { 1.0 / deviation } else { 0.0 }
+}
+
+pub spec fn deviation_of(xs: [F64]) -> F64 {
+  size = F64(min(xs.size, Int.max_value()))  // A proof's lists have no limit.
+  (squares(xs, total(xs) / size) / size).sqrt()
+}
+
+pub spec fn largest(xs: [F64]) -> F64 {
+  last = xs.last() else return 0.0
+  max(largest(xs[..xs.size - 1]), last.abs())
+}
+
+pub spec fn total(xs: [F64]) -> F64 {
+  last = xs.last() else return 0.0
+  total(xs[..xs.size - 1]) + last
+}
+
+pub spec fn squares(xs: [F64], mean: F64) -> F64 {
+  last = xs.last() else return 0.0
+  squares(xs[..xs.size - 1], mean) + (last - mean) * (last - mean)
+}

@@ -1,0 +1,167 @@
+// Why the search is right, in two stages: it finds the slots that are nearest by the Space's
+// columns, and those columns give the distances that nearness.stet specifies.
+
+part of space
+
+// Whether this holds the records' features.
+pub spec fn Space.is_of(self, records: [Record]) -> Bool {
+  are_training(records)
+    and @labels.size == records.size
+    and (every record in records {
+      record.numbers.size == @numbers.size and record.categories.size == @categories.size
+    })
+    and (every a in 0..records.size {
+      every b in 0..records.size {
+        (@labels[a] == @labels[b]) == (records[a].label == records[b].label)
+      }
+    })
+    and (every at, column in @numbers { column.is_of(nearness.feature_of(records, at)) })
+    and every at, column in @categories {
+      every a in 0..records.size {
+        every b in 0..records.size {
+          (column[a] == column[b])
+            == (records[a].categories.get(at) == records[b].categories.get(at))
+        }
+      }
+    }
+}
+
+spec fn NumberColumn.is_of(self, feature: [F64]) -> Bool {
+  identical(@weight, nearness.weight(feature))
+    and @values.size == feature.size
+    and every i, x in feature { identical(@values[i], nearness.scaled(x, feature)) }
+}
+
+// The distance between two slots, over the first `numbers` columns and the first `categories`.
+spec fn Space.partial_distance(self, slot: Int, other: Int, numbers: Int, categories: Int) -> F64 {
+  require 0 <= slot < @labels.size, 0 <= other < @labels.size
+  require 0 <= numbers <= @numbers.size, 0 <= categories <= @categories.size
+  decreases numbers + categories
+
+  if categories > 0 {
+    column = @categories[categories - 1]
+    @partial_distance(slot, other, numbers, categories - 1)
+      + if column[other] == column[slot] { 0.0 } else { 1.0 }
+  } else if numbers > 0 {
+    column = @numbers[numbers - 1]
+    gap = (column.values[other] - column.values[slot]) * column.weight
+    @partial_distance(slot, other, numbers - 1, 0) + gap * gap
+  } else {
+    0.0
+  }
+}
+
+spec fn Space.distance(self, slot: Int, other: Int) -> F64 {
+  require 0 <= slot < @labels.size, 0 <= other < @labels.size
+
+  @partial_distance(slot, other, @numbers.size, @categories.size)
+}
+
+// `other` as a candidate for the neighbors of `slot`.
+spec fn Space.candidate(self, slot: Size, other: Size) -> Candidate {
+  require slot < @labels.size, other < @labels.size
+
+  Candidate {
+    distance: @distance(slot, other),
+    is_other_class: @labels[other] != @labels[slot],
+    slot: other,
+  }
+}
+
+// Whether `best` holds the `count` other slots before `end` that are nearest to `slot`.
+spec fn Space.are_best(self, slot: Size, count: Int, end: Int, best: [Candidate]) -> Bool {
+  require slot < @labels.size, end <= @labels.size
+
+  best.size == min(count, if slot < end { end - 1 } else { end })
+    and best.all_distinct(one => one.slot)
+    and (every one in best {
+      one.slot < end and one.slot != slot and identical(one, @candidate(slot, one.slot))
+    })
+    and every other in 0..end {
+      other == slot
+        or (any one in best { one.slot == other })
+        or (best.size == count and every one in best { is_farther(@candidate(slot, other), one) })
+    }
+}
+
+pub spec fn Space.are_nearest(self, slot: Size, count: Int, found: [Size]) -> Bool {
+  slot < @labels.size
+    and found.size == min(count, @labels.size - 1)
+    and (every other in found { other < @labels.size and other != slot })
+    and found.all_distinct(other => other)
+    and (every j in 0..found.size {
+      every i in 0..j {
+        is_farther(@candidate(slot, found[j]), @candidate(slot, found[i]))
+      }
+    })
+    and every other in 0..@labels.size {
+      other == slot
+        or found.has(other)
+        or every near in found { is_farther(@candidate(slot, other), @candidate(slot, near)) }
+    }
+}
+
+// Whether any record that's beyond `reach` is sure to be turned away.
+spec fn is_within(best: [Candidate], count: Int, reach: F64) -> Bool {
+  reach == F64.infinity()
+    or (best.size == count
+      and every one in best { one.distance.ordered_bits() <= reach.ordered_bits() })
+}
+
+proof fn measures_as_specified(space: Space, records: [Record], slot: Int, other: Int) {
+  require space.is_of(records), 0 <= slot < records.size, 0 <= other < records.size
+
+  claim identical(
+    space.distance(slot, other),
+    nearness.distance(records, records[slot], records[other]),
+  )
+
+  spec a = records[slot]
+  spec b = records[other]
+  prove every n in 0..=space.numbers.size {
+    identical(space.partial_distance(slot, other, n, 0), nearness.over_numbers(records, a, b, n))
+  }
+
+  prove every n in 0..=space.categories.size {
+    identical(
+      space.partial_distance(slot, other, space.numbers.size, n),
+      nearness.plus_categories(nearness.over_numbers(records, a, b, a.numbers.size), a, b, n),
+    )
+  }
+}
+
+proof fn orders_as_specified(space: Space, records: [Record], slot: Size) {
+  require space.is_of(records), slot < records.size
+
+  claim every a in 0..records.size {
+    every b in 0..records.size {
+      is_farther(space.candidate(slot, b), space.candidate(slot, a))
+        == nearness.is_nearer(records, slot, a, b)
+    }
+  }
+
+  filter_all(records, record => not record.is_test)
+  prove every other in 0..records.size {
+    identical(
+      space.distance(slot, other),
+      nearness.distance(training_of(records), records[slot], records[other]),
+    )
+  } by {
+    measures_as_specified(space, records, slot, other)
+  }
+}
+
+pub proof fn finds_the_nearest(
+  space: Space,
+  records: [Record],
+  slot: Size,
+  count: Int,
+  found: [Size],
+) {
+  require space.is_of(records), slot < records.size, space.are_nearest(slot, count, found)
+
+  claim nearness.are_nearest(records, slot, count, found)
+
+  filter_all(records, record => not record.is_test)
+  orders_as_specified(space, records, slot)
+}

@@ -1,0 +1,118 @@
+// What's true of the training records by slot is true of the input by position.
+
+part of split
+
+pub proof fn keeps_neighborhoods_right(
+  split: Split,
+  records: [Record],
+  count: Int,
+  around: [Neighborhood?],
+  placed: [Neighborhood?],
+) {
+  require split.is_of(records), split.places(around, placed)
+  require survey.are_right(split.training, count, around)
+
+  claim survey.are_right(records, count, placed)
+
+  prove every slot, at in split.positions {
+    if placed[at] is some(found) {
+      found.is_classed_rightly(records, records[at].label)
+        and are_nearest(records, at, count, found.neighbors)
+    }
+  } by {
+    if around[slot] is some(found) and placed[at] is some(moved) {
+      keeps_kind(split, records, found, moved, records[at].label)
+      keeps_nearest(split, records, slot, count, found, moved)
+    }
+  }
+}
+
+proof fn keeps_order(split: Split, records: [Record], own: Int) {
+  require split.is_of(records), 0 <= own < split.positions.size
+
+  claim training_of(split.training).size == training_of(records).size
+  claim every a, first in split.positions {
+    every b, second in split.positions {
+      is_nearer(records, split.positions[own], first, second)
+        == is_nearer(split.training, own, a, b)
+    }
+  }
+
+  filter_all(split.training, record => not record.is_test)
+  prove identical(training_of(split.training), training_of(records))
+}
+
+proof fn keeps_nearest(
+  split: Split,
+  records: [Record],
+  own: Int,
+  count: Int,
+  found: Neighborhood,
+  placed: Neighborhood,
+) {
+  require split.is_of(records), 0 <= own < split.positions.size, split.places_one(found, placed)
+  require are_nearest(split.training, own, count, found.neighbors)
+
+  claim are_nearest(records, split.positions[own], count, placed.neighbors)
+
+  keeps_order(split, records, own)
+  prove every slot, at in split.positions {
+    if found.neighbors.has(slot) { placed.neighbors.has(at) }
+  }
+
+  prove every slot, other in split.positions {
+    if slot != own and not placed.neighbors.has(other) {
+      every at in placed.neighbors { is_nearer(records, split.positions[own], at, other) }
+    }
+  }
+}
+
+proof fn keeps_kind(
+  split: Split,
+  records: [Record],
+  found: Neighborhood,
+  placed: Neighborhood,
+  label: Str,
+) {
+  require split.is_of(records), split.places_one(found, placed)
+
+  claim placed.is_classed_rightly(records, label) == found.is_classed_rightly(split.training, label)
+
+  prove every n in 0..=found.neighbors.size {
+    placed.neighbors[..n].count(at => records.get(at) is some(other) and other.label == label)
+      == found.neighbors[..n].count(
+        at => split.training.get(at) is some(other) and other.label == label
+      )
+  }
+}
+
+pub proof fn keeps_rows_sound(
+  split: Split,
+  records: [Record],
+  around: [Neighborhood?],
+  placed: [Neighborhood?],
+  resampled: [Row],
+  moved: [Row],
+) {
+  require split.is_of(records), split.places(around, placed)
+  require moved.size == resampled.size,
+    every i, row in resampled { split.places_row(row, moved[i]) }
+  require every row in resampled { row.is_sound(split.training, around) }
+
+  claim every row in moved { row.is_sound(records, placed) }
+}
+
+pub proof fn keeps_counts(split: Split, resampled: [Row], moved: [Row]) {
+  require moved.size == resampled.size,
+    every i, row in resampled { split.places_row(row, moved[i]) }
+
+  claim every label: Text {
+    rows.count_of_class(moved, label) == rows.count_of_class(resampled, label)
+  }
+
+  claim every label: Text {
+    rows.originals_of_class(moved, label) == rows.originals_of_class(resampled, label)
+  }
+
+  claim if rows.repeats_no_record(resampled) { rows.repeats_no_record(moved) }
+}
