@@ -50,12 +50,15 @@ pub fn to_targets(records: [Record], targets: Targets, options: Options = Option
     }
   }
 
-  // Nothing is refused but unusable records, and a class that has to grow and has no suitable pair.
+  // Nothing is refused but unusable records, and a class that has to grow and has no suitable pair
+  // among its true nearest neighbors. There always is such a survey, since `classify` returns one.
   claim (fails BadRecord) == not input.are_usable(records)
   claim if fails NoParents(problem) {
-    training = Split.new(records).training
-    around = survey_rare(training, targets, classes.group(training, targets), options)
-    rows.lacks_parents(training, targets, around, problem.label)
+    every around: List<Neighborhood?> {
+      if survey.is_survey_of(records, problem.label, options.neighbors, around) {
+        rows.lacks_parents(records, targets, around, problem.label)
+      }
+    }
   }
 
   // Each neighborhood has its record's nearest neighbors, and the kind that they give it.
@@ -99,30 +102,29 @@ pub fn to_targets(records: [Record], targets: Targets, options: Options = Option
   input.check(records)
   split = Split.new(records)
   groups = classes.group(split.training, targets)
-  around = survey_rare(split.training, targets, groups, options)
+  around = survey.survey(split.training, classes.rare_labels(groups, targets), options.neighbors)
   neighborhoods = split.place_neighborhoods(around)
+  proof splits.keeps_neighborhoods_right(split, records, options.neighbors, around, neighborhoods)
   resampled = rows.resample(split.training, targets, groups, around, options.seed) catch problem {
+    proof splits.adds_no_pair(split, records, problem.label, around, neighborhoods)
+    prove survey.is_survey_of(records, problem.label, options.neighbors, neighborhoods)
+    prove every other: List<Neighborhood?> {
+      if survey.is_survey_of(records, problem.label, options.neighbors, other) {
+        not parents.has_suitable_pair(records, other, problem.label)
+      }
+    } by {
+      survey.surveys_agree(records, problem.label, options.neighbors, neighborhoods, other)
+    }
+
     fail parents.explain(records, neighborhoods, problem.label)
   }
 
   spec by_slot = resampled
   placed = split.place_rows(resampled)
-  proof splits.keeps_neighborhoods_right(split, records, options.neighbors, around, neighborhoods)
   proof splits.keeps_rows_sound(split, records, around, neighborhoods, by_slot, placed)
   proof splits.keeps_counts(split, by_slot, placed)
 
   Dataset { rows: placed, test: records.filter(record => record.is_test), neighborhoods }
-}
-
-fn survey_rare(
-  training: [read Record],
-  targets: Targets,
-  groups: classes.Classes,
-  options: Options,
-) -> List<Neighborhood?> {
-  proved require input.are_training(training)
-
-  survey.survey(training, classes.rare_labels(groups, targets), options.neighbors)
 }
 
 // Classes the training records that have this label. The result has an item for each record, which
@@ -130,7 +132,10 @@ fn survey_rare(
 pub fn classify(records: [Record], label: Str, options: Options = Options {}) -> List<Neighborhood?>
     fails BadRecord {
   claim succeeds == input.are_usable(records)
-  claim if succeeds { survey.are_right(records, options.neighbors, result) }
+  claim if succeeds {
+    survey.is_survey_of(records, label, options.neighbors, result)
+  }
+
   claim if succeeds {
     result.size == records.size and every at, record in records {
       match result[at] {

@@ -102,3 +102,29 @@ pub spec fn squares(xs: [F64], mean: F64) -> F64 {
   last = xs.last() else return 0.0
   squares(xs[..xs.size - 1], mean) + (last - mean) * (last - mean)
 }
+
+// Ties are broken, so `are_nearest` allows only one answer.
+pub proof fn only_one_answer(records: [Record], own: Int, count: Int, a: [Size], b: [Size]) {
+  require are_nearest(records, own, count, a), are_nearest(records, own, count, b)
+
+  claim a == b
+
+  prove every x in a {
+    every y in b {
+      not (is_nearer(records, own, x, y) and is_nearer(records, own, y, x))
+    }
+  }
+
+  prove a.size == b.size
+  prove every n in 0..a.size {
+    if every i in 0..n { a[i] == b[i] } { a[n] == b[n] or is_nearer(records, own, a[n], b[n]) }
+  }
+
+  prove every n in 0..a.size {
+    if every i in 0..n { a[i] == b[i] } { a[n] == b[n] or is_nearer(records, own, b[n], a[n]) }
+  }
+
+  prove every n in 0..=a.size {
+    every i in 0..n { a[i] == b[i] }
+  }
+}

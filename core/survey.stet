@@ -36,6 +36,18 @@ pub spec fn are_right(records: [Record], count: Int, around: [Neighborhood?]) ->
   }
 }
 
+// Whether `around` is right, and has the neighborhood of each of the label's training records.
+pub spec fn is_survey_of(
+  records: [Record],
+  label: Str,
+  count: Int,
+  around: [Neighborhood?],
+) -> Bool {
+  are_right(records, count, around) and every at, record in records {
+    if record.label == label and not record.is_test { around[at] is not none }
+  }
+}
+
 // Returns an item for each record, which is none unless its class is rare.
 pub fn survey(
   records: [read Record],
@@ -87,4 +99,27 @@ fn Neighborhood.new(
   }
 
   Neighborhood { kind, neighbors }
+}
+
+// All surveys of a class agree about it.
+pub proof fn surveys_agree(
+  records: [Record],
+  label: Str,
+  count: Int,
+  a: [Neighborhood?],
+  b: [Neighborhood?],
+) {
+  require is_survey_of(records, label, count, a), is_survey_of(records, label, count, b)
+
+  claim every at, record in records {
+    if record.label == label { identical(a[at], b[at]) }
+  }
+
+  prove every at, record in records {
+    if record.label == label { identical(a[at], b[at]) }
+  } by {
+    if a[at] is some(one) and b[at] is some(other) {
+      nearness.only_one_answer(records, at, count, one.neighbors, other.neighbors)
+    }
+  }
 }

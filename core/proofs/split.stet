@@ -116,3 +116,24 @@ pub proof fn keeps_counts(split: Split, resampled: [Row], moved: [Row]) {
 
   claim if rows.repeats_no_record(resampled) { rows.repeats_no_record(moved) }
 }
+
+pub proof fn adds_no_pair(
+  split: Split,
+  records: [Record],
+  label: Str,
+  around: [Neighborhood?],
+  placed: [Neighborhood?],
+) {
+  require split.is_of(records), split.places(around, placed)
+  require not parents.has_suitable_pair(split.training, around, label)
+
+  claim not parents.has_suitable_pair(records, placed, label)
+
+  prove every a, first in split.positions {
+    every b, second in split.positions {
+      if parents.is_suitable_pair(records, placed, label, first, second) {
+        parents.is_suitable_pair(split.training, around, label, a, b)
+      }
+    }
+  }
+}
