@@ -61,6 +61,16 @@ pub fn to_targets(records: [Record], targets: Targets, options: Options = Option
     }
   }
 
+  // A refusal's position, reason and counts are true.
+  claim if fails BadRecord(problem) { problem.is_true_of(records) }
+  claim if fails NoParents(problem) {
+    every around: List<Neighborhood?> {
+      if survey.is_survey_of(records, problem.label, options.neighbors, around) {
+        problem.is_true_of(records, around)
+      }
+    }
+  }
+
   // Each neighborhood has its record's nearest neighbors, and the kind that they give it.
   claim if succeeds {
     survey.are_right(records, options.neighbors, result.neighborhoods)
@@ -107,16 +117,9 @@ pub fn to_targets(records: [Record], targets: Targets, options: Options = Option
   proof splits.keeps_neighborhoods_right(split, records, options.neighbors, around, neighborhoods)
   resampled = rows.resample(split.training, targets, groups, around, options.seed) catch problem {
     proof splits.adds_no_pair(split, records, problem.label, around, neighborhoods)
-    prove survey.is_survey_of(records, problem.label, options.neighbors, neighborhoods)
-    prove every other: List<Neighborhood?> {
-      if survey.is_survey_of(records, problem.label, options.neighbors, other) {
-        not parents.has_suitable_pair(records, other, problem.label)
-      }
-    } by {
-      survey.surveys_agree(records, problem.label, options.neighbors, neighborhoods, other)
-    }
-
-    fail parents.explain(records, neighborhoods, problem.label)
+    refusal = parents.explain(records, neighborhoods, problem.label)
+    proof parents.holds_for_any_survey(records, options.neighbors, neighborhoods, refusal)
+    fail refusal
   }
 
   spec by_slot = resampled
@@ -132,6 +135,7 @@ pub fn to_targets(records: [Record], targets: Targets, options: Options = Option
 pub fn classify(records: [Record], label: Str, options: Options = Options {}) -> List<Neighborhood?>
     fails BadRecord {
   claim succeeds == input.are_usable(records)
+  claim if fails BadRecord(problem) { problem.is_true_of(records) }
   claim if succeeds {
     survey.is_survey_of(records, label, options.neighbors, result)
   }

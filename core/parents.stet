@@ -2,7 +2,7 @@
 
 import random { Rng }
 import ./records { Record, are_training }
-import ./survey { Neighborhood }
+import ./survey { Neighborhood, is_survey_of }
 
 // How many new records a borderline record starts for each one that a safe record starts.
 const borderline_turns = 3
@@ -166,10 +166,36 @@ fn is_eligible(records: [read Record], around: [Neighborhood?], label: Str, at: 
   around[at]?.kind is some(:safe | :borderline) and records[at].label == label
 }
 
+// Whether the counts are the class's, and the reason is the one that they give.
+pub spec fn NoParents.is_true_of(self, records: [Record], around: [Neighborhood?]) -> Bool {
+  @training == records.count(record => record.label == @label and not record.is_test)
+    and @test == records.count(record => record.label == @label and record.is_test)
+    and @isolated
+      == range_list(0, records.size).count(at => is_isolated(records, around, @label, at))
+    and match @reason {
+      :too_few_records => @training < 2
+      :too_isolated => @training >= 2 and @training - @isolated < 2
+      :no_close_pair => @training - @isolated >= 2
+    }
+}
+
+pub spec fn is_isolated(records: [Record], around: [Neighborhood?], label: Str, at: Int) -> Bool {
+  records.get(at) is some(record)
+    and record.label == label
+    and around.get(at) is some(some(found))
+    and found.kind == :isolated
+}
+
 // Says why a class has no suitable pair. `records` is the whole input, with its test records.
 pub fn explain(records: [Record], around: [Neighborhood?], label: Str) -> NoParents {
+  claim result.label == label and result.is_true_of(records, around)
+
   var training: Size = 0, isolated: Size = 0, test: Size = 0
   for at, record in records {
+    invariant training == records[..at].count(one => one.label == label and not one.is_test)
+    invariant test == records[..at].count(one => one.label == label and one.is_test)
+    invariant isolated == range_list(0, at).count(one => is_isolated(records, around, label, one))
+
     if record.label != label { continue }
     if record.is_test { test += 1 } else { training += 1 }
     if around[at]?.kind == :isolated { isolated += 1 }
@@ -184,4 +210,28 @@ pub fn explain(records: [Record], around: [Neighborhood?], label: Str) -> NoPare
   }
 
   NoParents { label, reason, training, isolated, test }
+}
+
+// A refusal that's right by one survey of the class is right by all of them.
+pub proof fn holds_for_any_survey(
+  records: [Record],
+  count: Int,
+  around: [Neighborhood?],
+  refusal: NoParents,
+) {
+  require is_survey_of(records, refusal.label, count, around)
+  require refusal.is_true_of(records, around), not has_suitable_pair(records, around, refusal.label)
+
+  claim every other: List<Neighborhood?> {
+    if is_survey_of(records, refusal.label, count, other) {
+      refusal.is_true_of(records, other) and not has_suitable_pair(records, other, refusal.label)
+    }
+  } by {
+    survey.surveys_agree(records, refusal.label, count, around, other)
+    count_same(
+      range_list(0, records.size),
+      at => is_isolated(records, around, refusal.label, at),
+      at => is_isolated(records, other, refusal.label, at),
+    )
+  }
 }

@@ -48,10 +48,26 @@ pub spec fn are_training(records: [Record]) -> Bool {
   are_usable(records) and every record in records { not record.is_test }
 }
 
+// Whether this names the earliest training record that can't be used, and a flaw that it has.
+pub spec fn BadRecord.is_true_of(self, records: [Record]) -> Bool {
+  records.get(@position) is some(bad)
+    and not bad.is_test
+    and are_usable(records[..@position])
+    and records.first_where(record => not record.is_test) is some(first)
+    and match @flaw {
+      :number_count(expected, found) =>
+        expected == first.numbers.size and found == bad.numbers.size and found != expected
+      :category_count(expected, found) =>
+        expected == first.categories.size and found == bad.categories.size and found != expected
+      :not_finite(column) => bad.numbers.get(column) is some(x) and not x.is_finite()
+    }
+}
+
 // Fails at the first training record that can't be used. Test records are only ever handed back, so
 // they may hold anything.
 pub fn check(records: [Record]) fails BadRecord {
   claim succeeds == are_usable(records)
+  claim if fails BadRecord(problem) { problem.is_true_of(records) }
 
   first = records.first_where(record => not record.is_test) else return
   for position, record in records {
