@@ -76,6 +76,14 @@ pub fn to_targets(records: [Record], targets: Targets, options: Options = Option
     survey.are_right(records, options.neighbors, result.neighborhoods)
   }
 
+  // Just the training records of the rare classes have one.
+  claim if succeeds {
+    every at, record in records {
+      (result.neighborhoods[at] is not none)
+        == (not record.is_test and classes.is_rare(records, targets, record.label))
+    }
+  }
+
   // Each row is an unchanged training record, or lies between a suitable pair of its own class,
   // just where its blend says.
   claim if succeeds {
@@ -89,6 +97,8 @@ pub fn to_targets(records: [Record], targets: Targets, options: Options = Option
         == min(rows.target_of(records, targets, label), classes.training_count(records, label))
     }
   }
+
+  claim if succeeds { rows.are_in_order(result.rows) }
 
   // No parent is a test record, or has only other classes as its neighbors.
   claim if succeeds {
@@ -120,6 +130,12 @@ pub fn to_targets(records: [Record], targets: Targets, options: Options = Option
     refusal = parents.explain(records, neighborhoods, problem.label)
     proof parents.holds_for_any_survey(records, options.neighbors, neighborhoods, refusal)
     fail refusal
+  }
+
+  proof classes.show_the_rare(records, targets, groups)
+  prove every record in split.training { groups.has(record.label) }
+  prove every slot, record in split.training {
+    (around[slot] is not none) == classes.is_rare(records, targets, record.label)
   }
 
   spec by_slot = resampled

@@ -1,6 +1,6 @@
 // Sorts the training records into classes, and says which of those are rare.
 
-import ./records { Record, are_training }
+import ./records { Record, are_training, training_of }
 
 // The positions of each label's training records.
 pub type Classes = Map<Text, List<Size>>
@@ -50,15 +50,32 @@ pub fn group(records: [read Record], targets: Targets) -> Classes {
   classes
 }
 
-// A class is rare if it has to grow, or if it's smaller than one that has to be thinned. Only rare
-// records' neighbors are searched for, which is what keeps a huge common class cheap.
+// A class is rare if it has to grow, or if it's smaller than one that has to be thinned.
+pub spec fn is_rare(records: [Record], targets: Targets, label: Str) -> Bool {
+  size = training_count(records, label)
+  (targets.get(label) is some(target) and target > size) or any other, target in targets {
+    target < training_count(records, other) and size < training_count(records, other)
+  }
+}
+
+// Only rare records' neighbors are searched for, which is what keeps a huge common class cheap.
 pub fn rare_labels(classes: Classes, targets: Targets) -> Set<Text> {
   claim every label, members in classes {
-    if targets.get(label) is some(target) and target > members.size { result.has(label) }
+    result.has(label) == is_rare_among(classes, targets, label, members.size)
   }
 
   var largest_thinned = 0
   for label, members in classes {
+    invariant every done, group in classes {
+      if not _rest.has(done) and targets.get(done) is some(target) and target < group.size {
+        group.size <= largest_thinned
+      }
+    }
+
+    invariant largest_thinned == 0 or any done, group in classes {
+      targets.get(done) is some(target) and target < group.size and group.size == largest_thinned
+    }
+
     if targets.get(label) is some(target) and target < members.size {
       largest_thinned = max(largest_thinned, members.size)
     }
@@ -66,9 +83,38 @@ pub fn rare_labels(classes: Classes, targets: Targets) -> Set<Text> {
 
   var rare = Set<Text>()
   for label, members in classes {
+    invariant every done, group in classes {
+      rare.has(done)
+        == (not _rest.has(done)
+          and ((targets.get(done) is some(target) and target > group.size)
+            or group.size < largest_thinned))
+    }
+
     grows = targets.get(label) is some(target) and target > members.size
     if grows or members.size < largest_thinned { rare.add(label) }
   }
 
   rare
+}
+
+pub spec fn is_rare_among(classes: Classes, targets: Targets, label: Str, size: Int) -> Bool {
+  (targets.get(label) is some(target) and target > size) or any other, larger in classes {
+    targets.get(other) is some(target) and target < larger.size and size < larger.size
+  }
+}
+
+// The classes of the training records show which of the input's are rare.
+pub proof fn show_the_rare(records: [Record], targets: Targets, classes: Classes) {
+  require are_classes(training_of(records), targets, classes)
+
+  claim every label, members in classes {
+    is_rare_among(classes, targets, label, members.size) == is_rare(records, targets, label)
+  }
+
+  prove every label: Text {
+    training_count(training_of(records), label) == training_count(records, label)
+  }
+
+  prove every label, members in classes { members.size == training_count(records, label) }
+  prove every label, _ in targets { classes.has(label) }
 }

@@ -42,6 +42,17 @@ pub spec fn repeats_no_record(rows: [Row]) -> Bool {
   }
 }
 
+// Whether the kept records come first, in their input order.
+pub spec fn are_in_order(rows: [Row]) -> Bool {
+  every j in 0..rows.size {
+    every i in 0..j {
+      if rows[j].origin is :original(later) {
+        rows[i].origin is :original(earlier) and earlier < later
+      }
+    }
+  }
+}
+
 // A class that has no target stays as it is.
 pub spec fn target_of(records: [Record], targets: Targets, label: Str) -> Int {
   if targets.get(label) is some(target) { target } else { training_count(records, label) }
@@ -86,6 +97,7 @@ pub fn resample(
     repeats_no_record(result) and every row in result { row.is_sound(records, around) }
   }
 
+  claim if succeeds { are_in_order(result) }
   claim if fails {
     fails NoPair(problem) and lacks_parents(records, targets, around, problem.label)
   }

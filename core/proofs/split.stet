@@ -115,6 +115,7 @@ pub proof fn keeps_counts(split: Split, resampled: [Row], moved: [Row]) {
   }
 
   claim if rows.repeats_no_record(resampled) { rows.repeats_no_record(moved) }
+  claim if rows.are_in_order(resampled) { rows.are_in_order(moved) }
 }
 
 pub proof fn adds_no_pair(
