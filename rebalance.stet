@@ -43,6 +43,9 @@ pub data Dataset {
 // target stays as it is. Test records don't count toward a target, and affect nothing.
 pub fn to_targets(records: [Record], targets: Targets, options: Options = Options {}) -> Dataset
     fails BadRecord | NoParents {
+  claim never panics
+  claim terminates
+
   // Each class ends at exactly its target count.
   claim if succeeds {
     every label: Text {
@@ -150,6 +153,8 @@ pub fn to_targets(records: [Record], targets: Targets, options: Options = Option
 // is none for all the others.
 pub fn classify(records: [Record], label: Str, options: Options = Options {}) -> List<Neighborhood?>
     fails BadRecord {
+  claim never panics
+  claim terminates
   claim succeeds == input.are_usable(records)
   claim if fails BadRecord(problem) { problem.is_true_of(records) }
   claim if succeeds {

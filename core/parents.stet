@@ -2,7 +2,7 @@
 
 import random { Rng }
 import ./records { Record, are_training }
-import ./survey { Neighborhood, is_survey_of }
+import ./survey { Neighborhood, are_well_formed, is_survey_of }
 
 // How many new records a borderline record starts for each one that a safe record starts.
 const borderline_turns = 3
@@ -85,8 +85,9 @@ pub fn draw(
   edit rng: Rng,
 ) -> List<Lineage> fails NoPair {
   require around.size == records.size
-  proved require are_training(records)
+  proved require are_training(records), are_well_formed(around)
 
+  claim never panics
   claim succeeds == has_suitable_pair(records, around, label)
   claim if fails NoPair(problem) { problem.label == label }
   claim if succeeds {
@@ -114,8 +115,9 @@ pub fn draw(
 // Lists each record that has a partner, once for each of its turns.
 fn turns_to_start(records: [read Record], around: [Neighborhood?], label: Str) -> List<Starter> {
   require around.size == records.size
-  proved require are_training(records)
+  proved require are_training(records), are_well_formed(around)
 
+  claim never panics
   claim result.is_empty() == not has_suitable_pair(records, around, label)
   claim every starter in result { starter.is_suitable(records, around, label) }
 
@@ -150,8 +152,9 @@ fn partners_of(
   first: Size,
 ) -> List<Size> {
   require around.size == records.size
-  proved require are_training(records)
+  proved require are_training(records), are_well_formed(around), first < records.size
 
+  claim never panics
   claim every second in result { is_suitable_pair(records, around, label, first, second) }
   claim every second in 0..records.size {
     if is_suitable_pair(records, around, label, first, second) { result.has(second) }

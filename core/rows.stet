@@ -5,7 +5,7 @@ import ./blend { child_of, is_blend_of, lies_between }
 import ./classes { Classes, Targets, are_classes, is_class, training_count }
 import ./parents { Lineage, NoPair, has_suitable_pair, is_suitable_pair }
 import ./records { Record, are_training }
-import ./survey { Neighborhood }
+import ./survey { Neighborhood, are_well_formed }
 import ./thinning
 
 // A row is the input's record at some position, or was invented from two of them.
@@ -21,6 +21,13 @@ pub spec fn Row.is_sound(self, records: [Record], around: [Neighborhood?]) -> Bo
       and lies_between(@record, records[from.first], records[from.second])
       and 0.0 <= from.blend < 1.0
       and is_blend_of(@record, records[from.first], records[from.second], from.blend)
+  }
+}
+
+pub spec fn Origin.is_within(self, size: Int) -> Bool {
+  match self {
+    :original(at) => at < size
+    :invented(from) => from.first < size and from.second < size
   }
 }
 
@@ -78,7 +85,8 @@ pub fn resample(
 ) -> List<Row> fails NoPair {
   proved require are_training(records),
     are_classes(records, targets, classes),
-    around.size == records.size
+    around.size == records.size,
+    are_well_formed(around)
 
   claim if succeeds {
     every label: Text {
@@ -153,8 +161,9 @@ fn resize(
   edit rng: Rng,
 ) -> List<Row> fails NoPair {
   proved require are_training(records), is_class(records, label, members)
-  proved require around.size == records.size, crowded.size == records.size
+  proved require around.size == records.size, crowded.size == records.size, are_well_formed(around)
 
+  claim never panics
   claim fails == (target > members.size and not has_suitable_pair(records, around, label))
   claim if fails NoPair(problem) { problem.label == label }
   claim if succeeds {

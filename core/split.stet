@@ -100,6 +100,9 @@ pub spec fn Split.places_row(self, row: Row, placed: Row) -> Bool {
 
 // Replaces the slots in the rows' origins with positions.
 pub fn Split.place_rows(self, take rows: List<Row>) -> List<Row> {
+  proved require every row in rows { row.origin.is_within(@positions.size) }
+
+  claim never panics
   claim result.size == old rows.size
   claim every i, row in old rows { @places_row(row, result[i]) }
 

@@ -36,6 +36,15 @@ pub spec fn are_right(records: [Record], count: Int, around: [Neighborhood?]) ->
   }
 }
 
+// Whether each neighbor is one of the records, and no neighborhood lists one twice.
+pub spec fn are_well_formed(around: [Neighborhood?]) -> Bool {
+  every item in around {
+    if item is some(found) {
+      found.neighbors.all_distinct(at => at) and every at in found.neighbors { at < around.size }
+    }
+  }
+}
+
 // Whether `around` is right, and has the neighborhood of each of the label's training records.
 pub spec fn is_survey_of(
   records: [Record],
@@ -56,7 +65,7 @@ pub fn survey(
 ) -> List<Neighborhood?> {
   proved require are_training(records)
 
-  claim are_right(records, count, result)
+  claim are_right(records, count, result) and are_well_formed(result)
   claim every at, record in records { (result[at] is not none) == rare.has(record.label) }
 
   space = Space.new(records)

@@ -2,18 +2,27 @@
 
 import random { Rng }
 import ./records { Record }
-import ./survey { Neighborhood }
+import ./survey { Neighborhood, are_well_formed }
 
 // Counts, for each record, the rare records of other classes that have it as a neighbor. Isolated
 // ones are left out: they may be noise, and clearing the ground around them would reward it.
 pub fn crowding(records: [read Record], around: [Neighborhood?]) -> List<Size> {
+  proved require around.size == records.size, are_well_formed(around)
+
+  claim never panics
   claim result.size == records.size
 
   var counts = List<Size>.filled(records.size, 0)
   for at, record in records {
+    invariant every count in counts { count <= at }
+
     found = around[at] else continue
     if found.kind is :isolated { continue }
-    for neighbor in found.neighbors {
+    for done, neighbor in found.neighbors {
+      invariant every other, count in counts {
+        count <= at + Int(found.neighbors[..done].has(other))
+      }
+
       if records[neighbor].label != record.label { counts[neighbor] += 1 }
     }
   }
