@@ -1,4 +1,4 @@
-import ./core/samples { held_out, line, scatter }
+import ./core/samples { held_out, line, look_alikes, scatter }
 
 // A cluster of faulty parts that ends among good ones, and one faulty part that's far from the
 // rest.
@@ -59,6 +59,10 @@ fn Dataset.count(self, label: Str) -> Int { @rows.count(row => row.record.label 
 
 fn Dataset.kept(self) -> List<Size> {
   @rows.filter_map(row => if row.origin is :original(at) { some(at) } else { none })
+}
+
+fn Dataset.lineages(self) -> List<Lineage> {
+  @rows.filter_map(row => if row.origin is :invented(from) { some(from) } else { none })
 }
 
 test "a rare class grows, and a common one is thinned from the border" {
@@ -132,7 +136,25 @@ test "the seed decides the dataset, and the order of the targets doesn't" {
   expect to_targets(parts(), reversed, Options { seed: 1 }) != dataset
 }
 
-// The tests below are of what the claims leave out, on generated datasets.
+test "every bit of the seed counts" {
+  targets = targets_of([("faulty", 20)])
+  seed = each(1 << 8, 1 << 32, 1 << 62, Int.min_value())
+  expect to_targets(parts(), targets, Options { seed }) != to_targets(parts(), targets)
+}
+
+test "two classes that grow don't share their draws" {
+  records = line("faulty", [0.0, 1.0]) + line("worn", [8.0, 9.0])
+  dataset = to_targets(records, targets_of([("faulty", 12), ("worn", 12)]))
+  expect Set.of(dataset.lineages().map(from => from.blend.bits())).size == 20
+}
+
+test "of several classes that lack parents, the earliest in the input is named" {
+  records = held_out(line("bent", [0.0])) + parts() + line("cracked", [50.0]) + line("bent", [60.0])
+  targets = targets_of([("lost", 2), ("bent", 2), ("cracked", 2)])
+  expect to_targets(records, targets) fails NoParents { label: "cracked", .. }
+}
+
+// The tests below run on generated datasets.
 
 data Job { seed: Int, size: u8, neighbors: u8, good: u8, worn: u8, faulty: u8 }
 
@@ -190,6 +212,62 @@ test "a job is refused only if a class that has to grow has no pair of neighbors
       or can_grow(records, label, job.options())
   )
   expect (job.run(records) is not none) == is_possible
+}
+
+// How many safe or borderline records of other classes have this one as a neighbor.
+fn Dataset.crowding(self, records: [Record], at: Size) -> Int {
+  var crowded = 0
+  for rare, item in @neighborhoods {
+    if item is some(found)
+        and found.kind != :isolated
+        and found.neighbors.has(at)
+        and records[rare].label != records[at].label {
+      crowded += 1
+    }
+  }
+
+  crowded
+}
+
+test "no record is thinned while one that crowds more rare records is kept" (job: Job) {
+  (records, label) = each((job.records(), "good"), (look_alikes(job.seed, 60), "steel"))
+  members = List
+    .filled_by(records.size, at => Size(at))
+    .filter(at => records[at].label == label and not records[at].is_test)
+  for target in 0..members.size {
+    dataset = to_targets(records, targets_of([(label, target)]), job.options())
+    kept = dataset.kept()
+    most_kept =
+      members.filter(at => kept.has(at)).map(at => dataset.crowding(records, at)).max() else 0
+    expect members.all(at => kept.has(at) or dataset.crowding(records, at) >= most_kept)
+  }
+}
+
+test "each record starts its share of the new rows, with each of its partners" (job: Job) {
+  records = job.records()
+  around = classify(records, "worn", job.options())
+  may_be_parent = around.map(found => found?.kind is some(:safe | :borderline))
+  partners = List.filled_by(records.size, at => if may_be_parent[at] and around[at] is some(found) {
+    found.neighbors.filter(other => may_be_parent[other]).sorted()
+  } else {
+    []
+  })
+
+  // With this many rounds, the chance of missing a given partner is under 1 in 10^13.
+  shares = List.filled_by(records.size, at => if partners[at].is_empty() {
+    0
+  } else if around[at]?.kind == :borderline {
+    3 * 200
+  } else {
+    200
+  })
+
+  target = around.count(found => found is not none) + shares.sum()
+  drawn = to_targets(records, targets_of([("worn", target)]), job.options()).lineages()
+  for at, share in shares {
+    seconds = drawn.filter(from => from.first == at).map(from => from.second)
+    expect seconds.size == share and Set.of(seconds).keys().sorted() == partners[at]
+  }
 }
 
 test "the generated jobs include both successes and refusals" {

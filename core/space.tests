@@ -28,6 +28,14 @@ test "a feature that never varies doesn't matter" {
   expect space.nearest(0, 2) == [2, 1]
 }
 
+// The proof of the search holds even if a distance is a NaN, so it doesn't show this.
+test "finite numbers are a finite distance apart" (xs: [F64; 4]) {
+  space = space_of(line("a", xs.map(x => if x.is_finite() { x } else { F64.max_value() })))
+  var distances = [0.0; 4]
+  space.measure(0, 0, edit distances)
+  expect distances.all(distance => distance.is_finite())
+}
+
 test "a different category counts as one standard deviation" {
   // The deviation is about 2.4.
   brass = Record { label: "a", numbers: [0.0], categories: ["brass"] }
