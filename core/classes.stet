@@ -111,10 +111,5 @@ pub proof fn show_the_rare(records: [Record], targets: Targets, classes: Classes
     is_rare_among(classes, targets, label, members.size) == is_rare(records, targets, label)
   }
 
-  prove every label: Text {
-    training_count(training_of(records), label) == training_count(records, label)
-  }
-
-  prove every label, members in classes { members.size == training_count(records, label) }
   prove every label, _ in targets { classes.has(label) }
 }

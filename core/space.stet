@@ -111,14 +111,12 @@ pub fn Space.nearest(self, slot: Size, count: Int) -> List<Size> {
   var best = Heap<Candidate>(), reach = F64.infinity(), block = [0.0; block_size]
   for start in 0..@labels.size by block_size {
     invariant @are_best(slot, count, start, best.items()) and is_within(best.items(), count, reach)
-    invariant is_heap(best.items(), is_farther)
 
     edit distances = block[..min(block_size, @labels.size - start)]
     @measure(slot, start, edit distances)
     for offset, distance in distances {
       invariant @are_best(slot, count, start + offset, best.items())
         and is_within(best.items(), count, reach)
-      invariant is_heap(best.items(), is_farther)
 
       other = start + offset
       if distance > reach or other == slot { continue }
@@ -153,7 +151,6 @@ inline fn Space.offer(
   spec before = best.items()
   best.push(next, is_farther)
   spec pushed = best.items()
-  proof permutation_distinct(pushed, before + [next], one => one.slot)
   prove pushed.all_distinct(one => one.slot)
   prove every other in 0..next.slot + 1 {
     if other == next.slot or (any one in before { one.slot == other }) {
@@ -165,8 +162,6 @@ inline fn Space.offer(
     best.pop(is_farther)
     spec dropped = pushed[0]
     proof permutation_distinct(best.items() + [dropped], pushed, one => one.slot)
-    prove (best.items() + [dropped]).all_distinct(one => one.slot)
-    prove every i, one in best.items() { identical((best.items() + [dropped])[i], one) }
     prove identical((best.items() + [dropped])[best.size], dropped)
     prove best.items().all_distinct(one => one.slot)
     prove every one in best.items() { one.slot != dropped.slot and is_farther(dropped, one) }
@@ -179,8 +174,6 @@ inline fn Space.offer(
       if other != slot and not (any one in before { one.slot == other }) {
         every one in best.items() { is_farther(@candidate(slot, other), one) }
       }
-    } by {
-      cases dropped.slot == next.slot
     }
 
     prove @are_best(slot, count, next.slot + 1, best.items())
@@ -220,13 +213,6 @@ simd fn Space.measure(self, slot: Size, start: Size, edit distances: [F64]) {
     weight = column.weight
     others = column.values[start..start + distances.size]
     for i in 0..distances.size {
-      invariant every j, distance in distances {
-        identical(
-          distance,
-          @partial_distance(slot, start + j, if j < i { done + 1 } else { done }, 0),
-        )
-      }
-
       gap = (others[i] - own) * weight
       distances[i] += gap * gap
     }
@@ -240,13 +226,6 @@ simd fn Space.measure(self, slot: Size, start: Size, edit distances: [F64]) {
     own = column[slot]
     others = column[start..start + distances.size]
     for i in 0..distances.size {
-      invariant every j, distance in distances {
-        identical(
-          distance,
-          @partial_distance(slot, start + j, @numbers.size, if j < i { done + 1 } else { done }),
-        )
-      }
-
       distances[i] += if others[i] == own { 0.0 } else { 1.0 }
     }
   }

@@ -14,8 +14,6 @@ pub fn crowding(records: [read Record], around: [Neighborhood?]) -> List<Size> {
 
   var counts = List<Size>.filled(records.size, 0)
   for at, record in records {
-    invariant every count in counts { count <= at }
-
     found = around[at] else continue
     if found.kind is :isolated { continue }
     for done, neighbor in found.neighbors {

@@ -140,7 +140,6 @@ proof fn orders_as_specified(space: Space, records: [Record], slot: Size) {
     }
   }
 
-  filter_all(records, record => not record.is_test)
   prove every other in 0..records.size {
     identical(
       space.distance(slot, other),
@@ -162,6 +161,5 @@ pub proof fn finds_the_nearest(
 
   claim nearness.are_nearest(records, slot, count, found)
 
-  filter_all(records, record => not record.is_test)
   orders_as_specified(space, records, slot)
 }

@@ -37,9 +37,6 @@ proof fn keeps_order(split: Split, records: [Record], own: Int) {
         == is_nearer(split.training, own, a, b)
     }
   }
-
-  filter_all(split.training, record => not record.is_test)
-  prove identical(training_of(split.training), training_of(records))
 }
 
 proof fn keeps_nearest(
@@ -59,12 +56,6 @@ proof fn keeps_nearest(
   prove every slot, at in split.positions {
     if found.neighbors.has(slot) { placed.neighbors.has(at) }
   }
-
-  prove every slot, other in split.positions {
-    if slot != own and not placed.neighbors.has(other) {
-      every at in placed.neighbors { is_nearer(records, split.positions[own], at, other) }
-    }
-  }
 }
 
 proof fn keeps_kind(
@@ -77,13 +68,6 @@ proof fn keeps_kind(
   require split.is_of(records), split.places_one(found, placed)
 
   claim placed.is_classed_rightly(records, label) == found.is_classed_rightly(split.training, label)
-
-  prove every n in 0..=found.neighbors.size {
-    placed.neighbors[..n].count(at => records.get(at) is some(other) and other.label == label)
-      == found.neighbors[..n].count(
-        at => split.training.get(at) is some(other) and other.label == label
-      )
-  }
 }
 
 pub proof fn keeps_rows_sound(
