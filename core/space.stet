@@ -151,36 +151,8 @@ inline fn Space.offer(
   spec before = best.items()
   best.push(next, is_farther)
   spec pushed = best.items()
-  prove pushed.all_distinct(one => one.slot)
-  prove every other in 0..next.slot + 1 {
-    if other == next.slot or (any one in before { one.slot == other }) {
-      any one in pushed { one.slot == other }
-    }
-  }
-
-  if best.size > count {
-    best.pop(is_farther)
-    spec dropped = pushed[0]
-    proof permutation_distinct(best.items() + [dropped], pushed, one => one.slot)
-    prove identical((best.items() + [dropped])[best.size], dropped)
-    prove best.items().all_distinct(one => one.slot)
-    prove every one in best.items() { one.slot != dropped.slot and is_farther(dropped, one) }
-    prove every one in pushed {
-      identical(one, dropped) or any kept in best.items() { identical(kept, one) }
-    }
-
-    prove identical(dropped, @candidate(slot, dropped.slot))
-    prove every other in 0..next.slot {
-      if other != slot and not (any one in before { one.slot == other }) {
-        every one in best.items() { is_farther(@candidate(slot, other), one) }
-      }
-    }
-
-    prove @are_best(slot, count, next.slot + 1, best.items())
-  } else {
-    prove @are_best(slot, count, next.slot + 1, best.items())
-  }
-
+  if best.size > count { best.pop(is_farther) }
+  proof keeps_the_best(self, slot, count, next, before, pushed, best.items())
   proof heap_root_is_minimum(best.items(), is_farther)
   if best.size == count and best.peek() is some(farthest) {
     farthest.distance

@@ -108,6 +108,58 @@ spec fn is_within(best: [Candidate], count: Int, reach: F64) -> Bool {
       and every one in best { one.distance.ordered_bits() <= reach.ordered_bits() })
 }
 
+// `pushed` is the best so far with the next candidate, and `after` is that without the farthest, if
+// there's one too many. Whatever was turned away before is farther than all that are left.
+proof fn keeps_the_best(
+  space: Space,
+  slot: Size,
+  count: Int,
+  next: Candidate,
+  before: [Candidate],
+  pushed: [Candidate],
+  after: [Candidate],
+) {
+  require slot < space.labels.size, next.slot < space.labels.size, next.slot != slot, count >= 1
+  require identical(next, space.candidate(slot, next.slot))
+  require space.are_best(slot, count, next.slot, before), is_permutation(pushed, before + [next])
+  require if pushed.size > count {
+    is_permutation(after + [pushed[0]], pushed) and is_minimum(pushed[0], pushed, is_farther)
+  } else {
+    identical(after, pushed)
+  }
+
+  claim space.are_best(slot, count, next.slot + 1, after)
+
+  permutation_distinct(pushed, before + [next], one => one.slot)
+  prove pushed.all_distinct(one => one.slot)
+  prove every other in 0..next.slot + 1 {
+    if other == next.slot or (any one in before { one.slot == other }) {
+      any one in pushed { one.slot == other }
+    }
+  }
+
+  if pushed.size > count {
+    spec dropped = pushed[0]
+    permutation_distinct(after + [dropped], pushed, one => one.slot)
+    prove every i, one in after { identical((after + [dropped])[i], one) }
+    prove identical((after + [dropped])[after.size], dropped)
+    prove after.all_distinct(one => one.slot)
+    prove every one in after { one.slot != dropped.slot and is_farther(dropped, one) }
+    prove every one in pushed {
+      identical(one, dropped) or any kept in after { identical(kept, one) }
+    }
+
+    prove identical(dropped, space.candidate(slot, dropped.slot))
+    prove every other in 0..next.slot {
+      if other != slot and not (any one in before { one.slot == other }) {
+        every one in after { is_farther(space.candidate(slot, other), one) }
+      }
+    }
+
+    prove space.are_best(slot, count, next.slot + 1, after)
+  }
+}
+
 proof fn measures_as_specified(space: Space, records: [Record], slot: Int, other: Int) {
   require space.is_of(records), 0 <= slot < records.size, 0 <= other < records.size
 
