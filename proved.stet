@@ -19,6 +19,19 @@ pub proof fn test_records_affect_nothing(
       and every i, row in one.rows { identical(row.record, other.rows[i].record) }
   }
 
+  // Only the parents' positions may differ.
+  claim if to_targets(a, targets, options) returns one
+      and to_targets(b, targets, options) returns other {
+    every i, row in one.rows {
+      if row.origin is :invented(from) {
+        other.rows[i].origin is :invented(also)
+          and identical(from.blend, also.blend)
+          and identical(a[from.first], b[also.first])
+          and identical(a[from.second], b[also.second])
+      }
+    }
+  }
+
   claim if to_targets(a, targets, options) fails _ {
     not (to_targets(b, targets, options) returns _)
   }

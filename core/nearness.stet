@@ -103,6 +103,14 @@ pub spec fn squares(xs: [F64], mean: F64) -> F64 {
   squares(xs[..xs.size - 1], mean) + (last - mean) * (last - mean)
 }
 
+// Ordering by bits never puts a farther record before a closer one.
+pub proof fn nearer_is_no_farther(records: [Record], own: Int, a: Int, b: Int) {
+  claim if is_nearer(records, own, a, b) {
+    not (distance(training_of(records), records[own], records[a])
+      > distance(training_of(records), records[own], records[b]))
+  }
+}
+
 // Ties are broken, so `are_nearest` allows only one answer.
 pub proof fn only_one_answer(records: [Record], own: Int, count: Int, a: [Size], b: [Size]) {
   require are_nearest(records, own, count, a), are_nearest(records, own, count, b)
