@@ -44,6 +44,6 @@ pub proof fn test_records_affect_nothing(
   // This is what decides whether a call fails with BadRecord.
   claim are_usable(a) == are_usable(b)
 
-  prove are_usable(a) == are_usable(training_of(a))
-  prove are_usable(b) == are_usable(training_of(b))
+  // Only the training records are checked, in either input.
+  prove are_usable(a) == are_usable(training_of(a)), are_usable(b) == are_usable(training_of(b))
 }

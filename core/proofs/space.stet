@@ -131,7 +131,6 @@ proof fn keeps_the_best(
   claim space.are_best(slot, count, next.slot + 1, after)
 
   permutation_distinct(pushed, before + [next], one => one.slot)
-  prove pushed.all_distinct(one => one.slot)
   prove every other in 0..next.slot + 1 {
     if other == next.slot or (any one in before { one.slot == other }) {
       any one in pushed { one.slot == other }
@@ -140,14 +139,9 @@ proof fn keeps_the_best(
 
   if pushed.size > count {
     spec dropped = pushed[0]
-    permutation_distinct(after + [dropped], pushed, one => one.slot)
     prove every i, one in after { identical((after + [dropped])[i], one) }
-    prove identical((after + [dropped])[after.size], dropped)
     prove after.all_distinct(one => one.slot)
     prove every one in after { one.slot != dropped.slot and is_farther(dropped, one) }
-    prove every one in pushed {
-      identical(one, dropped) or any kept in after { identical(kept, one) }
-    }
 
     prove identical(dropped, space.candidate(slot, dropped.slot))
     prove every other in 0..next.slot {
@@ -155,8 +149,6 @@ proof fn keeps_the_best(
         every one in after { is_farther(space.candidate(slot, other), one) }
       }
     }
-
-    prove space.are_best(slot, count, next.slot + 1, after)
   }
 }
 
