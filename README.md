@@ -50,17 +50,32 @@ Each rare record is compared with every training record, on all cores. With 24 f
 ## What's proved
 For every call of `to_targets` that returns a dataset:
 - Each class has exactly its target count.
-- An invented row has two different parents of its own class. Each of its numbers lies between theirs, even after rounding, and its categories are those of one of them.
-- No parent is marked for testing, or is isolated by the neighbors that were found for it.
-- Every other row is an unchanged training record. None is repeated, and none is dropped unless its class is above its target.
+- An invented row has a suitable pair of parents: two different records of its own class, neither isolated nor marked for testing, the second of which is among the first's neighbors.
+- Its features are just what its reported blend gives, and that blend is at least 0 and less than 1. Each of its numbers lies between its parents', even after rounding.
+- Every other row is an unchanged training record, and those come first, in their input order. None is repeated, and none is dropped unless its class is above its target.
+- The training records of the rare classes have a neighborhood, and no others do.
 - The test records come back unchanged and in order.
 
-A call is refused only for a bad training record, or for a class that has to grow and has no suitable pair among the neighbors that were found. In both calls, each kind is the one that the record's listed neighbors give it.
+Test records affect nothing that's drawn or thinned. With the same targets and options, any two inputs that have the same training records in the same order give the same rows, parents and blends, or are both refused. Only the positions and a refusal's count of test records may differ. So repeating a call repeats its rows.
+
+In both calls:
+- A record's neighbors are other training records, all different, and as many as you asked for, or all that there are. They're the nearest, nearest first, with ties broken as NOTES.md says. Its kind is the one that they give it.
+- A call is refused only for a bad training record or, in `to_targets`, for a class that has to grow and has no suitable pair among its true nearest neighbors.
+- A refusal is true. `BadRecord` names the earliest bad record and a flaw that it has, and `NoParents` has the class's counts and the reason that they give.
+- Every call ends, and none panics.
+
+The claims are at the top of the two functions in rebalance.stet, and in proved.stet. core/nearness.stet says what "nearest" means.
+
+### Where the proofs stop
+- Distances are proved to be the formula's as floats work it out, so two that are almost equal may be ordered by their rounding. How close they are to exact arithmetic isn't proved.
+- A blended number is proved to be within 1e-8 of `a + (b - a) * blend` only if its parents' numbers are between -1e6 and 1e6.
+- Nothing is proved about time or memory, and a huge target can exhaust memory.
+- The proofs assume that Stet's libraries do as they claim.
 
 ## What's only tested
-- Finding the nearest neighbors, which is compared with a plain version.
-- That the reported blend is the one that was used.
-- That test records have no effect on the training rows, and that a seed repeats its dataset.
-- That drawing and thinning concentrate on the border.
-- The reasons, counts and positions in a failure.
-- That no call panics. Some indexes and sums are checked at run time.
+- That drawing and thinning concentrate on the border: each record's share of the new rows, and which records are thinned first.
+- That chance is spread evenly, over first parents, partners, blends and the records that are thinned, and that another seed gives another dataset.
+- That a feature's unit doesn't matter, and that no distance is a NaN or an infinity.
+- Which class is named when several lack parents, and the wording of the failures.
+
+None of the proved rules relies on a check of the answer at run time.
