@@ -53,6 +53,17 @@ test "a bad record is refused before anything is classed" {
   expect classify(line("a", [0.0, F64.nan()]), "a") fails BadRecord { position: 1, .. }
 }
 
+test "a feature counts as much when its numbers are large and close together" {
+  // The faulty parts are the last ones made, by a clock in microseconds. Weight says nothing.
+  start = each(0.0, 1_799_400_000_000_500.0)
+  records = List.filled_by(50_010, at => Record {
+    label: if at < 50_000 { "good" } else { "faulty" },
+    numbers: [start + F64(if at < 50_000 { at % 100 } else { 130 }), F64(at * 37 % 101)],
+  })
+
+  expect kinds(classify(records, "faulty")) == List.filled(10, Kind.safe)
+}
+
 fn targets_of(pairs: [(Text, Size)]) -> Targets { Map.of_pairs(pairs) }
 
 fn Dataset.count(self, label: Str) -> Int { @rows.count(row => row.record.label == label) }
