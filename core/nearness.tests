@@ -1,0 +1,67 @@
+// The search is proved to agree with nearness.stet, which rounds just as it does. These tests judge
+// it by whole numbers of any size, which floats can't mislead.
+
+import big { Integer }
+import random { Rng }
+import ./samples { training_in }
+import ./space { Space }
+
+// A distance is counted in units of 2^-places, which is far finer than any two floats need.
+const places = 4600
+
+// The number times 2^1127, which makes any float whole.
+fn whole(x: F64) -> Integer {
+  (fraction, exponent) = x.frexp()
+  (Integer.from_float(fraction.ldexp(53)) else panic("x is finite")).shl(exponent + 1074)
+}
+
+// One over the variance, or 0 if there's none.
+fn exact_weight(feature: [F64]) -> Integer {
+  var sum = Integer.from_int(0), sum_of_squares = Integer.from_int(0)
+  for x in feature {
+    sum = sum.add(whole(x))
+    sum_of_squares = sum_of_squares.add(whole(x).pow(2))
+  }
+
+  spread = sum_of_squares.mul_int(feature.size).sub(sum.pow(2))
+  Integer.from_int(feature.size.pow(2)).shl(places).div_rounded(spread, :half_even)
+    else Integer.from_int(0)
+}
+
+fn exact_distance(a: Record, b: Record, weights: [Integer]) -> Integer {
+  var sum = Integer.from_int(Int(a.categories[0] != b.categories[0])).shl(places)
+  for column, weight in weights {
+    sum = sum.add(whole(a.numbers[column]).sub(whole(b.numbers[column])).pow(2).mul(weight))
+  }
+
+  sum
+}
+
+// A feature in any unit, whose zero may be so far off that only its numbers' last bits differ.
+fn any_feature(edit rng: Rng, size: Size) -> List<F64> {
+  unit = rng.between(-1074, 960)
+  start = (rng.float() - 0.5).ldexp([0, 20, 52, 54][rng.below(4)])
+  spread = [1, 4, 1000][rng.below(3)]
+  List.filled_by(size, _ => (start + F64(rng.below(spread))).ldexp(unit))
+}
+
+test "no neighbor is farther than the next by over one part in a billion" (seed: Int) {
+  var rng = random.new(seed)
+  size = Size(rng.between(2, 12))
+  features = List.filled_by(rng.between(1, 3), _ => any_feature(edit rng, size))
+  records = List.filled_by(size, at => Record {
+    label: ["faulty", "good"][rng.below(2)],
+    numbers: features.map(feature => feature[at]),
+    categories: [["steel", "brass"][rng.below(2)]],
+  })
+
+  weights = features.map(feature => exact_weight(feature))
+  space = Space.new(training_in(records))
+  for slot, own in records {
+    distances = space.nearest(slot, size).map(at => exact_distance(own, records[at], weights))
+    for i in 1..distances.size {
+      expect distances[i - 1].mul_int(1_000_000_000).compare(distances[i].mul_int(1_000_000_001))
+        <= 0
+    }
+  }
+}
