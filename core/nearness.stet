@@ -85,7 +85,8 @@ pub spec fn weight(feature: [F64]) -> F64 {
 
 pub spec fn deviation_of(xs: [F64]) -> F64 {
   size = F64(min(xs.size, Int.max_value()))  // A proof's lists have no limit.
-  (squares(xs, total(xs) / size) / size).sqrt()
+  offsets = xs.map(x => x - xs[0])
+  (squares(offsets, total(offsets) / size) / size).sqrt()
 }
 
 pub spec fn largest(xs: [F64]) -> F64 {

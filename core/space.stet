@@ -80,24 +80,34 @@ fn NumberColumn.new(numbers: [F64]) -> NumberColumn {
   (_, exponent) = largest.frexp()
   values = numbers.map(x => x.ldexp(-exponent))
 
+  prove identical(values, numbers.map(x => nearness.scaled(x, numbers)))
+  deviation = deviation_of(values)
+
+  NumberColumn { values, weight: if deviation > 0.0 { 1.0 / deviation } else { 0.0 } }
+}
+
+fn deviation_of(values: [F64]) -> F64 {
+  claim identical(result, nearness.deviation_of(values))
+
+  // A sum of large values that are close together can round off more than their whole spread, so
+  // they're measured from the first.
+  offsets = values.map(x => x - values[0])
+
   var total = 0.0, squares = 0.0
-  for at, x in values {
-    invariant identical(total, nearness.total(values[..at]))
+  for at, x in offsets {
+    invariant identical(total, nearness.total(offsets[..at]))
 
     total += x
   }
 
-  mean = total / F64(values.size)
-  for at, x in values {
-    invariant identical(squares, nearness.squares(values[..at], mean))
+  mean = total / F64(offsets.size)
+  for at, x in offsets {
+    invariant identical(squares, nearness.squares(offsets[..at], mean))
 
     squares += (x - mean) * (x - mean)
   }
 
-  prove identical(values, numbers.map(x => nearness.scaled(x, numbers)))
-  deviation = (squares / F64(values.size)).sqrt()
-
-  NumberColumn { values, weight: if deviation > 0.0 { 1.0 / deviation } else { 0.0 } }
+  (squares / F64(offsets.size)).sqrt()
 }
 
 // Returns the slots of the `count` other records that are nearest to the one in `slot`, nearest

@@ -89,7 +89,8 @@ fn plain_nearest(records: [Record], position: Size, count: Size) -> List<Size> {
   others.first_items(count).map(other => other.2)
 }
 
-fn plain_deviation(xs: [F64]) -> F64 {
+fn plain_deviation(feature: [F64]) -> F64 {
+  xs = feature.map(x => x - feature[0])
   var total = 0.0, squares = 0.0
   for x in xs { total += x }
   for x in xs { squares += (x - total / F64(xs.size)).powi(2) }
