@@ -86,6 +86,14 @@ test "a rare class grows, and a common one is thinned from the border" {
   }
 }
 
+test "an isolated record is no parent, however wild another record's number is" {
+  // The largest float is what some tools put in place of an infinity or a missing value.
+  wild = each(1e30, F64.max_value(), -F64.max_value())
+  dataset = to_targets(parts() + line("good", [wild]), targets_of([("faulty", 40)]), three)
+  expect dataset.lineages().all(from => from.first != 5 and from.second != 5)
+  expect dataset.neighborhoods == classify(parts(), "faulty", three) + [none]
+}
+
 test "thinning starts at the border even if no class grows" {
   expect to_targets(parts(), targets_of([("good", 6)]), three).kept()
     == [0, 1, 2, 3, 4, 5, 8, 9, 10, 11, 12, 13]
