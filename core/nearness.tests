@@ -37,12 +37,16 @@ fn exact_distance(a: Record, b: Record, weights: [Integer]) -> Integer {
   sum
 }
 
-// A feature in any unit, whose zero may be so far off that only its numbers' last bits differ.
+// A feature in any unit, whose zero may be so far off that only its numbers' last bits differ. The
+// first number may be a wild one, of any size at all.
 fn any_feature(edit rng: Rng, size: Size) -> List<F64> {
   unit = rng.between(-1074, 960)
   start = (rng.float() - 0.5).ldexp([0, 20, 52, 54][rng.below(4)])
   spread = [1, 4, 1000][rng.below(3)]
-  List.filled_by(size, _ => (start + F64(rng.below(spread))).ldexp(unit))
+  var feature = List.filled_by(size, _ => (start + F64(rng.below(spread))).ldexp(unit))
+  any_number = (rng.float() - 0.5).ldexp(rng.between(-1074, 1024))
+  feature[0] = [feature[0], feature[0], any_number, F64.max_value(), -F64.max_value()][rng.below(5)]
+  feature
 }
 
 test "no neighbor is farther than the next by over one part in a billion" (seed: Int) {
