@@ -26,8 +26,7 @@ pub spec fn is_other_training(records: [Record], own: Int, at: Int) -> Bool {
 }
 
 // Whether the record at `a` is nearer than the one at `b` to the one at `own`. In a tie, its own
-// class comes first, and then the earlier record. Distances' bits are in the same order as they
-// are.
+// class comes first, and then the earlier record.
 pub spec fn is_nearer(records: [Record], own: Int, a: Int, b: Int) -> Bool {
   opaque
 
@@ -35,11 +34,35 @@ pub spec fn is_nearer(records: [Record], own: Int, a: Int, b: Int) -> Bool {
     return false
   }
 
-  to_a = distance(training_of(records), records[own], records[a]).ordered_bits()
-  to_b = distance(training_of(records), records[own], records[b]).ordered_bits()
+  to_a = remoteness(training_of(records), records[own], records[a])
+  to_b = remoteness(training_of(records), records[own], records[b])
   a_is_kin = records[a].label == records[own].label
   b_is_kin = records[b].label == records[own].label
   if to_a != to_b { to_a < to_b } else if a_is_kin != b_is_kin { a_is_kin } else { a < b }
+}
+
+// Records are ordered by their distance, or by a close-up if that's too small for a float to hold
+// well. Floats' bits are in the same order as they are.
+pub spec fn remoteness(training: [Record], a: Record, b: Record) -> (u64, u64) {
+  if distance(training, a, b) <= tiny {
+    (tiny.ordered_bits(), close_up(training, a, b, a.numbers.size).ordered_bits())
+  } else {
+    (distance(training, a, b).ordered_bits(), F64.ordered_bits(0.0))
+  }
+}
+
+const tiny = 1e-280
+
+// The square root of `over_numbers`, times 2^1200.
+pub spec fn close_up(training: [Record], a: Record, b: Record, columns: Int) -> F64 {
+  if columns <= 0 { return 0.0 }
+
+  column = columns - 1
+  feature = feature_of(training, column)
+  earlier = close_up(training, a, b, column)
+  difference = number(b, column) - number(a, column)
+  if difference == 0.0 { return earlier }
+  earlier.hypot(difference.ldexp(1200 - exponent(feature)) * weight(feature))
 }
 
 // The square of each number's difference in standard deviations, plus 1 for each category that
@@ -74,8 +97,10 @@ pub spec fn feature_of(training: [Record], column: Int) -> [F64] {
   training.map(record => number(record, column))
 }
 
-// A feature is scaled by the power of two that takes its largest number to just under 1.
-pub spec fn scaled(x: F64, feature: [F64]) -> F64 { x.ldexp(-largest(feature).frexp().1) }
+// A feature is scaled by a power of two that takes its largest number close to 1.
+pub spec fn scaled(x: F64, feature: [F64]) -> F64 { x * F64.ldexp(1.0, -exponent(feature)) }
+
+pub spec fn exponent(feature: [F64]) -> Int { largest(feature).frexp().1.clamp(-1000, 1000) }
 
 // One over the scaled feature's standard deviation, or 0 if it has none.
 pub spec fn weight(feature: [F64]) -> F64 {
@@ -104,11 +129,13 @@ pub spec fn squares(xs: [F64], mean: F64) -> F64 {
   squares(xs[..xs.size - 1], mean) + (last - mean) * (last - mean)
 }
 
-// Ordering by bits never puts a farther record before a closer one.
+// Ordering by bits never puts a farther record before a closer one, unless both are left to their
+// close-ups.
 pub proof fn nearer_is_no_farther(records: [Record], own: Int, a: Int, b: Int) {
   claim if is_nearer(records, own, a, b) {
     not (distance(training_of(records), records[own], records[a])
-      > distance(training_of(records), records[own], records[b]))
+        > distance(training_of(records), records[own], records[b]))
+      or distance(training_of(records), records[own], records[a]) <= tiny
   }
 }
 

@@ -12,16 +12,28 @@ import ./records { Record, are_training, training_of }
 // How many distances are worked out at a time. They should stay in the processor's first cache.
 const block_size = 512
 
+// Up to this distance, squares may have vanished, as they do beside one wild number. Such distances
+// all count as this one, and a close-up tells them apart.
+const least_distance = 1e-280
+
+// A close-up is magnified by this power of two, so that it can neither vanish nor overflow.
+const zoom = 1200
+
+// A feature is scaled by no larger a power of two than this, so that its scale is a float.
+const max_exponent = 1000
+
 // The training records, stored by column so that distances can be worked out in vectors. A record's
 // slot is its index in each of these lists.
 pub type Space { labels: List<Int>, numbers: List<NumberColumn>, categories: List<List<Int>> }
   claim every column in @numbers { column.values.size == @labels.size }
   claim every column in @categories { column.size == @labels.size }
 
-// A difference of two values, times the weight, is in standard deviations.
-data NumberColumn { values: List<F64>, weight: F64 }
+// A difference of two values, over 2^exponent and times the weight, is in standard deviations.
+data NumberColumn { values: List<F64>, exponent: Exponent, weight: F64 }
 
-data Candidate { distance: F64, is_other_class: Bool, slot: Size }
+type Exponent = Int where -max_exponent <= it <= max_exponent
+
+data Candidate { distance: F64, close_up: F64, is_other_class: Bool, slot: Size }
 
 pub fn Space.new(records: [read Record]) -> Space {
   proved require are_training(records)
@@ -65,8 +77,8 @@ fn codes(texts: [Str]) -> List<Int> {
   coded
 }
 
-fn NumberColumn.new(numbers: [F64]) -> NumberColumn {
-  claim result.is_of(numbers)
+fn NumberColumn.new(take numbers: List<F64>) -> NumberColumn {
+  claim result.is_of(old numbers)
 
   // Scaling by a power of two keeps squares from overflowing or vanishing. Unlike a division by the
   // deviation, it also leaves equal differences equal, so ties stay ties.
@@ -77,13 +89,15 @@ fn NumberColumn.new(numbers: [F64]) -> NumberColumn {
     largest = max(largest, x.abs())
   }
 
-  (_, exponent) = largest.frexp()
-  values = numbers.map(x => x.ldexp(-exponent))
+  exponent = largest.frexp().1.clamp(-max_exponent, max_exponent)
+  scale = F64.ldexp(1.0, -exponent)
+  scaled = numbers.map(x => x * scale)
 
-  prove identical(values, numbers.map(x => nearness.scaled(x, numbers)))
-  deviation = deviation_of(values)
+  prove identical(scaled, numbers.map(x => nearness.scaled(x, numbers)))
+  deviation = deviation_of(scaled)
+  weight = if deviation > 0.0 { 1.0 / deviation } else { 0.0 }
 
-  NumberColumn { values, weight: if deviation > 0.0 { 1.0 / deviation } else { 0.0 } }
+  NumberColumn { values: numbers, exponent, weight }
 }
 
 fn deviation_of(values: [F64]) -> F64 {
@@ -131,8 +145,15 @@ pub fn Space.nearest(self, slot: Size, count: Int) -> List<Size> {
       other = start + offset
       if distance > reach or other == slot { continue }
 
-      is_other_class = @labels[other] != @labels[slot]
-      reach = @offer(slot, count, Candidate { distance, is_other_class, slot: other }, edit best)
+      is_tiny = distance <= least_distance
+      next = Candidate {
+        distance: if is_tiny { least_distance } else { distance },
+        close_up: if is_tiny { @close_up(slot, other) } else { 0.0 },
+        is_other_class: @labels[other] != @labels[slot],
+        slot: other,
+      }
+
+      reach = @offer(slot, count, next, edit best)
     }
   }
 
@@ -175,8 +196,27 @@ inline fn Space.offer(
 // label could make identical rare records look isolated. The bits are in the same order as the
 // distances, and spare the proof from showing that none is a NaN.
 fn is_farther(a: Candidate, b: Candidate) -> Bool {
-  (a.distance.ordered_bits(), a.is_other_class, a.slot)
-    > (b.distance.ordered_bits(), b.is_other_class, b.slot)
+  (a.distance.ordered_bits(), a.close_up.ordered_bits(), a.is_other_class, a.slot)
+    > (b.distance.ordered_bits(), b.close_up.ordered_bits(), b.is_other_class, b.slot)
+}
+
+// The magnified square root of a tiny distance, which is worked out without squaring anything.
+fn Space.close_up(self, slot: Size, other: Size) -> F64 {
+  proved require slot < @labels.size, other < @labels.size
+
+  claim identical(result, @partial_close_up(slot, other, @numbers.size))
+
+  var length = 0.0
+  for done, column in @numbers {
+    invariant identical(length, @partial_close_up(slot, other, done))
+
+    // Most tiny distances are between duplicates, which this keeps cheap.
+    difference = column.values[other] - column.values[slot]
+    if difference == 0.0 { continue }
+    length = length.hypot(difference.ldexp(zoom - column.exponent) * column.weight)
+  }
+
+  length
 }
 
 // Fills `distances` with those from the record in `slot` to the records from slot `start` on.
@@ -191,11 +231,12 @@ simd fn Space.measure(self, slot: Size, start: Size, edit distances: [F64]) {
       identical(distance, @partial_distance(slot, start + i, done, 0))
     }
 
-    own = column.values[slot]
+    scale = F64.ldexp(1.0, -column.exponent)
+    own = column.values[slot] * scale
     weight = column.weight
     others = column.values[start..start + distances.size]
     for i in 0..distances.size {
-      gap = (others[i] - own) * weight
+      gap = (others[i] * scale - own) * weight
       distances[i] += gap * gap
     }
   }

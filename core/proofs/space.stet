@@ -28,8 +28,8 @@ pub spec fn Space.is_of(self, records: [Record]) -> Bool {
 
 spec fn NumberColumn.is_of(self, feature: [F64]) -> Bool {
   identical(@weight, nearness.weight(feature))
-    and @values.size == feature.size
-    and every i, x in feature { identical(@values[i], nearness.scaled(x, feature)) }
+    and @exponent == nearness.exponent(feature)
+    and identical(@values, feature)
 }
 
 // The distance between two slots, over the first `numbers` columns and the first `categories`.
@@ -44,7 +44,8 @@ spec fn Space.partial_distance(self, slot: Int, other: Int, numbers: Int, catego
       + if column[other] == column[slot] { 0.0 } else { 1.0 }
   } else if numbers > 0 {
     column = @numbers[numbers - 1]
-    gap = (column.values[other] - column.values[slot]) * column.weight
+    scale = F64.ldexp(1.0, -column.exponent)
+    gap = (column.values[other] * scale - column.values[slot] * scale) * column.weight
     @partial_distance(slot, other, numbers - 1, 0) + gap * gap
   } else {
     0.0
@@ -57,12 +58,27 @@ spec fn Space.distance(self, slot: Int, other: Int) -> F64 {
   @partial_distance(slot, other, @numbers.size, @categories.size)
 }
 
+// The close-up of two slots, over the first `numbers` columns.
+spec fn Space.partial_close_up(self, slot: Int, other: Int, numbers: Int) -> F64 {
+  require 0 <= slot < @labels.size, 0 <= other < @labels.size, 0 <= numbers <= @numbers.size
+
+  if numbers == 0 { return 0.0 }
+
+  column = @numbers[numbers - 1]
+  length = @partial_close_up(slot, other, numbers - 1)
+  difference = column.values[other] - column.values[slot]
+  if difference == 0.0 { return length }
+  length.hypot(difference.ldexp(zoom - column.exponent) * column.weight)
+}
+
 // `other` as a candidate for the neighbors of `slot`.
 spec fn Space.candidate(self, slot: Size, other: Size) -> Candidate {
   require slot < @labels.size, other < @labels.size
 
+  is_tiny = @distance(slot, other) <= least_distance
   Candidate {
-    distance: @distance(slot, other),
+    distance: if is_tiny { least_distance } else { @distance(slot, other) },
+    close_up: if is_tiny { @partial_close_up(slot, other, @numbers.size) } else { 0.0 },
     is_other_class: @labels[other] != @labels[slot],
     slot: other,
   }
@@ -160,10 +176,19 @@ proof fn measures_as_specified(space: Space, records: [Record], slot: Int, other
     nearness.distance(records, records[slot], records[other]),
   )
 
+  claim identical(
+    space.partial_close_up(slot, other, space.numbers.size),
+    nearness.close_up(records, records[slot], records[other], space.numbers.size),
+  )
+
   spec a = records[slot]
   spec b = records[other]
   prove every n in 0..=space.numbers.size {
     identical(space.partial_distance(slot, other, n, 0), nearness.over_numbers(records, a, b, n))
+  }
+
+  prove every n in 0..=space.numbers.size {
+    identical(space.partial_close_up(slot, other, n), nearness.close_up(records, a, b, n))
   }
 
   prove every n in 0..=space.categories.size {
@@ -185,10 +210,10 @@ proof fn orders_as_specified(space: Space, records: [Record], slot: Size) {
   }
 
   prove every other in 0..records.size {
-    identical(
-      space.distance(slot, other),
-      nearness.distance(training_of(records), records[slot], records[other]),
-    )
+    (
+      space.candidate(slot, other).distance.ordered_bits(),
+      space.candidate(slot, other).close_up.ordered_bits(),
+    ) == nearness.remoteness(training_of(records), records[slot], records[other])
   } by {
     measures_as_specified(space, records, slot, other)
   }
