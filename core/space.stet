@@ -153,6 +153,12 @@ pub fn Space.nearest(self, slot: Size, count: Int) -> List<Size> {
         slot: other,
       }
 
+      // Coarse data is full of ties, and most of them lose.
+      if best.size == count and best.peek() is some(farthest) and is_farther(next, farthest) {
+        proof loses_to_the_best(self, slot, count, next, best.items())
+        continue
+      }
+
       reach = @offer(slot, count, next, edit best)
     }
   }

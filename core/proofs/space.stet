@@ -124,6 +124,25 @@ spec fn is_within(best: [Candidate], count: Int, reach: F64) -> Bool {
       and every one in best { one.distance.ordered_bits() <= reach.ordered_bits() })
 }
 
+// A candidate that's farther than the top of a full heap is farther than all that's in it.
+proof fn loses_to_the_best(
+  space: Space,
+  slot: Size,
+  count: Int,
+  next: Candidate,
+  best: [Candidate],
+) {
+  require slot < space.labels.size, next.slot < space.labels.size, count >= 1
+  require identical(next, space.candidate(slot, next.slot))
+  require space.are_best(slot, count, next.slot, best), is_heap(best, is_farther)
+  require best.size == count, is_farther(next, best[0])
+
+  claim space.are_best(slot, count, next.slot + 1, best)
+
+  heap_root_is_minimum(best, is_farther)
+  prove every one in best { is_farther(next, one) }
+}
+
 // `pushed` is the best so far with the next candidate, and `after` is that without the farthest, if
 // there's one too many. Whatever was turned away before is farther than all that are left.
 proof fn keeps_the_best(
