@@ -17,3 +17,11 @@ test "huge numbers of opposite signs don't overflow" {
   expect mix(-F64.max_value(), F64.max_value(), 0.5) == 0.0
   expect mix(-1.6e308, 1.6e308, 0.75).is_near(0.8e308, 1e294)
 }
+
+// The claim's bound of 1e-8 leaves out huge numbers, and says little of tiny ones.
+test "a blend is as accurate in any unit" (a: i16, b: i16, step: u16) {
+  exponent = each(-1000, -40, 40, 1000)
+  blend = F64(step) / 65_537.0
+  expect mix(F64(a).ldexp(exponent), F64(b).ldexp(exponent), blend).ldexp(-exponent)
+    == mix(F64(a), F64(b), blend)
+}
