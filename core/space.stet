@@ -213,9 +213,7 @@ fn Space.close_up(self, slot: Size, other: Size) -> F64 {
   claim identical(result, @partial_close_up(slot, other, @numbers.size))
 
   var length = 0.0
-  for done, column in @numbers {
-    invariant identical(length, @partial_close_up(slot, other, done))
-
+  for column in @numbers {
     // Most tiny distances are between duplicates, which this keeps cheap.
     difference = column.values[other] - column.values[slot]
     if difference == 0.0 { continue }

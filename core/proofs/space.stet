@@ -138,9 +138,6 @@ proof fn loses_to_the_best(
   require best.size == count, is_farther(next, best[0])
 
   claim space.are_best(slot, count, next.slot + 1, best)
-
-  heap_root_is_minimum(best, is_farther)
-  prove every one in best { is_farther(next, one) }
 }
 
 // `pushed` is the best so far with the next candidate, and `after` is that without the farthest, if
@@ -174,7 +171,6 @@ proof fn keeps_the_best(
 
   if pushed.size > count {
     spec dropped = pushed[0]
-    prove every i, one in after { identical((after + [dropped])[i], one) }
     prove after.all_distinct(one => one.slot)
     prove every one in after { one.slot != dropped.slot and is_farther(dropped, one) }
 
