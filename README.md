@@ -40,12 +40,12 @@ There are two failures, and each prints as a sentence:
 - `NoParents` names a class that has to grow and can't, with the reason and its counts of training, isolated and test records. If too many are isolated, a larger `neighbors` may help.
 
 ## How it works
-- **Distance.** Numbers are measured in their feature's standard deviations, and a different category counts as one standard deviation.
+- **Distance.** Numbers are measured in their feature's standard deviations, and a different category counts as one standard deviation. One wild number, such as 9999999 for "missing", inflates its feature's deviation until the feature hardly counts, so replace those beforehand.
 - **Kinds.** A rare record is *safe* if more than half of its nearest neighbors are of its class, *isolated* if none is, and otherwise *borderline*.
 - **Drawing.** A pair is suitable if the two are training records of one class, neither is isolated, and the second is among the first's neighbors. A borderline record is the first parent three times as often as a safe one. The new row's numbers are `blend` of the way from the first parent's to the second's, and its categories are all the nearer parent's.
 - **Thinning.** The first records to go are those that the most safe or borderline records of other classes have as a neighbor. The rest are thinned at random.
 
-Each rare record is compared with every training record, on all cores. With 24 features and four cores, 50 among 50,000 take 0.1 s, 5,000 among 50,000 take 1 s, and 1,000 among a million take 16 s. Everything is held in memory.
+Each rare record is compared with every training record, in parallel. With 24 features and four cores, 50 among 50,000 take 0.1 s, 5,000 among 50,000 take 1 s, and 1,000 among a million take 16 s, or 9 s if the rare records aren't all together. Any class that's smaller than a thinned one counts as rare, so thinning two common classes of about 100,000 each takes a minute. Everything is held in memory, where a row of 24 features takes about 550 bytes.
 
 ## What's proved
 For every call of `to_targets` that returns a dataset:
@@ -62,12 +62,12 @@ In both calls:
 - A record's neighbors are other training records, all different, and as many as you asked for, or all that there are. They're the nearest, nearest first, with ties broken as NOTES.md says. Its kind is the one that they give it.
 - A call is refused only for a bad training record or, in `to_targets`, for a class that has to grow and has no suitable pair among its true nearest neighbors.
 - A refusal is true. `BadRecord` names the earliest bad record and a flaw that it has, and `NoParents` has the class's counts and the reason that they give.
-- Every call ends, and none panics.
+- Every call ends, and none panics, unless memory runs out.
 
 The claims are at the top of the two functions in rebalance.stet, and in proved.stet. core/nearness.stet says what "nearest" means.
 
 ### Where the proofs stop
-- Distances are proved to be the formula's as floats work it out, so two that are almost equal may be ordered by their rounding. How close they are to exact arithmetic isn't proved.
+- "Nearest" is defined with the same float arithmetic that the search uses. That it agrees with exact arithmetic is only tested, and two distances that are almost equal may be ordered by their rounding.
 - A blended number is proved to be within 1e-8 of `a + (b - a) * blend` only if its parents' numbers are between -1e6 and 1e6.
 - Nothing is proved about time or memory, and a huge target can exhaust memory.
 - The proofs assume that Stet's libraries do as they claim.
@@ -75,7 +75,8 @@ The claims are at the top of the two functions in rebalance.stet, and in proved.
 ## What's only tested
 - That drawing and thinning concentrate on the border: each record's share of the new rows, and which records are thinned first.
 - That chance is spread evenly, over first parents, partners, blends and the records that are thinned, and that another seed gives another dataset.
-- That a feature's unit doesn't matter, and that no distance is a NaN or an infinity.
+- That neighbors are in the order that exact arithmetic gives, to one part in a billion, whatever a feature's unit, its zero or its wildest number.
+- That blends of huge and tiny numbers are as accurate as others, and that no distance is a NaN or an infinity.
 - Which class is named when several lack parents, and the wording of the failures.
 
 None of the proved rules relies on a check of the answer at run time.
