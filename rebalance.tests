@@ -173,6 +173,68 @@ test "of several classes that lack parents, the earliest in the input is named" 
   expect to_targets(records, targets) fails NoParents { label: "cracked", .. }
 }
 
+test "entering an isolated record twice doesn't make it a parent" {
+  records =
+    line("good", List.filled_by(1000, at => F64(at))) + line("faulty", [100.5, 500.5, 900.5, 500.5])
+  expect to_targets(records, targets_of([("faulty", 1000)])) fails NoParents {
+    label: "faulty",
+    reason: :too_isolated,
+    training: 4,
+    isolated: 4,
+    test: 0,
+  }
+}
+
+test "rare records that look just like the common ones are isolated" {
+  records = line("faulty", [1.0; 6]) + line("good", List.filled(50_000, 1.0))
+  for found in classify(records, "faulty")[..6] {
+    expect found == Neighborhood { kind: :isolated, neighbors: [6, 7, 8, 9, 10] }
+  }
+}
+
+test "copies are kept, and may be another record's neighbors and partners" {
+  records = line("faulty", [0.0, 0.0, 1.0]) + line("good", [10.0, 11.0, 12.0])
+  dataset = to_targets(records, targets_of([("faulty", 10)]), Options { neighbors: 2 })
+  expect dataset.neighborhoods[each(0, 1)] == Neighborhood { kind: :borderline, neighbors: [2, 3] }
+  expect dataset.neighborhoods[2] == Neighborhood { kind: :safe, neighbors: [0, 1] }
+  expect dataset.kept() == [0, 1, 2, 3, 4, 5] and dataset.lineages().size == 7
+  expect dataset.lineages().all(from => from.first == 2 or from.second == 2)
+}
+
+test "another label or category makes a record no copy, but the sign of a zero doesn't" {
+  steel = Record { label: "faulty", numbers: [0.0], categories: ["steel"] }
+  records = [
+    steel,
+    Record { ..steel, categories: ["brass"] },
+    Record { ..steel, numbers: [-0.0] },
+    Record { ..steel, label: "good" },
+  ]
+
+  found = classify(records, "faulty")
+  expect found[each(0, 2)] == Neighborhood { kind: :borderline, neighbors: [3, 1] }
+  expect found[1] == Neighborhood { kind: :safe, neighbors: [0, 2, 3] }
+}
+
+test "numbers that differ by however little aren't copies" {
+  (x, next) = each((0.0, 5e-324), (0.3, 0.1 + 0.2))
+  records = line("faulty", [x, next]) + line("good", [each(9.0, F64.max_value())])
+  found = classify(records, "faulty", Options { neighbors: 1 })
+  expect found[0] == Neighborhood { kind: :safe, neighbors: [1] }
+}
+
+test "a class of nothing but copies is kept, and can't grow" {
+  records = line("faulty", [7.0, 7.0, 7.0])
+  expect classify(records, "faulty")[each(0..3)] == Neighborhood { kind: :isolated, neighbors: [] }
+  expect to_targets(records, targets_of([("faulty", 3)])).kept() == [0, 1, 2]
+  expect to_targets(records, targets_of([("faulty", 4)])) fails NoParents {
+    label: "faulty",
+    reason: :too_isolated,
+    training: 3,
+    isolated: 3,
+    test: 0,
+  }
+}
+
 // The tests below run on generated datasets.
 
 data Job { seed: Int, size: u8, neighbors: u8, good: u8, worn: u8, faulty: u8 }
