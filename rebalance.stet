@@ -103,17 +103,24 @@ pub fn to_targets(records: [Record], targets: Targets, options: Options = Option
 
   claim if succeeds { rows.are_in_order(result.rows) }
 
-  // No parent is a test record, or has only other classes as its neighbors.
+  // No parent is a test record, or has only other classes and its own copies as its neighbors.
   claim if succeeds {
     every row in result.rows {
       if row.origin is :invented(from) {
         every parent in [from.first, from.second] {
           not records[parent].is_test
             and result.neighborhoods[parent] is some(found)
-            and any at in found.neighbors {
-              records.get(at) is some(other) and other.label == row.record.label
-            }
+            and found.has_company(records, records[parent])
         }
+      }
+    }
+  }
+
+  // No row is drawn between two copies.
+  claim if succeeds {
+    every row in result.rows {
+      if row.origin is :invented(from) {
+        not input.are_copies(records[from.first], records[from.second])
       }
     }
   }
@@ -167,6 +174,15 @@ pub fn classify(records: [Record], label: Str, options: Options = Options {}) ->
         some(found) =>
           record.label == label and not record.is_test and found.is_classed_rightly(records, label)
         none => record.label != label or record.is_test
+      }
+    }
+  }
+
+  // A record's own copies never keep it from being isolated.
+  claim if succeeds {
+    every at, record in records {
+      if result[at] is some(found) {
+        (found.kind != :isolated) == found.has_company(records, record)
       }
     }
   }

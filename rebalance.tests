@@ -274,6 +274,20 @@ test "test records have no effect on the training rows" (job: Job, extra: Record
     == without.map(dataset => dataset.rows.map(row => row.record))
 }
 
+// With only one feature, no change in its deviation can reorder the neighbors.
+fn Job.records_in_line(self) -> List<Record> {
+  @records().map(record => Record { ..record, numbers: [record.numbers[0]], categories: [] })
+}
+
+test "entering a record again changes neither its kind nor its neighbors" (job: Job, times: u8) {
+  records = job.records_in_line()
+  for at, record in records {
+    repeated = records + List.filled(1 + times % 8, record)
+    expect classify(repeated, record.label, job.options())[at]
+      == classify(records, record.label, job.options())[at]
+  }
+}
+
 // Whether two of the class's records are neighbors, and each has a neighbor of its class.
 fn can_grow(records: [Record], label: Str, options: Options) -> Bool {
   kin = classify(records, label, options).map(found => if found is some(one) {

@@ -2,7 +2,7 @@
 
 import parallel
 import ./nearness { are_nearest }
-import ./records { Record, are_training }
+import ./records { Record, are_copies, are_training }
 import ./space as spaces { Space }
 
 // A record is safe if more than half of its neighbors are of its own class, isolated if none of
@@ -21,6 +21,13 @@ pub spec fn Neighborhood.is_classed_rightly(self, records: [Record], label: Str)
     :safe => own > @neighbors.size - own
     :borderline => 0 < own <= @neighbors.size - own
     :isolated => own == 0
+  }
+}
+
+// Whether one of the neighbors is of the record's class, and doesn't just repeat it.
+pub spec fn Neighborhood.has_company(self, records: [Record], record: Record) -> Bool {
+  any at in @neighbors {
+    records.get(at) is some(other) and other.label == record.label and not are_copies(record, other)
   }
 }
 
