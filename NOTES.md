@@ -10,10 +10,11 @@
 4. My test records never leak into training. They're never parents, they affect nothing that's drawn or thinned, and they come back unchanged.
 5. Every row says truthfully where it came from: it's one of my records, unchanged and not repeated, or just what its parents and blend give.
 6. The same records, targets and seed give the same dataset.
+7. A record's own copies never keep it from being isolated, and no row is drawn between two copies.
 
 ## Other rules
 - A class is rare if it has to grow, or if it's smaller than a class that has to be thinned. Only rare classes have `neighborhoods`.
-- Of equally distant neighbors, those of the record's own class come first, and then the earlier ones. With fewer other training records than `neighbors`, all of them are neighbors.
+- Of equally distant neighbors, those of the record's own class come first, and then the earlier ones.
 - Any feature that varies is measured in its standard deviations, even if it varies only by rounding, as 0.3 and 0.1 + 0.2 do.
 - One suitable pair is enough for a class to grow.
 - A target has no limit.

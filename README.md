@@ -39,9 +39,12 @@ There are two failures, and each prints as a sentence:
 - `BadRecord` names a training record that has a NaN or an infinity, or more or fewer features than the first. Fill in missing values beforehand.
 - `NoParents` names a class that has to grow and can't, with the reason and its counts of training, isolated and test records. If too many are isolated, a larger `neighbors` may help.
 
+A repeated row is no evidence that a record has company. So data with few distinct values, such as categories alone, is refused more often than other data, and a class whose records are all the same can't grow at all.
+
 ## How it works
 - **Distance.** Numbers are measured in their feature's standard deviations, and a different category counts as one standard deviation. One wild number, such as 9999999 for "missing", inflates its feature's deviation until the feature hardly counts, so replace those beforehand.
-- **Kinds.** A rare record is *safe* if more than half of its nearest neighbors are of its class, *isolated* if none is, and otherwise *borderline*.
+- **Neighbors.** A record's neighbors are the nearest training records that aren't its copies, or all of those if there are too few. Two records are *copies* if their labels, numbers and categories are all equal. 0 and -0 are equal, and numbers that differ by however little are not. In all else, copies are ordinary records: they're kept, they count toward targets, deviations and a refusal's counts, and several may be another record's neighbors.
+- **Kinds.** A rare record is *safe* if more than half of its neighbors are of its class, *isolated* if none is, and otherwise *borderline*.
 - **Drawing.** A pair is suitable if the two are training records of one class, neither is isolated, and the second is among the first's neighbors. A borderline record is the first parent three times as often as a safe one. The new row's numbers are `blend` of the way from the first parent's to the second's, and its categories are all the nearer parent's.
 - **Thinning.** The first records to go are those that the most safe or borderline records of other classes have as a neighbor. The rest are thinned at random.
 
@@ -50,7 +53,7 @@ Each rare record is compared with every training record, in parallel. With 24 fe
 ## What's proved
 For every call of `to_targets` that returns a dataset:
 - Each class has exactly its target count.
-- An invented row has a suitable pair of parents: two different records of its own class, neither isolated nor marked for testing, the second of which is among the first's neighbors.
+- An invented row has a suitable pair of parents: two records of its own class that aren't copies, neither isolated nor marked for testing, the second of which is among the first's neighbors.
 - Its features are just what its reported blend gives, and that blend is at least 0 and less than 1. Each of its numbers lies between its parents', even after rounding.
 - Every other row is an unchanged training record, and those come first, in their input order. None is repeated, and none is dropped unless its class is above its target.
 - The training records of the rare classes have a neighborhood, and no others do.
@@ -59,7 +62,7 @@ For every call of `to_targets` that returns a dataset:
 Test records affect nothing that's drawn or thinned. With the same targets and options, any two inputs that have the same training records in the same order give the same rows, parents and blends, or are both refused. Only the positions and a refusal's count of test records may differ. So repeating a call repeats its rows.
 
 In both calls:
-- A record's neighbors are other training records, all different, and as many as you asked for, or all that there are. They're the nearest, nearest first, with ties broken as NOTES.md says. Its kind is the one that they give it.
+- A record's neighbors are other training records that aren't its copies. None is listed twice, and there are as many as you asked for, or all that there are. They're the nearest, nearest first, with ties broken as NOTES.md says. Its kind is the one that they give it, so its copies never keep it from being isolated.
 - A call is refused only for a bad training record or, in `to_targets`, for a class that has to grow and has no suitable pair among its true nearest neighbors.
 - A refusal is true. `BadRecord` names the earliest bad record and a flaw that it has, and `NoParents` has the class's counts and the reason that they give.
 - Every call ends, and none panics, unless memory runs out.

@@ -142,6 +142,7 @@ pub fn to_targets(records: [Record], targets: Targets, options: Options = Option
     fail refusal
   }
 
+  proof survey.counts_no_copies(records, options.neighbors, neighborhoods)
   proof classes.show_the_rare(records, targets, groups)
   prove every record in split.training { groups.has(record.label) }
   prove every slot, record in split.training {

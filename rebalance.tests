@@ -374,12 +374,17 @@ test "the generated jobs include both successes and refusals" {
   expect 50 < met.count(is_met => is_met) < 100
 }
 
-test "any finite numbers can be rebalanced" (rare: [F64; 3], common: [F64; 2]) {
+test "any finite numbers can be rebalanced, unless the rare ones are all equal" (
+  rare: [F64; 3],
+  common: [F64; 2],
+) {
   records = line("faulty", rare) + line("good", common)
   targets = targets_of([("faulty", 9), ("good", 1)])
-  if records.all(record => record.numbers[0].is_finite()) {
-    expect to_targets(records, targets).rows.all(row => row.record.numbers[0].is_finite())
-  } else {
+  if not records.all(record => record.numbers[0].is_finite()) {
     expect to_targets(records, targets) fails BadRecord { .. }
+  } else if rare.all(x => x == rare[0]) {
+    expect to_targets(records, targets) fails NoParents { reason: :too_isolated, isolated: 3, .. }
+  } else {
+    expect to_targets(records, targets).rows.all(row => row.record.numbers[0].is_finite())
   }
 }

@@ -1,28 +1,33 @@
 // Says which records are another's nearest neighbors, in terms of the records alone. It's only for
 // claims. space.stet does the real work, and is proved to agree, so they must share no code.
 
-import ./records { Record, training_of }
+import ./records { Record, are_copies, training_of }
 
-// Whether `neighbors` has the positions of the `count` other training records that are nearest to
-// the one at `own`, nearest first, or all of them if there are fewer.
+// Whether `neighbors` has the positions of the `count` nearest records that may be neighbors of the
+// one at `own`, nearest first, or all of them if there are fewer.
 pub spec fn are_nearest(records: [Record], own: Int, count: Int, neighbors: [Size]) -> Bool {
   opaque
 
-  neighbors.size == min(count, training_of(records).size - 1)
-    and (every at in neighbors { is_other_training(records, own, at) })
+  neighbors.size <= count
+    and (every at in neighbors { may_be_neighbor(records, own, at) })
     and neighbors.all_distinct(at => at)
     and (every j in 0..neighbors.size {
       every i in 0..j { is_nearer(records, own, neighbors[i], neighbors[j]) }
     })
     and every other in 0..records.size {
-      if is_other_training(records, own, other) and not neighbors.has(other) {
-        every at in neighbors { is_nearer(records, own, at, other) }
+      if may_be_neighbor(records, own, other) and not neighbors.has(other) {
+        neighbors.size == count and every at in neighbors { is_nearer(records, own, at, other) }
       }
     }
 }
 
-pub spec fn is_other_training(records: [Record], own: Int, at: Int) -> Bool {
-  at != own and 0 <= at < records.size and not records[at].is_test
+// Any other training record may be a record's neighbor, unless it's a copy.
+pub spec fn may_be_neighbor(records: [Record], own: Int, at: Int) -> Bool {
+  at != own
+    and 0 <= own < records.size
+    and 0 <= at < records.size
+    and not records[at].is_test
+    and not are_copies(records[own], records[at])
 }
 
 // Whether the record at `a` is nearer than the one at `b` to the one at `own`. In a tie, its own

@@ -125,7 +125,7 @@ fn deviation_of(values: [F64]) -> F64 {
 }
 
 // Returns the slots of the `count` other records that are nearest to the one in `slot`, nearest
-// first, or all of them if there are fewer.
+// first, or all of them if there are fewer. Its copies are left out.
 pub fn Space.nearest(self, slot: Size, count: Int) -> List<Size> {
   require slot < @labels.size, count >= 1
 
@@ -143,7 +143,7 @@ pub fn Space.nearest(self, slot: Size, count: Int) -> List<Size> {
         and is_within(best.items(), count, reach)
 
       other = start + offset
-      if distance > reach or other == slot { continue }
+      if distance > reach or @are_copies(slot, other) { continue }
 
       is_tiny = distance <= least_distance
       next = Candidate {
@@ -170,6 +170,16 @@ pub fn Space.nearest(self, slot: Size, count: Int) -> List<Size> {
   found.map(candidate => candidate.slot)
 }
 
+// Compares the features themselves, since a distance can round to 0. A record is its own copy.
+fn Space.are_copies(self, slot: Size, other: Size) -> Bool {
+  proved require slot < @labels.size, other < @labels.size
+
+  other == slot
+    or (@labels[other] == @labels[slot]
+      and @numbers.all(column => column.values[other] == column.values[slot])
+      and @categories.all(column => column[other] == column[slot]))
+}
+
 // Adds the next slot's candidate, drops the farthest if there are too many, and returns the reach.
 inline fn Space.offer(
   self,
@@ -178,8 +188,8 @@ inline fn Space.offer(
   next: Candidate,
   edit best: Heap<Candidate>,
 ) -> F64 {
-  proved require slot < @labels.size, next.slot < @labels.size, next.slot != slot, count >= 1
-  proved require identical(next, @candidate(slot, next.slot))
+  proved require slot < @labels.size, next.slot < @labels.size, count >= 1
+  proved require not @are_copies(slot, next.slot), identical(next, @candidate(slot, next.slot))
   proved require @are_best(slot, count, next.slot, best.items()), is_heap(best.items(), is_farther)
 
   claim @are_best(slot, count, next.slot + 1, best.items()) and is_heap(best.items(), is_farther)
@@ -214,7 +224,7 @@ fn Space.close_up(self, slot: Size, other: Size) -> F64 {
 
   var length = 0.0
   for column in @numbers {
-    // Most tiny distances are between duplicates, which this keeps cheap.
+    // Most tiny distances are between equal numbers, which this keeps cheap.
     difference = column.values[other] - column.values[slot]
     if difference == 0.0 { continue }
     length = length.hypot(difference.ldexp(zoom - column.exponent) * column.weight)

@@ -46,16 +46,22 @@ test "a different category counts as one standard deviation" {
 
 test "every category counts toward the distance" {
   rows = [["a", "b", "c"], ["a", "x", "x"], ["x", "x", "x"], ["a", "b", "x"], ["a", "b", "c"]]
-  space = space_of(rows.map(row => Record { label: "a", categories: row.map(text => Text(text)) }))
-  expect space.nearest(0, 4) == [4, 3, 1, 2]
+  var records = rows.map(row => Record { label: "a", categories: row.map(text => Text(text)) })
+  records[4].label = "b"
+  expect space_of(records).nearest(0, 4) == [4, 3, 1, 2]
 }
 
 test "labels and categories are compared exactly" {
   (text, other) = each(("steel", "Steel"), ("steel", "steel "), ("\u{e9}", "e\u{301}"), ("", " "))
   texts = [text, other, text]
-  expect space_of(texts.map(label => Record { label })).nearest(0, 2) == [2, 1]
-  expect space_of(texts.map(one => Record { label: "a", categories: [one] })).nearest(0, 2)
+  expect space_of(texts.map(label => Record { label })).nearest(0, 2) == [1]
+  expect space_of(line(text, [0.0]) + line(other, [1.0]) + line(text, [1.0])).nearest(0, 2)
     == [2, 1]
+
+  var records = texts.map(one => Record { label: "a", categories: [one] })
+  expect space_of(records).nearest(0, 2) == [1]
+  records[0].label = "b"
+  expect space_of(records).nearest(0, 2) == [2, 1]
 }
 
 // The plain version measures every record as it was given, and sorts them all.
@@ -69,7 +75,10 @@ fn plain_nearest(records: [Record], position: Size, count: Size) -> List<Size> {
 
   var others = List<(F64, Bool, Size)>()
   for at, other in records {
-    if at == position or other.is_test { continue }
+    is_copy = other.label == own.label
+      and other.numbers == own.numbers
+      and other.categories == own.categories
+    if is_copy or other.is_test { continue }
 
     var distance = 0.0
     for column, deviation in deviations {

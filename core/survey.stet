@@ -117,6 +117,17 @@ fn Neighborhood.new(
   Neighborhood { kind, neighbors }
 }
 
+// No neighbor is a copy, so any of a record's own class is company.
+pub proof fn counts_no_copies(records: [Record], count: Int, around: [Neighborhood?]) {
+  require are_right(records, count, around)
+
+  claim every at, record in records {
+    if around[at] is some(found) {
+      (found.kind != :isolated) == found.has_company(records, record)
+    }
+  }
+}
+
 // All surveys of a class agree about it.
 pub proof fn surveys_agree(
   records: [Record],

@@ -84,17 +84,19 @@ spec fn Space.candidate(self, slot: Size, other: Size) -> Candidate {
   }
 }
 
-// Whether `best` holds the `count` other slots before `end` that are nearest to `slot`.
+// Whether `best` holds the `count` slots before `end` that are nearest to `slot`, its copies aside.
 spec fn Space.are_best(self, slot: Size, count: Int, end: Int, best: [Candidate]) -> Bool {
   require slot < @labels.size, end <= @labels.size
 
-  best.size == min(count, if slot < end { end - 1 } else { end })
+  best.size <= count
     and best.all_distinct(one => one.slot)
     and (every one in best {
-      one.slot < end and one.slot != slot and identical(one, @candidate(slot, one.slot))
+      one.slot < end
+        and not @are_copies(slot, one.slot)
+        and identical(one, @candidate(slot, one.slot))
     })
     and every other in 0..end {
-      other == slot
+      @are_copies(slot, other)
         or (any one in best { one.slot == other })
         or (best.size == count and every one in best { is_farther(@candidate(slot, other), one) })
     }
@@ -102,8 +104,8 @@ spec fn Space.are_best(self, slot: Size, count: Int, end: Int, best: [Candidate]
 
 pub spec fn Space.are_nearest(self, slot: Size, count: Int, found: [Size]) -> Bool {
   slot < @labels.size
-    and found.size == min(count, @labels.size - 1)
-    and (every other in found { other < @labels.size and other != slot })
+    and found.size <= count
+    and (every other in found { other < @labels.size and not @are_copies(slot, other) })
     and found.all_distinct(other => other)
     and (every j in 0..found.size {
       every i in 0..j {
@@ -111,9 +113,10 @@ pub spec fn Space.are_nearest(self, slot: Size, count: Int, found: [Size]) -> Bo
       }
     })
     and every other in 0..@labels.size {
-      other == slot
+      @are_copies(slot, other)
         or found.has(other)
-        or every near in found { is_farther(@candidate(slot, other), @candidate(slot, near)) }
+        or (found.size == count
+          and every near in found { is_farther(@candidate(slot, other), @candidate(slot, near)) })
     }
 }
 
@@ -151,8 +154,8 @@ proof fn keeps_the_best(
   pushed: [Candidate],
   after: [Candidate],
 ) {
-  require slot < space.labels.size, next.slot < space.labels.size, next.slot != slot, count >= 1
-  require identical(next, space.candidate(slot, next.slot))
+  require slot < space.labels.size, next.slot < space.labels.size, count >= 1
+  require not space.are_copies(slot, next.slot), identical(next, space.candidate(slot, next.slot))
   require space.are_best(slot, count, next.slot, before), is_permutation(pushed, before + [next])
   require if pushed.size > count {
     is_permutation(after + [pushed[0]], pushed) and is_minimum(pushed[0], pushed, is_farther)
@@ -176,7 +179,7 @@ proof fn keeps_the_best(
 
     prove identical(dropped, space.candidate(slot, dropped.slot))
     prove every other in 0..next.slot {
-      if other != slot and not (any one in before { one.slot == other }) {
+      if not space.are_copies(slot, other) and not (any one in before { one.slot == other }) {
         every one in after { is_farther(space.candidate(slot, other), one) }
       }
     }
