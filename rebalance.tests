@@ -235,6 +235,31 @@ test "a class of nothing but copies is kept, and can't grow" {
   }
 }
 
+// The A at 2 crowds the faulty parts, and the A at 30 crowds the B.
+fn two_grades() -> List<Record> {
+  line("faulty", [0.0, 1.0])
+    + line("A", [2.0, 30.0, 50.0, 51.0, 52.0])
+    + line("B", [28.0, 29.0, 31.0, 32.0])
+}
+
+fn Dataset.classed(self) -> List<Size> {
+  List.filled_by(@neighborhoods.size, at => Size(at)).filter(at => @neighborhoods[at] is not none)
+}
+
+test "a class that's thinned isn't rare, though it's smaller than another" (seed: Int) {
+  targets = targets_of([("A", 4), ("B", 3)])
+  dataset = to_targets(two_grades(), targets, Options { neighbors: 2, seed })
+  expect dataset.kept()[..6] == [0, 1, 3, 4, 5, 6]
+  expect dataset.classed() == [0, 1]
+}
+
+test "a class that stays at its size is rare if it's smaller than one that's thinned" (seed: Int) {
+  targets = each(targets_of([("A", 4), ("B", 4)]), targets_of([("A", 4)]))
+  dataset = to_targets(two_grades(), targets, Options { neighbors: 2, seed })
+  expect dataset.kept() == [0, 1, 2, 4, 5, 6, 7, 8, 9, 10]
+  expect dataset.classed() == [0, 1, 7, 8, 9, 10]
+}
+
 // The tests below run on generated datasets.
 
 data Job { seed: Int, size: u8, neighbors: u8, good: u8, worn: u8, faulty: u8 }
