@@ -87,6 +87,16 @@ pub fn to_targets(records: [Record], targets: Targets, options: Options = Option
     }
   }
 
+  // Thinning goes by the neighborhoods, so a class that loses rows must have none.
+  claim if succeeds {
+    every at, record in records {
+      if rows.count_of_class(result.rows, record.label)
+          < classes.training_count(records, record.label) {
+        result.neighborhoods[at] is none
+      }
+    }
+  }
+
   // Each row is an unchanged training record, or lies between a suitable pair of its own class,
   // just where its blend says.
   claim if succeeds {

@@ -363,6 +363,25 @@ test "no record is thinned while one that crowds more rare records is kept" (job
   }
 }
 
+test "where a thinned class lies, away from the rare records, doesn't decide which go" (job: Job) {
+  records = job.records_in_line()
+  targets = Map.of([("good", job.good), ("worn", job.worn)], ((label, wanted)) => {
+    size = records.count(record => record.label == label and not record.is_test)
+    (Text(label), Size(wanted % max(size, 1)))
+  })
+
+  near_faulty =
+    classify(records, "faulty", job.options()).flat_map(found => found?.neighbors else [])
+  label = each("good", "worn")
+  var moved = copy records
+  for at, edit record in moved {
+    if record.label == label and not near_faulty.has(at) { record.numbers[0] += 1000.0 }
+  }
+
+  expect to_targets(moved, targets, job.options()).kept()
+    == to_targets(records, targets, job.options()).kept()
+}
+
 test "each record starts its share of the new rows, with each of its partners" (job: Job) {
   records = job.records()
   around = classify(records, "worn", job.options())
