@@ -1,7 +1,7 @@
 # Notes
 
 ## Open questions about the spec
-- **Is the smaller of two common classes rare?** Here it is, if the larger is thinned. The larger is then thinned first at their shared border, and the search is slow: a minute for two classes of 100,000, against half a second for one of 200,000. The alternative is that a class that's itself thinned is never rare.
+- **How far does rule 8 go?** Here it means that a thinned class's records are never classed, so nothing is thinned for crowding them. They're still training records, as the rule on neighbors says. So one can take another class's place among a rare record's neighbors, and they count toward the deviations. All classes also draw on one stream of random numbers, so one's size can change which of another's equally placed records a seed removes. The alternative is a stream for each class, which would change the dataset that every seed gives.
 
 ## Rules that must always hold
 1. Each class ends at exactly its target count, or I'm told why it lacks suitable parents.
@@ -11,9 +11,9 @@
 5. Every row says truthfully where it came from: it's one of my records, unchanged and not repeated, or just what its parents and blend give.
 6. The same records, targets and seed give the same dataset.
 7. A record's own copies never keep it from being isolated, and no row is drawn between two copies.
+8. The records of a class that's being thinned never decide which records of another class go.
 
 ## Other rules
-- A class is rare if it has to grow, or if it's smaller than a class that has to be thinned. Only rare classes have `neighborhoods`.
 - Of equally distant neighbors, those of the record's own class come first, and then the earlier ones.
 - Any feature that varies is measured in its standard deviations, even if it varies only by rounding, as 0.3 and 0.1 + 0.2 do.
 - One suitable pair is enough for a class to grow.

@@ -42,13 +42,14 @@ There are two failures, and each prints as a sentence:
 A repeated row is no evidence that a record has company. So data with few distinct values, such as categories alone, is refused more often than other data, and a class whose records are all the same can't grow at all.
 
 ## How it works
+- **Rare classes.** A class is rare if it has to grow, or if it stays at its size and is smaller than one that has to be thinned. So a class that's thinned is never rare. `classify` classes whichever label it's given.
 - **Distance.** Numbers are measured in their feature's standard deviations, and a different category counts as one standard deviation. One wild number, such as 9999999 for "missing", inflates its feature's deviation until the feature hardly counts, so replace those beforehand.
 - **Neighbors.** A record's neighbors are the nearest training records that aren't its copies, or all of those if there are too few. Two records are *copies* if their labels, numbers and categories are all equal. 0 and -0 are equal, and numbers that differ by however little are not. In all else, copies are ordinary records: they're kept, they count toward targets, deviations and a refusal's counts, and several may be another record's neighbors.
 - **Kinds.** A rare record is *safe* if more than half of its neighbors are of its class, *isolated* if none is, and otherwise *borderline*.
 - **Drawing.** A pair is suitable if the two are training records of one class, neither is isolated, and the second is among the first's neighbors. A borderline record is the first parent three times as often as a safe one. The new row's numbers are `blend` of the way from the first parent's to the second's, and its categories are all the nearer parent's.
-- **Thinning.** The first records to go are those that the most safe or borderline records of other classes have as a neighbor. The rest are thinned at random.
+- **Thinning.** The first records to go are those that the most safe or borderline records of the rare classes have as a neighbor. The rest are thinned at random, as all are if no class is rare.
 
-Each rare record is compared with every training record, in parallel. With 24 features and four cores, 50 among 50,000 take 0.1 s, 5,000 among 50,000 take 1 s, and 1,000 among a million take 16 s, or 9 s if the rare records aren't all together. Any class that's smaller than a thinned one counts as rare, so thinning two common classes of about 100,000 each takes a minute. Everything is held in memory, where a row of 24 features takes about 550 bytes.
+Each rare record is compared with every training record, in parallel. With 24 features and four cores, 50 among 50,000 take 0.1 s, 5,000 among 50,000 take 1 s, and 1,000 among a million take 16 s, or 9 s if the rare records aren't all together. Thinning two common classes takes no longer than thinning one of their total size. But if the smaller stays at its size it's rare, and with about 100,000 in each, the call takes up to a minute. Everything is held in memory, where a row of 24 features takes about 550 bytes.
 
 ## What's proved
 For every call of `to_targets` that returns a dataset:
@@ -56,7 +57,7 @@ For every call of `to_targets` that returns a dataset:
 - An invented row has a suitable pair of parents: two records of its own class that aren't copies, neither isolated nor marked for testing, the second of which is among the first's neighbors.
 - Its features are just what its reported blend gives, and that blend is at least 0 and less than 1. Each of its numbers lies between its parents', even after rounding.
 - Every other row is an unchanged training record, and those come first, in their input order. None is repeated, and none is dropped unless its class is above its target.
-- The training records of the rare classes have a neighborhood, and no others do.
+- The training records of the rare classes have a neighborhood, and no others do. A class that loses rows has none.
 - The test records come back unchanged and in order.
 
 Test records affect nothing that's drawn or thinned. With the same targets and options, any two inputs that have the same training records in the same order give the same rows, parents and blends, or are both refused. Only the positions and a refusal's count of test records may differ. So repeating a call repeats its rows.
@@ -77,6 +78,7 @@ The claims are at the top of the two functions in rebalance.stet, and in proved.
 
 ## What's only tested
 - That drawing and thinning concentrate on the border: each record's share of the new rows, and which records are thinned first.
+- That thinning goes by those neighborhoods alone, so that a thinned class doesn't decide which of another's records go.
 - That chance is spread evenly, over first parents, partners, blends and the records that are thinned, and that another seed gives another dataset.
 - That neighbors are in the order that exact arithmetic gives, to one part in a billion, whatever a feature's unit, its zero or its wildest number.
 - That blends of huge and tiny numbers are as accurate as others, and that no distance is a NaN or an infinity.

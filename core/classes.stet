@@ -50,12 +50,15 @@ pub fn group(records: [read Record], targets: Targets) -> Classes {
   classes
 }
 
-// A class is rare if it has to grow, or if it's smaller than one that has to be thinned.
+// A class is rare if it has to grow, or if it stays at its size and is smaller than one that has to
+// be thinned.
 pub spec fn is_rare(records: [Record], targets: Targets, label: Str) -> Bool {
   size = training_count(records, label)
-  (targets.get(label) is some(target) and target > size) or any other, target in targets {
-    target < training_count(records, other) and size < training_count(records, other)
-  }
+  wanted = if targets.get(label) is some(target) { target } else { size }
+  wanted > size
+    or (wanted == size and any other, target in targets {
+      target < training_count(records, other) and size < training_count(records, other)
+    })
 }
 
 // Only rare records' neighbors are searched for, which is what keeps a huge common class cheap.
@@ -84,23 +87,23 @@ pub fn rare_labels(classes: Classes, targets: Targets) -> Set<Text> {
   var rare = Set<Text>()
   for label, members in classes {
     invariant every done, group in classes {
-      rare.has(done)
-        == (not _rest.has(done)
-          and ((targets.get(done) is some(target) and target > group.size)
-            or group.size < largest_thinned))
+      rare.has(done) == (not _rest.has(done) and is_rare_among(classes, targets, done, group.size))
     }
 
-    grows = targets.get(label) is some(target) and target > members.size
-    if grows or members.size < largest_thinned { rare.add(label) }
+    target = targets.get(label) else members.size
+    stays = target == members.size
+    if target > members.size or (stays and members.size < largest_thinned) { rare.add(label) }
   }
 
   rare
 }
 
 pub spec fn is_rare_among(classes: Classes, targets: Targets, label: Str, size: Int) -> Bool {
-  (targets.get(label) is some(target) and target > size) or any other, larger in classes {
-    targets.get(other) is some(target) and target < larger.size and size < larger.size
-  }
+  wanted = if targets.get(label) is some(target) { target } else { size }
+  wanted > size
+    or (wanted == size and any other, larger in classes {
+      targets.get(other) is some(target) and target < larger.size and size < larger.size
+    })
 }
 
 // The classes of the training records show which of the input's are rare.

@@ -19,10 +19,12 @@ fn rare_for(pairs: [(Text, Size)]) -> List<Text> {
   rare_labels(group(training_in(parts()), targets), targets).keys()
 }
 
-test "a class is rare if it grows, or is smaller than one that's thinned" {
+test "a class is rare if it grows, or stays and is smaller than one that's thinned" {
   expect rare_for([]).is_empty()
   expect rare_for([("faulty", 1), ("good", 3)]).is_empty()
   expect rare_for([("good", 4)]) == ["good"]
   expect rare_for([("worn", 1)]) == ["faulty"]
-  expect rare_for([("worn", 1), ("good", 1)]) == ["faulty", "worn"]
+  expect rare_for([("worn", 2), ("good", 1)]) == ["faulty", "worn"]
+  expect rare_for([("worn", 1), ("good", 1)]) == ["faulty"]
+  expect rare_for([("faulty", 0), ("worn", 1), ("good", 1)]).is_empty()
 }
