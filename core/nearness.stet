@@ -134,13 +134,19 @@ pub spec fn squares(xs: [F64], mean: F64) -> F64 {
   squares(xs[..xs.size - 1], mean) + (last - mean) * (last - mean)
 }
 
-// Ordering by bits never puts a farther record before a closer one, unless both are left to their
-// close-ups.
+// Ordering by bits never puts a farther record before a closer one. If both distances are tiny,
+// it's their close-ups that say which is farther.
 pub proof fn nearer_is_no_farther(records: [Record], own: Int, a: Int, b: Int) {
   claim if is_nearer(records, own, a, b) {
-    not (distance(training_of(records), records[own], records[a])
-        > distance(training_of(records), records[own], records[b]))
-      or distance(training_of(records), records[own], records[a]) <= tiny
+    not is_farther(training_of(records), records[own], records[a], records[b])
+  }
+}
+
+spec fn is_farther(training: [Record], own: Record, a: Record, b: Record) -> Bool {
+  if distance(training, own, a) <= tiny and distance(training, own, b) <= tiny {
+    close_up(training, own, a, own.numbers.size) > close_up(training, own, b, own.numbers.size)
+  } else {
+    distance(training, own, a) > distance(training, own, b)
   }
 }
 
