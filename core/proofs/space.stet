@@ -177,7 +177,6 @@ proof fn keeps_the_best(
     prove after.all_distinct(one => one.slot)
     prove every one in after { one.slot != dropped.slot and is_farther(dropped, one) }
 
-    prove identical(dropped, space.candidate(slot, dropped.slot))
     prove every other in 0..next.slot {
       if not space.are_copies(slot, other) and not (any one in before { one.slot == other }) {
         every one in after { is_farther(space.candidate(slot, other), one) }
