@@ -68,7 +68,7 @@ In both calls:
 - A refusal is true. `BadRecord` names the earliest bad record and a flaw that it has, and `NoParents` has the class's counts and the reason that they give.
 - Every call ends, and none panics, unless memory runs out.
 
-The claims are at the top of the two functions in rebalance.stet, and in proved.stet. core/nearness.stet says what "nearest" means.
+The claims are at the top of the two functions in rebalance.stet, and in proved.stet. core/nearness.stet says what "nearest" means, and core/records.stet what copies are.
 
 ### Where the proofs stop
 - "Nearest" is defined with the same float arithmetic that the search uses. That it agrees with exact arithmetic is only tested, and two distances that are almost equal may be ordered by their rounding.
@@ -78,7 +78,7 @@ The claims are at the top of the two functions in rebalance.stet, and in proved.
 
 ## What's only tested
 - That drawing and thinning concentrate on the border: each record's share of the new rows, and which records are thinned first.
-- That thinning goes by those neighborhoods alone, so that a thinned class doesn't decide which of another's records go.
+- That thinning goes only by the rare records' neighborhoods and by chance, and so that a thinned class doesn't decide which of another's records go.
 - That chance is spread evenly, over first parents, partners, blends and the records that are thinned, and that another seed gives another dataset.
 - That neighbors are in the order that exact arithmetic gives, to one part in a billion, whatever a feature's unit, its zero or its wildest number.
 - That blends of huge and tiny numbers are as accurate as others, and that no distance is a NaN or an infinity.
