@@ -1,3 +1,4 @@
+import fnv
 import ./core/samples { held_out, line, look_alikes, scatter }
 
 // A cluster of faulty parts that ends among good ones, and one faulty part that's far from the
@@ -431,4 +432,31 @@ test "any finite numbers can be rebalanced, unless the rare ones are all equal" 
   } else {
     expect to_targets(records, targets).rows.all(row => row.record.numbers[0].is_finite())
   }
+}
+
+// A hash of the neighborhoods and the rows' origins, over many jobs.
+fn fingerprint(run: fn(Job, [Record]) -> Dataset?) -> u64 {
+  var text = ""
+  for seed in 0..200 {
+    job = Job { seed, size: u8(seed), neighbors: u8(seed), good: 10, worn: 20, faulty: 20 }
+    fine = job.records().map(record => Record {
+      ..record,
+      numbers: record.numbers + [(record.numbers[0] + record.numbers[1]).sqrt()],
+    })
+
+    for records in [job.records(), fine] {
+      dataset = run(job, records) else continue
+      text.add("{dataset.neighborhoods.filter_map(found => found)} {dataset.kept()}")
+      text.add("{dataset.lineages()}")
+    }
+  }
+
+  fnv.hash_64(text)
+}
+
+// This was taken before features could be described.
+const first_fingerprint: u64 = 15145192967561490158
+
+test "each seed gives the dataset that it always has" {
+  expect fingerprint((job, records) => job.run(records)) == first_fingerprint
 }
