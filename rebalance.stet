@@ -4,6 +4,7 @@
 pub module
 
 import ./core/classes
+import ./core/features
 import ./core/parents
 import ./core/records as input
 import ./core/rows
@@ -13,6 +14,11 @@ import ./core/survey
 pub type Record = input.Record
 pub type BadRecord = input.BadRecord
 pub type Flaw = input.Flaw
+pub type Feature = features.Feature
+pub type Weights = features.Weights
+pub type Description = features.Description  // The options' weights and units, as claims name them.
+pub type BadDescription = features.BadDescription
+pub type Objection = features.Objection
 pub type Kind = survey.Kind
 pub type Neighborhood = survey.Neighborhood
 pub type NeighborCount = survey.NeighborCount
@@ -28,7 +34,11 @@ pub data Options {
   neighbors: NeighborCount = 5,
   // The same records, targets and options always give the same dataset.
   seed: Int = 0,
+  // How much each feature counts: 0, or from 0.001 to 1,000. One that's left out has a weight of 1.
+  weights: Weights = Map(),
 }
+
+spec fn Options.description(self) -> Description { Description { weights: @weights } }
 
 pub data Dataset {
   // The new training set: the records that were kept, in their input order, then the invented ones.
@@ -42,7 +52,7 @@ pub data Dataset {
 // Grows or thins each class until it has its target's number of training rows. A class that has no
 // target stays as it is. Test records don't count toward a target, and affect nothing.
 pub fn to_targets(records: [Record], targets: Targets, options: Options = Options {}) -> Dataset
-    fails BadRecord | NoParents {
+    fails BadRecord | BadDescription | NoParents {
   claim never panics
   claim terminates
 
@@ -53,22 +63,38 @@ pub fn to_targets(records: [Record], targets: Targets, options: Options = Option
     }
   }
 
-  // Nothing is refused but unusable records, and a class that has to grow and has no suitable pair
-  // among its true nearest neighbors. There always is such a survey, since `classify` returns one.
+  // Nothing is refused but unusable records, then an unusable description, and then a class that
+  // has to grow and has no suitable pair among its true nearest neighbors. There always is such a
+  // survey, since `classify` returns one.
   claim (fails BadRecord) == not input.are_usable(records)
+  claim (fails BadDescription)
+    == (input.are_usable(records) and not options.description().suits(records))
   claim if fails NoParents(problem) {
     every around: List<Neighborhood?> {
-      if survey.is_survey_of(records, problem.label, options.neighbors, around) {
+      if survey.is_survey_of(
+        records,
+        options.description(),
+        problem.label,
+        options.neighbors,
+        around,
+      ) {
         rows.lacks_parents(records, targets, around, problem.label)
       }
     }
   }
 
-  // A refusal's position, reason and counts are true.
+  // A refusal's position, feature, reason and counts are true.
   claim if fails BadRecord(problem) { problem.is_true_of(records) }
+  claim if fails BadDescription(problem) { problem.is_true_of(records, options.description()) }
   claim if fails NoParents(problem) {
     every around: List<Neighborhood?> {
-      if survey.is_survey_of(records, problem.label, options.neighbors, around) {
+      if survey.is_survey_of(
+        records,
+        options.description(),
+        problem.label,
+        options.neighbors,
+        around,
+      ) {
         problem.is_true_of(records, around)
       }
     }
@@ -76,7 +102,7 @@ pub fn to_targets(records: [Record], targets: Targets, options: Options = Option
 
   // Each neighborhood has its record's nearest neighbors, and the kind that they give it.
   claim if succeeds {
-    survey.are_right(records, options.neighbors, result.neighborhoods)
+    survey.are_right(records, options.description(), options.neighbors, result.neighborhoods)
   }
 
   // Just the training records of the rare classes have one.
@@ -120,7 +146,7 @@ pub fn to_targets(records: [Record], targets: Targets, options: Options = Option
         every parent in [from.first, from.second] {
           not records[parent].is_test
             and result.neighborhoods[parent] is some(found)
-            and found.has_company(records, records[parent])
+            and found.has_company(records, options.weights, records[parent])
         }
       }
     }
@@ -130,7 +156,7 @@ pub fn to_targets(records: [Record], targets: Targets, options: Options = Option
   claim if succeeds {
     every row in result.rows {
       if row.origin is :invented(from) {
-        not input.are_copies(records[from.first], records[from.second])
+        not features.are_copies(options.weights, records[from.first], records[from.second])
       }
     }
   }
@@ -140,19 +166,30 @@ pub fn to_targets(records: [Record], targets: Targets, options: Options = Option
   }
 
   input.check(records)
+  description = Description { weights: options.weights }
+  description.check(records)
   split = Split.new(records)
   groups = classes.group(split.training, targets)
-  around = survey.survey(split.training, classes.rare_labels(groups, targets), options.neighbors)
+  around = survey.survey(
+    split.training,
+    description,
+    classes.rare_labels(groups, targets),
+    options.neighbors,
+  )
   neighborhoods = split.place_neighborhoods(around)
-  proof splits.keeps_neighborhoods_right(split, records, options.neighbors, around, neighborhoods)
+  proof splits.keeps_neighborhoods_right(
+    split, records, description, options.neighbors, around, neighborhoods,
+  )
   resampled = rows.resample(split.training, targets, groups, around, options.seed) catch problem {
     proof splits.adds_no_pair(split, records, problem.label, around, neighborhoods)
     refusal = parents.explain(records, neighborhoods, problem.label)
-    proof parents.holds_for_any_survey(records, options.neighbors, neighborhoods, refusal)
+    proof parents.holds_for_any_survey(
+      records, description, options.neighbors, neighborhoods, refusal,
+    )
     fail refusal
   }
 
-  proof survey.counts_no_copies(records, options.neighbors, neighborhoods)
+  proof survey.counts_no_copies(records, description, options.neighbors, neighborhoods)
   proof classes.show_the_rare(records, targets, groups)
   prove every record in split.training { groups.has(record.label) }
   prove every slot, record in split.training {
@@ -170,13 +207,16 @@ pub fn to_targets(records: [Record], targets: Targets, options: Options = Option
 // Classes the training records that have this label. The result has an item for each record, which
 // is none for all the others.
 pub fn classify(records: [Record], label: Str, options: Options = Options {}) -> List<Neighborhood?>
-    fails BadRecord {
+    fails BadRecord | BadDescription {
   claim never panics
   claim terminates
-  claim succeeds == input.are_usable(records)
+  claim (fails BadRecord) == not input.are_usable(records)
+  claim (fails BadDescription)
+    == (input.are_usable(records) and not options.description().suits(records))
   claim if fails BadRecord(problem) { problem.is_true_of(records) }
+  claim if fails BadDescription(problem) { problem.is_true_of(records, options.description()) }
   claim if succeeds {
-    survey.is_survey_of(records, label, options.neighbors, result)
+    survey.is_survey_of(records, options.description(), label, options.neighbors, result)
   }
 
   claim if succeeds {
@@ -193,17 +233,21 @@ pub fn classify(records: [Record], label: Str, options: Options = Options {}) ->
   claim if succeeds {
     every at, record in records {
       if result[at] is some(found) {
-        (found.kind != :isolated) == found.has_company(records, record)
+        (found.kind != :isolated) == found.has_company(records, options.weights, record)
       }
     }
   }
 
   input.check(records)
+  description = Description { weights: options.weights }
+  description.check(records)
   var rare = Set<Text>()
   rare.add(label)
   split = Split.new(records)
-  around = survey.survey(split.training, rare, options.neighbors)
+  around = survey.survey(split.training, description, rare, options.neighbors)
   neighborhoods = split.place_neighborhoods(around)
-  proof splits.keeps_neighborhoods_right(split, records, options.neighbors, around, neighborhoods)
+  proof splits.keeps_neighborhoods_right(
+    split, records, description, options.neighbors, around, neighborhoods,
+  )
   neighborhoods
 }

@@ -1,5 +1,5 @@
 import fnv
-import ./core/samples { held_out, line, look_alikes, scatter }
+import ./core/samples { any_description, held_out, line, look_alikes, scatter }
 
 // A cluster of faulty parts that ends among good ones, and one faulty part that's far from the
 // rest.
@@ -261,9 +261,114 @@ test "a class that stays at its size is rare if it's smaller than one that's thi
   expect dataset.classed() == [0, 1, 7, 8, 9, 10]
 }
 
+fn points(label: Str, pairs: [(F64, F64)]) -> List<Record> {
+  pairs.map(((x, y)) => Record { label, numbers: [x, y] })
+}
+
+fn weighing(pairs: [(Feature, F64)], neighbors: NeighborCount = 5) -> Options {
+  Options { neighbors, weights: Map.of_pairs(pairs) }
+}
+
+// Number 0 tells the classes apart, and number 1 drowns it.
+fn drowned() -> List<Record> {
+  points("faulty", [(0.0, 0.0), (1.0, 100.0)]) + points("good", [(10.0, 0.0), (11.0, 100.0)])
+}
+
+test "a lighter idle number lets a class grow, and is still blended" {
+  targets = targets_of([("faulty", 5)])
+  expect to_targets(drowned(), targets, Options { neighbors: 1 }) fails NoParents {
+    isolated: 2,
+    ..,
+  }
+
+  dataset = to_targets(drowned(), targets, weighing([(:number(1), each(0.5, 0.0))], 1))
+  expect dataset.neighborhoods[0] == Neighborhood { kind: :safe, neighbors: [1] }
+  expect dataset.neighborhoods[1] == Neighborhood { kind: :safe, neighbors: [0] }
+  expect dataset.lineages().size == 3
+  for row in dataset.rows[4..] {
+    expect row.record.numbers[1].is_near(100.0 * row.record.numbers[0], 1e-12)
+  }
+}
+
+test "if no feature counts, a class's records are all copies" {
+  options = weighing([(:number(0), 0.0), (:number(1), each(0.0, -0.0))], 1)
+  expect classify(drowned(), "faulty", options)[each(0, 1)]
+    == Neighborhood { kind: :isolated, neighbors: [2] }
+  expect to_targets(drowned(), targets_of([("faulty", 5)]), options) fails NoParents {
+    isolated: 2,
+    ..,
+  }
+}
+
+test "a row that's repeated under a new serial number of weight 0 is a copy" {
+  var records =
+    line("good", List.filled_by(1000, at => F64(at))) + line("faulty", [100.5, 500.5, 900.5, 500.5])
+  for at, edit record in records { record.numbers.push(F64(at)) }
+
+  targets = targets_of([("faulty", 1000)])
+  expect to_targets(records, targets).count("faulty") == 1000
+  expect to_targets(records, targets, weighing([(:number(1), 0.0)])) fails NoParents {
+    label: "faulty",
+    reason: :too_isolated,
+    training: 4,
+    isolated: 4,
+    test: 0,
+  }
+}
+
+test "a weight that isn't allowed, or is for no feature, is refused" {
+  (feature, weight, reason) = each(
+    (Feature.number(1), -1.0, Objection.bad_weight),
+    (Feature.number(1), 0.0009, Objection.bad_weight),
+    (Feature.number(1), 1001.0, Objection.bad_weight),
+    (Feature.number(1), F64.nan(), Objection.bad_weight),
+    (Feature.number(2), 1.0, Objection.no_such_feature),
+    (Feature.category(0), 1.0, Objection.no_such_feature),
+  )
+
+  expect_refused(weighing([(feature, weight)]), BadDescription { feature, reason })
+}
+
+// Rebalancing is tried with no rare class, and with one that lacks parents.
+fn expect_refused(options: Options, expected: BadDescription) {
+  var problems = List<BadDescription>()
+  _ = classify(drowned(), "faulty", options) catch BadDescription(problem) {
+    problems.push(problem)
+  }
+
+  for targets in [targets_of([]), targets_of([("lost", 5)])] {
+    _ = to_targets(drowned(), targets, options) catch BadDescription(problem) {
+      problems.push(problem)
+    }
+  }
+
+  expect problems == List.filled(3, expected)
+}
+
+test "the least and the greatest weights are allowed" {
+  (weight, kind) = each((0.001, Kind.safe), (1000.0, Kind.isolated))
+  expect kinds(classify(drowned(), "faulty", weighing([(:number(1), weight)], 1))) == [kind, kind]
+}
+
+test "a NaN makes a bad record whatever its weight, and that's reported first" {
+  var records = drowned()
+  records[3].numbers[1] = F64.nan()
+  options = weighing([(:number(1), each(-1.0, 0.0))])
+  expect classify(records, "faulty", options) fails BadRecord { position: 3, flaw: :not_finite(1) }
+  expect to_targets(records, Map(), options) fails BadRecord { position: 3, flaw: :not_finite(1) }
+}
+
 // The tests below run on generated datasets.
 
-data Job { seed: Int, size: u8, neighbors: u8, good: u8, worn: u8, faulty: u8 }
+data Job {
+  seed: Int,
+  size: u8,
+  neighbors: u8,
+  good: u8,
+  worn: u8,
+  faulty: u8,
+  is_described: Bool = false,
+}
 
 fn Job.records(self) -> List<Record> { scatter(@seed, 20 + @size % 40) }
 
@@ -271,11 +376,16 @@ fn Job.targets(self) -> Targets {
   targets_of([("good", @good % 40), ("worn", @worn % 40), ("faulty", @faulty % 40)])
 }
 
-fn Job.options(self) -> Options { Options { neighbors: 1 + @neighbors % 7, seed: @seed } }
+fn Job.options(self, records: [Record]) -> Options {
+  options = Options { neighbors: 1 + @neighbors % 7, seed: @seed }
+  first = records.first_where(record => not record.is_test) else return options
+  if not @is_described { return options }
+  Options { ..options, weights: any_description(@seed, first).weights }
+}
 
 // Returns none if a class lacks parents.
 fn Job.run(self, records: [Record]) -> Dataset? {
-  to_targets(records, @targets(), @options()) catch NoParents(_) { return none }
+  to_targets(records, @targets(), @options(records)) catch NoParents(_) { return none }
 }
 
 test "an invented row is just what its parents and blend give" (job: Job) {
@@ -309,8 +419,8 @@ test "entering a record again changes neither its kind nor its neighbors" (job: 
   records = job.records_in_line()
   for at, record in records {
     repeated = records + List.filled(1 + times % 8, record)
-    expect classify(repeated, record.label, job.options())[at]
-      == classify(records, record.label, job.options())[at]
+    expect classify(repeated, record.label, job.options(records))[at]
+      == classify(records, record.label, job.options(records))[at]
   }
 }
 
@@ -330,7 +440,7 @@ test "a job is refused only if a class that has to grow has no pair of neighbors
   is_possible = job.targets().all(
     (label, target) => target
         <= records.count(record => record.label == label and not record.is_test)
-      or can_grow(records, label, job.options())
+      or can_grow(records, label, job.options(records))
   )
   expect (job.run(records) is not none) == is_possible
 }
@@ -356,7 +466,7 @@ test "no record is thinned while one that crowds more rare records is kept" (job
     .filled_by(records.size, at => Size(at))
     .filter(at => records[at].label == label and not records[at].is_test)
   for target in 0..members.size {
-    dataset = to_targets(records, targets_of([(label, target)]), job.options())
+    dataset = to_targets(records, targets_of([(label, target)]), job.options(records))
     kept = dataset.kept()
     most_kept =
       members.filter(at => kept.has(at)).map(at => dataset.crowding(records, at)).max() else 0
@@ -372,20 +482,20 @@ test "where a thinned class lies, away from the rare records, doesn't decide whi
   })
 
   near_faulty =
-    classify(records, "faulty", job.options()).flat_map(found => found?.neighbors else [])
+    classify(records, "faulty", job.options(records)).flat_map(found => found?.neighbors else [])
   label = each("good", "worn")
   var moved = copy records
   for at, edit record in moved {
     if record.label == label and not near_faulty.has(at) { record.numbers[0] += 1000.0 }
   }
 
-  expect to_targets(moved, targets, job.options()).kept()
-    == to_targets(records, targets, job.options()).kept()
+  expect to_targets(moved, targets, job.options(records)).kept()
+    == to_targets(records, targets, job.options(records)).kept()
 }
 
 test "each record starts its share of the new rows, with each of its partners" (job: Job) {
   records = job.records()
-  around = classify(records, "worn", job.options())
+  around = classify(records, "worn", job.options(records))
   may_be_parent = around.map(found => found?.kind is some(:safe | :borderline))
   partners = List.filled_by(records.size, at => if may_be_parent[at] and around[at] is some(found) {
     found.neighbors.filter(other => may_be_parent[other]).sorted()
@@ -403,7 +513,7 @@ test "each record starts its share of the new rows, with each of its partners" (
   })
 
   target = around.count(found => found is not none) + shares.sum()
-  drawn = to_targets(records, targets_of([("worn", target)]), job.options()).lineages()
+  drawn = to_targets(records, targets_of([("worn", target)]), job.options(records)).lineages()
   for at, share in shares {
     seconds = drawn.filter(from => from.first == at).map(from => from.second)
     expect seconds.size == share and Set.of(seconds).keys().sorted() == partners[at]
@@ -459,4 +569,45 @@ const first_fingerprint: u64 = 15145192967561490158
 
 test "each seed gives the dataset that it always has" {
   expect fingerprint((job, records) => job.run(records)) == first_fingerprint
+}
+
+test "weights of 1 change no seed's dataset" {
+  expect fingerprint((job, records) => {
+    weights: Weights = Map.of_pairs([(:number(0), 1.0), (:number(1), 1.0), (:category(0), 1.0)])
+    options = Options { ..job.options(records), weights }
+    to_targets(records, job.targets(), options) catch NoParents(_) { return none }
+  }) == first_fingerprint
+}
+
+// All that's decided about a job, which leaves out just the rows' features.
+type Decision = met(List<Neighborhood?>, List<Origin>) | refused(NoParents)
+
+fn decide(records: [Record], targets: Targets, options: Options) -> Decision {
+  dataset = to_targets(records, targets, options) catch NoParents(problem) {
+    return :refused(problem)
+  }
+
+  :met(dataset.neighborhoods, dataset.rows.map(row => row.origin))
+}
+
+test "a feature of weight 0 decides nothing, whatever it holds" (
+  job: Job,
+  xs: List<F64>,
+  texts: List<Text>,
+) {
+  records = job.records()
+  var options = job.options(records)
+  column = Size(each(0, 1))
+  options.weights[:number(column)] = 0.0
+  is_category_idle = each(false, true)
+  if is_category_idle { options.weights[:category(0)] = 0.0 }
+
+  numbers = xs.filter(x => x.is_finite()) + [F64.max_value(), -F64.max_value(), 5e-324]
+  var changed = copy records
+  for at, edit record in changed {
+    record.numbers[column] = numbers[at % numbers.size]
+    if is_category_idle { record.categories[0] = texts.get(at) else "serial {at}" }
+  }
+
+  expect decide(changed, job.targets(), options) == decide(records, job.targets(), options)
 }

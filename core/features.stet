@@ -56,6 +56,20 @@ pub spec fn unit_of(units: Units, feature: Feature) -> F64? {
   if feature is :number(column) { units.get(column) } else { none }
 }
 
+// Whether one record just repeats the other, in its label and all the features that count. As
+// numbers, 0 and -0 are equal.
+pub spec fn are_copies(weights: Weights, a: Record, b: Record) -> Bool {
+  a.label == b.label
+    and a.numbers.size == b.numbers.size
+    and a.categories.size == b.categories.size
+    and (every column, x in a.numbers {
+      if weight_of(weights, :number(column)) > 0.0 { x == b.numbers[column] }
+    })
+    and every column, category in a.categories {
+      if weight_of(weights, :category(column)) > 0.0 { category == b.categories[column] }
+    }
+}
+
 // Whether this is a reason to refuse the feature's description.
 pub spec fn Objection.holds(
   self,

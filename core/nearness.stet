@@ -1,46 +1,68 @@
-// Says which records are another's nearest neighbors, in terms of the records alone. It's only for
-// claims. space.stet does the real work, and is proved to agree, so they must share no code.
+// Says which records are another's nearest neighbors, in terms of the records and the
+// description of their features. It's only for claims. space.stet does the real work, and is proved
+// to agree, so they must share no code.
 
-import ./records { Record, are_copies, training_of }
+import ./features { Description, Feature, are_copies, weight_of }
+import ./records { Record, training_of }
 
 // Whether `neighbors` has the positions of the `count` nearest records that may be neighbors of the
 // one at `own`, nearest first, or all of them if there are fewer.
-pub spec fn are_nearest(records: [Record], own: Int, count: Int, neighbors: [Size]) -> Bool {
+pub spec fn are_nearest(
+  records: [Record],
+  description: Description,
+  own: Int,
+  count: Int,
+  neighbors: [Size],
+) -> Bool {
   opaque
 
   neighbors.size <= count
-    and (every at in neighbors { may_be_neighbor(records, own, at) })
+    and (every at in neighbors { may_be_neighbor(records, description, own, at) })
     and neighbors.all_distinct(at => at)
     and (every j in 0..neighbors.size {
-      every i in 0..j { is_nearer(records, own, neighbors[i], neighbors[j]) }
+      every i in 0..j {
+        is_nearer(records, description, own, neighbors[i], neighbors[j])
+      }
     })
     and every other in 0..records.size {
-      if may_be_neighbor(records, own, other) and not neighbors.has(other) {
-        neighbors.size == count and every at in neighbors { is_nearer(records, own, at, other) }
+      if may_be_neighbor(records, description, own, other) and not neighbors.has(other) {
+        neighbors.size == count
+          and every at in neighbors { is_nearer(records, description, own, at, other) }
       }
     }
 }
 
 // Any other training record may be a record's neighbor, unless it's a copy.
-pub spec fn may_be_neighbor(records: [Record], own: Int, at: Int) -> Bool {
+pub spec fn may_be_neighbor(
+  records: [Record],
+  description: Description,
+  own: Int,
+  at: Int,
+) -> Bool {
   at != own
     and 0 <= own < records.size
     and 0 <= at < records.size
     and not records[at].is_test
-    and not are_copies(records[own], records[at])
+    and not are_copies(description.weights, records[own], records[at])
 }
 
 // Whether the record at `a` is nearer than the one at `b` to the one at `own`. In a tie, its own
 // class comes first, and then the earlier record.
-pub spec fn is_nearer(records: [Record], own: Int, a: Int, b: Int) -> Bool {
+pub spec fn is_nearer(
+  records: [Record],
+  description: Description,
+  own: Int,
+  a: Int,
+  b: Int,
+) -> Bool {
   opaque
 
   if not (0 <= own < records.size and 0 <= a < records.size and 0 <= b < records.size) {
     return false
   }
 
-  to_a = remoteness(training_of(records), records[own], records[a])
-  to_b = remoteness(training_of(records), records[own], records[b])
+  to_a = remoteness(training_of(records), description, records[own], records[a])
+  to_b = remoteness(training_of(records), description, records[own], records[b])
   a_is_kin = records[a].label == records[own].label
   b_is_kin = records[b].label == records[own].label
   if to_a != to_b { to_a < to_b } else if a_is_kin != b_is_kin { a_is_kin } else { a < b }
@@ -48,51 +70,90 @@ pub spec fn is_nearer(records: [Record], own: Int, a: Int, b: Int) -> Bool {
 
 // Records are ordered by their distance, or by a close-up if that's too small for a float to hold
 // well. Floats' bits are in the same order as they are.
-pub spec fn remoteness(training: [Record], a: Record, b: Record) -> (u64, u64) {
-  if distance(training, a, b) <= tiny {
-    (tiny.ordered_bits(), close_up(training, a, b, a.numbers.size).ordered_bits())
+pub spec fn remoteness(
+  training: [Record],
+  description: Description,
+  a: Record,
+  b: Record,
+) -> (u64, u64) {
+  if distance(training, description, a, b) <= tiny {
+    (
+      tiny.ordered_bits(),
+      close_up(training, description, a, b, counted_numbers(description, a)).ordered_bits(),
+    )
   } else {
-    (distance(training, a, b).ordered_bits(), F64.ordered_bits(0.0))
+    (distance(training, description, a, b).ordered_bits(), F64.ordered_bits(0.0))
   }
 }
 
 const tiny = 1e-280
 
-// The square root of `over_numbers`, times 2^1200.
-pub spec fn close_up(training: [Record], a: Record, b: Record, columns: Int) -> F64 {
-  if columns <= 0 { return 0.0 }
+// The positions of the numbers whose weight is above 0.
+pub spec fn counted_numbers(description: Description, record: Record) -> [Size] {
+  positions(record.numbers.size).filter(at => weight_of(description.weights, :number(at)) > 0.0)
+}
 
-  column = columns - 1
+pub spec fn counted_categories(description: Description, record: Record) -> [Size] {
+  positions(record.categories.size)
+    .filter(at => weight_of(description.weights, :category(at)) > 0.0)
+}
+
+spec fn positions(size: Size) -> [Size] { range_list(0, size).map(at => Size(at)) }
+
+// The square root of `over_numbers`, times 2^1200.
+pub spec fn close_up(
+  training: [Record],
+  description: Description,
+  a: Record,
+  b: Record,
+  columns: [Size],
+) -> F64 {
+  column = columns.last() else return 0.0
   feature = feature_of(training, column)
-  earlier = close_up(training, a, b, column)
+  earlier = close_up(training, description, a, b, columns[..columns.size - 1])
   difference = number(b, column) - number(a, column)
   if difference == 0.0 { return earlier }
-  earlier.hypot(difference.ldexp(1200 - exponent(feature)) * weight(feature))
+  weight = weight_of(description.weights, :number(column))
+  earlier.hypot(difference.ldexp(1200 - exponent(feature)) * factor(feature, weight))
 }
 
-// The square of each number's difference in standard deviations, plus 1 for each category that
-// differs. Floats round, so the order of the sums is part of the rule.
-pub spec fn distance(training: [Record], a: Record, b: Record) -> F64 {
+// The sum of the squares of the gaps. Floats round, so the order of the sums is part of the rule.
+pub spec fn distance(training: [Record], description: Description, a: Record, b: Record) -> F64 {
   opaque
 
-  plus_categories(over_numbers(training, a, b, a.numbers.size), a, b, a.categories.size)
+  start = over_numbers(training, description, a, b, counted_numbers(description, a))
+  plus_categories(start, description, a, b, counted_categories(description, a))
 }
 
-pub spec fn over_numbers(training: [Record], a: Record, b: Record, columns: Int) -> F64 {
-  if columns <= 0 { return 0.0 }
-
-  column = columns - 1
+// A number's gap is its difference in standard deviations, times its weight.
+pub spec fn over_numbers(
+  training: [Record],
+  description: Description,
+  a: Record,
+  b: Record,
+  columns: [Size],
+) -> F64 {
+  column = columns.last() else return 0.0
   feature = feature_of(training, column)
-  gap = (scaled(number(b, column), feature) - scaled(number(a, column), feature)) * weight(feature)
-  over_numbers(training, a, b, column) + gap * gap
+  weight = weight_of(description.weights, :number(column))
+  difference = scaled(number(b, column), feature) - scaled(number(a, column), feature)
+  gap = difference * factor(feature, weight)
+  over_numbers(training, description, a, b, columns[..columns.size - 1]) + gap * gap
 }
 
-pub spec fn plus_categories(start: F64, a: Record, b: Record, columns: Int) -> F64 {
-  if columns <= 0 { return start }
-
-  column = columns - 1
+// A category's gap is its weight if it differs.
+pub spec fn plus_categories(
+  start: F64,
+  description: Description,
+  a: Record,
+  b: Record,
+  columns: [Size],
+) -> F64 {
+  column = columns.last() else return start
+  weight = weight_of(description.weights, :category(column))
   differs = a.categories.get(column) != b.categories.get(column)
-  plus_categories(start, a, b, column) + if differs { 1.0 } else { 0.0 }
+  plus_categories(start, description, a, b, columns[..columns.size - 1])
+    + if differs { weight * weight } else { 0.0 }
 }
 
 // No training record that has been checked lacks a number.
@@ -107,10 +168,10 @@ pub spec fn scaled(x: F64, feature: [F64]) -> F64 { x * F64.ldexp(1.0, -exponent
 
 pub spec fn exponent(feature: [F64]) -> Int { largest(feature).frexp().1.clamp(-1000, 1000) }
 
-// One over the scaled feature's standard deviation, or 0 if it has none.
-pub spec fn weight(feature: [F64]) -> F64 {
+// The weight over the scaled feature's standard deviation, or 0 if it has none.
+pub spec fn factor(feature: [F64], weight: F64) -> F64 {
   deviation = deviation_of(feature.map(x => scaled(x, feature)))
-  if deviation > 0.0 { 1.0 / deviation } else { 0.0 }
+  if deviation > 0.0 { weight / deviation } else { 0.0 }
 }
 
 pub spec fn deviation_of(xs: [F64]) -> F64 {
@@ -136,39 +197,68 @@ pub spec fn squares(xs: [F64], mean: F64) -> F64 {
 
 // Ordering by bits never puts a farther record before a closer one. If both distances are tiny,
 // it's their close-ups that say which is farther.
-pub proof fn nearer_is_no_farther(records: [Record], own: Int, a: Int, b: Int) {
-  claim if is_nearer(records, own, a, b) {
-    not is_farther(training_of(records), records[own], records[a], records[b])
+pub proof fn nearer_is_no_farther(
+  records: [Record],
+  description: Description,
+  own: Int,
+  a: Int,
+  b: Int,
+) {
+  claim if is_nearer(records, description, own, a, b) {
+    not is_farther(training_of(records), description, records[own], records[a], records[b])
   }
 }
 
-spec fn is_farther(training: [Record], own: Record, a: Record, b: Record) -> Bool {
-  if distance(training, own, a) <= tiny and distance(training, own, b) <= tiny {
-    close_up(training, own, a, own.numbers.size) > close_up(training, own, b, own.numbers.size)
+spec fn is_farther(
+  training: [Record],
+  description: Description,
+  own: Record,
+  a: Record,
+  b: Record,
+) -> Bool {
+  to_a = distance(training, description, own, a)
+  to_b = distance(training, description, own, b)
+  columns = counted_numbers(description, own)
+  if to_a <= tiny and to_b <= tiny {
+    close_up(training, description, own, a, columns)
+      > close_up(training, description, own, b, columns)
   } else {
-    distance(training, own, a) > distance(training, own, b)
+    to_a > to_b
   }
 }
 
 // Ties are broken, so `are_nearest` allows only one answer.
-pub proof fn only_one_answer(records: [Record], own: Int, count: Int, a: [Size], b: [Size]) {
-  require are_nearest(records, own, count, a), are_nearest(records, own, count, b)
+pub proof fn only_one_answer(
+  records: [Record],
+  description: Description,
+  own: Int,
+  count: Int,
+  a: [Size],
+  b: [Size],
+) {
+  require are_nearest(records, description, own, count, a),
+    are_nearest(records, description, own, count, b)
 
   claim a == b
 
   prove every x in a {
     every y in b {
-      not (is_nearer(records, own, x, y) and is_nearer(records, own, y, x))
+      not (is_nearer(records, description, own, x, y)
+        and is_nearer(records, description, own, y, x))
     }
   }
 
   prove a.size == b.size
   prove every n in 0..a.size {
-    if every i in 0..n { a[i] == b[i] } { a[n] == b[n] or is_nearer(records, own, a[n], b[n]) }
+    if every i in 0..n { a[i] == b[i] } {
+      a[n] == b[n] or is_nearer(records, description, own, a[n], b[n])
+    }
   }
 
   prove every n in 0..a.size {
-    if every i in 0..n { a[i] == b[i] } { a[n] == b[n] or is_nearer(records, own, b[n], a[n]) }
+    if every i in 0..n { a[i] == b[i] } {
+      a[n] == b[n] or is_nearer(records, description, own, b[n], a[n])
+    }
   }
 
   prove every n in 0..=a.size {

@@ -3,7 +3,7 @@
 
 import big { Integer }
 import random { Rng }
-import ./samples { training_in }
+import ./samples { any_description, training_in }
 import ./space { Space }
 
 // A distance is counted in units of 2^-places, which is far finer than any two floats need.
@@ -15,8 +15,14 @@ fn whole(x: F64) -> Integer {
   (Integer.from_float(fraction.ldexp(53)) else panic("x is finite")).shl(exponent + 1074)
 }
 
+// A weight's square, times 2^124, which makes it whole.
+fn weight_squared(description: Description, feature: Feature) -> Integer {
+  weight = description.weights.get(feature) else 1.0
+  (Integer.from_float(weight.ldexp(62)) else panic("the weight is finite")).pow(2)
+}
+
 // One over the variance, or 0 if there's none.
-fn exact_weight(feature: [F64]) -> Integer {
+fn per_variance(feature: [F64]) -> Integer {
   var sum = Integer.from_int(0), sum_of_squares = Integer.from_int(0)
   for x in feature {
     sum = sum.add(whole(x))
@@ -28,10 +34,12 @@ fn exact_weight(feature: [F64]) -> Integer {
     else Integer.from_int(0)
 }
 
-fn exact_distance(a: Record, b: Record, weights: [Integer]) -> Integer {
-  var sum = Integer.from_int(Int(a.categories[0] != b.categories[0])).shl(places)
-  for column, weight in weights {
-    sum = sum.add(whole(a.numbers[column]).sub(whole(b.numbers[column])).pow(2).mul(weight))
+fn exact_distance(a: Record, b: Record, description: Description, scales: [Integer]) -> Integer {
+  differs = a.categories[0] != b.categories[0]
+  var sum = weight_squared(description, :category(0)).mul_int(Int(differs)).shl(places)
+  for column, scale in scales {
+    square = whole(a.numbers[column]).sub(whole(b.numbers[column])).pow(2)
+    sum = sum.add(square.mul(scale).mul(weight_squared(description, :number(column))))
   }
 
   sum
@@ -52,20 +60,23 @@ fn any_feature(edit rng: Rng, size: Size) -> List<F64> {
 test "no neighbor is farther than the next by over one part in a billion" (seed: Int) {
   var rng = random.new(seed)
   size = Size(rng.between(2, 12))
-  features = List.filled_by(rng.between(1, 3), _ => any_feature(edit rng, size))
+  columns = List.filled_by(rng.between(1, 3), _ => any_feature(edit rng, size))
   records = List.filled_by(size, at => Record {
     label: ["faulty", "good"][rng.below(2)],
-    numbers: features.map(feature => feature[at]),
+    numbers: columns.map(feature => feature[at]),
     categories: [["steel", "brass"][rng.below(2)]],
   })
 
-  weights = features.map(feature => exact_weight(feature))
-  space = Space.new(training_in(records))
-  for slot, own in records {
-    distances = space.nearest(slot, size).map(at => exact_distance(own, records[at], weights))
-    for i in 1..distances.size {
-      expect distances[i - 1].mul_int(1_000_000_000).compare(distances[i].mul_int(1_000_000_001))
-        <= 0
+  scales = columns.map(feature => per_variance(feature))
+  for description in [Description {}, any_description(seed, records[0])] {
+    space = Space.new(training_in(records), description)
+    for slot, own in records {
+      distances =
+        space.nearest(slot, size).map(at => exact_distance(own, records[at], description, scales))
+      for i in 1..distances.size {
+        expect distances[i - 1].mul_int(1_000_000_000).compare(distances[i].mul_int(1_000_000_001))
+          <= 0
+      }
     }
   }
 }

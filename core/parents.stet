@@ -1,6 +1,7 @@
 // Chooses the parents of a class's new records, or explains why there are none.
 
 import random { Rng }
+import ./features { Description }
 import ./records { Record, are_training }
 import ./survey { Neighborhood, are_well_formed, is_survey_of }
 
@@ -218,19 +219,20 @@ pub fn explain(records: [Record], around: [Neighborhood?], label: Str) -> NoPare
 // A refusal that's right by one survey of the class is right by all of them.
 pub proof fn holds_for_any_survey(
   records: [Record],
+  description: Description,
   count: Int,
   around: [Neighborhood?],
   refusal: NoParents,
 ) {
-  require is_survey_of(records, refusal.label, count, around)
+  require is_survey_of(records, description, refusal.label, count, around)
   require refusal.is_true_of(records, around), not has_suitable_pair(records, around, refusal.label)
 
   claim every other: List<Neighborhood?> {
-    if is_survey_of(records, refusal.label, count, other) {
+    if is_survey_of(records, description, refusal.label, count, other) {
       refusal.is_true_of(records, other) and not has_suitable_pair(records, other, refusal.label)
     }
   } by {
-    survey.surveys_agree(records, refusal.label, count, around, other)
+    survey.surveys_agree(records, description, refusal.label, count, around, other)
     count_same(
       range_list(0, records.size),
       at => is_isolated(records, around, refusal.label, at),

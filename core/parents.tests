@@ -6,7 +6,7 @@ import ./survey { survey }
 fn draw_faulty(records: [Record], neighbors: Int, count: Size) -> List<Lineage> {
   var rng = random.new(1)
   split = Split.new(records)
-  around = survey(split.training, Set.of(["faulty"]), neighbors)
+  around = survey(split.training, Description {}, Set.of(["faulty"]), neighbors)
   draw(split.training, around, "faulty", count, edit rng) catch problem {
     fail explain(records, split.place_neighborhoods(around), problem.label)
   }

@@ -29,11 +29,6 @@ BadRecord is Shown {
   }
 }
 
-// Whether one record just repeats the other. As numbers, 0 and -0 are equal.
-pub spec fn are_copies(a: Record, b: Record) -> Bool {
-  a.label == b.label and a.numbers == b.numbers and a.categories == b.categories
-}
-
 // Whether all training records have the same features, and only finite numbers.
 pub spec fn are_usable(records: [Record]) -> Bool {
   every a in records {

@@ -1,6 +1,7 @@
 // Datasets that several modules' tests share.
 
 import random
+import ./features { Description, Weights }
 import ./records { Record }
 import ./split { Split }
 
@@ -42,4 +43,17 @@ pub fn look_alikes(seed: Int, size: Size) -> List<Record> {
     categories: List.filled_by(categories, _ => texts[rng.below(texts.size)]),
     is_test: rng.below(6) == 0,
   })
+}
+
+// Any allowed weights for some of the features that `record` has.
+pub fn any_description(seed: Int, record: Record) -> Description {
+  var rng = random.new(seed ^ 1), weights: Weights = Map()
+  all = List.filled_by(record.numbers.size, at => features.Feature.number(at))
+    + List.filled_by(record.categories.size, at => features.Feature.category(at))
+  for feature in all {
+    weight = [0.0, 0.0, 0.001, 0.3, 1.0, 2.0, 1000.0][rng.below(7)]
+    if rng.below(4) > 0 { weights[feature] = weight }
+  }
+
+  Description { weights }
 }

@@ -1,11 +1,11 @@
 // Measures how far apart training records are, and finds each one's nearest neighbors.
 //
-// A number's difference is measured in its feature's standard deviations, so units don't matter. A
-// category that differs counts as much as one standard deviation. A distance is the sum of the
-// squares of those differences.
+// A number's gap is its difference in its feature's standard deviations, times its weight. A
+// category's gap is its weight if it differs. A distance is the sum of the squares of the gaps.
 
 part proofs/space
 
+import ./features { Description }
 import ./nearness
 import ./records { Record, are_training, training_of }
 
@@ -23,35 +23,44 @@ const zoom = 1200
 const max_exponent = 1000
 
 // The training records, stored by column so that distances can be worked out in vectors. A record's
-// slot is its index in each of these lists.
-pub type Space { labels: List<Int>, numbers: List<NumberColumn>, categories: List<List<Int>> }
+// slot is its index in each of these lists. A feature of weight 0 has no column, so it can't decide
+// anything.
+pub type Space { labels: List<Int>, numbers: List<NumberColumn>, categories: List<CategoryColumn> }
   claim every column in @numbers { column.values.size == @labels.size }
-  claim every column in @categories { column.size == @labels.size }
+  claim every column in @categories { column.codes.size == @labels.size }
 
-// A difference of two values, over 2^exponent and times the weight, is in standard deviations.
-data NumberColumn { values: List<F64>, exponent: Exponent, weight: F64 }
+// A difference of two values, over 2^exponent and times the factor, is their gap.
+data NumberColumn { values: List<F64>, exponent: Exponent, factor: F64 }
+
+data CategoryColumn { codes: List<Int>, weight: F64 }
 
 type Exponent = Int where -max_exponent <= it <= max_exponent
 
 data Candidate { distance: F64, close_up: F64, is_other_class: Bool, slot: Size }
 
-pub fn Space.new(records: [read Record]) -> Space {
+pub fn Space.new(records: [read Record], description: Description) -> Space {
   proved require are_training(records)
 
-  claim result.is_of(records)
+  claim result.is_of(records, description)
 
-  first = records.first()
+  first = records.first() else return Space { labels: [], numbers: [], categories: [] }
   labels = codes(records.map(record => record.label[..]))
-  numbers = List.filled_by(
-    first?.numbers.size else 0,
-    column => NumberColumn.new(records.map(record => record.numbers[column])),
-  )
-  categories = List.filled_by(
-    first?.categories.size else 0,
-    column => codes(records.map(record => record.categories[column][..])),
-  )
+  numbers = counted(first.numbers.size, at => description.weight(:number(at))).map(at => {
+    NumberColumn.new(records.map(record => record.numbers[at]), description.weight(:number(at)))
+  })
+
+  categories = counted(first.categories.size, at => description.weight(:category(at)))
+    .map(at => CategoryColumn {
+      codes: codes(records.map(record => record.categories[at][..])),
+      weight: description.weight(:category(at)),
+    })
 
   Space { labels, numbers, categories }
+}
+
+// The positions of the features whose weight is above 0.
+fn counted(size: Size, weight: pure fn(Size) -> F64) -> List<Size> {
+  List.filled_by(size, at => Size(at)).filter(at => weight(at) > 0.0)
 }
 
 // Replaces each text with a number that only equal texts share.
@@ -77,8 +86,8 @@ fn codes(texts: [Str]) -> List<Int> {
   coded
 }
 
-fn NumberColumn.new(take numbers: List<F64>) -> NumberColumn {
-  claim result.is_of(old numbers)
+fn NumberColumn.new(take numbers: List<F64>, weight: F64) -> NumberColumn {
+  claim result.is_of(old numbers, weight)
 
   // Scaling by a power of two keeps squares from overflowing or vanishing. Unlike a division by the
   // deviation, it also leaves equal differences equal, so ties stay ties.
@@ -95,9 +104,9 @@ fn NumberColumn.new(take numbers: List<F64>) -> NumberColumn {
 
   prove identical(scaled, numbers.map(x => nearness.scaled(x, numbers)))
   deviation = deviation_of(scaled)
-  weight = if deviation > 0.0 { 1.0 / deviation } else { 0.0 }
+  factor = if deviation > 0.0 { weight / deviation } else { 0.0 }
 
-  NumberColumn { values: numbers, exponent, weight }
+  NumberColumn { values: numbers, exponent, factor }
 }
 
 fn deviation_of(values: [F64]) -> F64 {
@@ -177,7 +186,7 @@ fn Space.are_copies(self, slot: Size, other: Size) -> Bool {
   other == slot
     or (@labels[other] == @labels[slot]
       and @numbers.all(column => column.values[other] == column.values[slot])
-      and @categories.all(column => column[other] == column[slot]))
+      and @categories.all(column => column.codes[other] == column.codes[slot]))
 }
 
 // Adds the next slot's candidate, drops the farthest if there are too many, and returns the reach.
@@ -227,7 +236,7 @@ fn Space.close_up(self, slot: Size, other: Size) -> F64 {
     // Most tiny distances are between equal numbers, which this keeps cheap.
     difference = column.values[other] - column.values[slot]
     if difference == 0.0 { continue }
-    length = length.hypot(difference.ldexp(zoom - column.exponent) * column.weight)
+    length = length.hypot(difference.ldexp(zoom - column.exponent) * column.factor)
   }
 
   length
@@ -247,10 +256,10 @@ simd fn Space.measure(self, slot: Size, start: Size, edit distances: [F64]) {
 
     scale = F64.ldexp(1.0, -column.exponent)
     own = column.values[slot] * scale
-    weight = column.weight
+    factor = column.factor
     others = column.values[start..start + distances.size]
     for i in 0..distances.size {
-      gap = (others[i] * scale - own) * weight
+      gap = (others[i] * scale - own) * factor
       distances[i] += gap * gap
     }
   }
@@ -260,10 +269,11 @@ simd fn Space.measure(self, slot: Size, start: Size, edit distances: [F64]) {
       identical(distance, @partial_distance(slot, start + i, @numbers.size, done))
     }
 
-    own = column[slot]
-    others = column[start..start + distances.size]
+    own = column.codes[slot]
+    square = column.weight * column.weight
+    others = column.codes[start..start + distances.size]
     for i in 0..distances.size {
-      distances[i] += if others[i] == own { 0.0 } else { 1.0 }
+      distances[i] += if others[i] == own { 0.0 } else { square }
     }
   }
 }

@@ -1,7 +1,9 @@
-import ./samples { line, look_alikes, scatter, training_in }
+import ./samples { any_description, line, look_alikes, scatter, training_in }
 import ./split { Split }
 
-fn space_of(records: [Record]) -> Space { Space.new(training_in(records)) }
+fn space_of(records: [Record], description: Description = Description {}) -> Space {
+  Space.new(training_in(records), description)
+}
 
 test "neighbors come nearest first, without the record itself" {
   space = space_of(line("a", [0.0, 9.0, 2.0, 1.0]))
@@ -65,7 +67,12 @@ test "labels and categories are compared exactly" {
 }
 
 // The plain version measures every record as it was given, and sorts them all.
-fn plain_nearest(records: [Record], position: Size, count: Size) -> List<Size> {
+fn plain_nearest(
+  records: [Record],
+  description: Description,
+  position: Size,
+  count: Size,
+) -> List<Size> {
   own = records[position]
   training = records.filter(record => not record.is_test)
   deviations = List.filled_by(
@@ -75,22 +82,24 @@ fn plain_nearest(records: [Record], position: Size, count: Size) -> List<Size> {
 
   var others = List<(F64, Bool, Size)>()
   for at, other in records {
-    is_copy = other.label == own.label
-      and other.numbers == own.numbers
-      and other.categories == own.categories
-    if is_copy or other.is_test { continue }
-
-    var distance = 0.0
+    var distance = 0.0, is_copy = other.label == own.label
     for column, deviation in deviations {
+      weight = description.weights.get(:number(column)) else 1.0
+      difference = other.numbers[column] - own.numbers[column]
+      if weight > 0.0 and difference != 0.0 { is_copy = false }
       if deviation == 0.0 { continue }
-      gap = (other.numbers[column] - own.numbers[column]) * (1.0 / deviation)
+      gap = difference * (weight / deviation)
       distance += gap * gap
     }
 
     for column, category in own.categories {
-      if other.categories[column] != category { distance += 1.0 }
+      weight = description.weights.get(:category(column)) else 1.0
+      if other.categories[column] == category { continue }
+      if weight > 0.0 { is_copy = false }
+      distance += weight * weight
     }
 
+    if is_copy or other.is_test { continue }
     others.push((distance, other.label != own.label, at))
   }
 
@@ -106,17 +115,23 @@ fn plain_deviation(feature: [F64]) -> F64 {
   (squares / F64(xs.size)).sqrt()
 }
 
-fn expect_plain_answers(records: [Record], count: Size, step: Int) {
+// Tries the records with nothing described, and with a description that's drawn from the seed.
+fn expect_plain_answers(records: [Record], seed: Int, count: Size, step: Int) {
   split = Split.new(records)
-  space = Space.new(split.training)
-  for slot in 0..split.training.size by step {
-    expect space.nearest(slot, count).map(other => split.positions[other])
-      == plain_nearest(records, split.positions[slot], count)
+  for description in [
+    Description {},
+    any_description(seed, records.first() else Record { label: "" }),
+  ] {
+    space = Space.new(split.training, description)
+    for slot in 0..split.training.size by step {
+      expect space.nearest(slot, count).map(other => split.positions[other])
+        == plain_nearest(records, description, split.positions[slot], count)
+    }
   }
 }
 
 test "the search gives the plain version's answers" (seed: Int, size: u8, count: u8) {
-  expect_plain_answers(scatter(seed, size % 40), 1 + count % 12, 1)
+  expect_plain_answers(scatter(seed, size % 40), seed, 1 + count % 12, 1)
 }
 
 test "the search gives the plain version's answers for any features" (
@@ -124,11 +139,11 @@ test "the search gives the plain version's answers for any features" (
   size: u8,
   count: u8,
 ) {
-  expect_plain_answers(look_alikes(seed, size % 40), 1 + count % 12, 1)
+  expect_plain_answers(look_alikes(seed, size % 40), seed, 1 + count % 12, 1)
 }
 
 test "the search gives the plain version's answers across blocks" {
   training = scatter(1, 3 * block_size).filter(record => not record.is_test)
   size = each(block_size - 1, block_size, block_size + 1, 2 * block_size + 7)
-  expect_plain_answers(training[..size], each(5, 600), 64)
+  expect_plain_answers(training[..size], size, each(5, 600), 64)
 }

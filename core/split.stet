@@ -5,6 +5,7 @@
 
 part proofs/split
 
+import ./features { Description }
 import ./nearness { are_nearest, is_nearer }
 import ./parents { Lineage }
 import ./records { Record, are_training, are_usable, training_of }

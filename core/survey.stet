@@ -1,8 +1,9 @@
 // Classes each rare record as safe, borderline or isolated, by its nearest neighbors.
 
 import parallel
+import ./features { Description, Weights, are_copies }
 import ./nearness { are_nearest }
-import ./records { Record, are_copies, are_training }
+import ./records { Record, are_training }
 import ./space as spaces { Space }
 
 // A record is safe if more than half of its neighbors are of its own class, isolated if none of
@@ -25,19 +26,31 @@ pub spec fn Neighborhood.is_classed_rightly(self, records: [Record], label: Str)
 }
 
 // Whether one of the neighbors is of the record's class, and doesn't just repeat it.
-pub spec fn Neighborhood.has_company(self, records: [Record], record: Record) -> Bool {
+pub spec fn Neighborhood.has_company(
+  self,
+  records: [Record],
+  weights: Weights,
+  record: Record,
+) -> Bool {
   any at in @neighbors {
-    records.get(at) is some(other) and other.label == record.label and not are_copies(record, other)
+    records.get(at) is some(other)
+      and other.label == record.label
+      and not are_copies(weights, record, other)
   }
 }
 
 // Whether `around` has an item for each record, and each neighborhood in it is a training record's
 // `count` nearest neighbors, with the kind that they give it.
-pub spec fn are_right(records: [Record], count: Int, around: [Neighborhood?]) -> Bool {
+pub spec fn are_right(
+  records: [Record],
+  description: Description,
+  count: Int,
+  around: [Neighborhood?],
+) -> Bool {
   around.size == records.size and every at, record in records {
     if around[at] is some(found) {
       not record.is_test
-        and are_nearest(records, at, count, found.neighbors)
+        and are_nearest(records, description, at, count, found.neighbors)
         and found.is_classed_rightly(records, record.label)
     }
   }
@@ -55,11 +68,12 @@ pub spec fn are_well_formed(around: [Neighborhood?]) -> Bool {
 // Whether `around` is right, and has the neighborhood of each of the label's training records.
 pub spec fn is_survey_of(
   records: [Record],
+  description: Description,
   label: Str,
   count: Int,
   around: [Neighborhood?],
 ) -> Bool {
-  are_right(records, count, around) and every at, record in records {
+  are_right(records, description, count, around) and every at, record in records {
     if record.label == label and not record.is_test { around[at] is not none }
   }
 }
@@ -67,34 +81,38 @@ pub spec fn is_survey_of(
 // Returns an item for each record, which is none unless its class is rare.
 pub fn survey(
   records: [read Record],
+  description: Description,
   rare: Set<Text>,
   count: NeighborCount,
 ) -> List<Neighborhood?> {
   proved require are_training(records)
 
-  claim are_right(records, count, result) and are_well_formed(result)
+  claim are_right(records, description, count, result) and are_well_formed(result)
   claim every at, record in records { (result[at] is not none) == rare.has(record.label) }
 
-  space = Space.new(records)
+  space = Space.new(records, description)
   parallel.filled_by(records.size, at => {
     record = records[at]
     if not rare.has(record.label) { return none }
-    some(Neighborhood.new(records, record.label, neighbors_of(records, space, at, count)))
+    some(
+      Neighborhood.new(records, record.label, neighbors_of(records, description, space, at, count))
+    )
   })
 }
 
 fn neighbors_of(
   records: [read Record],
+  description: Description,
   space: Space,
   at: Size,
   count: NeighborCount,
 ) -> List<Size> {
-  proved require space.is_of(records), at < records.size
+  proved require space.is_of(records, description), at < records.size
 
-  claim are_nearest(records, at, count, result)
+  claim are_nearest(records, description, at, count, result)
 
   neighbors = space.nearest(at, count)
-  proof spaces.finds_the_nearest(space, records, at, count, neighbors)
+  proof spaces.finds_the_nearest(space, records, description, at, count, neighbors)
   neighbors
 }
 
@@ -118,12 +136,17 @@ fn Neighborhood.new(
 }
 
 // No neighbor is a copy, so any of a record's own class is company.
-pub proof fn counts_no_copies(records: [Record], count: Int, around: [Neighborhood?]) {
-  require are_right(records, count, around)
+pub proof fn counts_no_copies(
+  records: [Record],
+  description: Description,
+  count: Int,
+  around: [Neighborhood?],
+) {
+  require are_right(records, description, count, around)
 
   claim every at, record in records {
     if around[at] is some(found) {
-      (found.kind != :isolated) == found.has_company(records, record)
+      (found.kind != :isolated) == found.has_company(records, description.weights, record)
     }
   }
 }
@@ -131,12 +154,14 @@ pub proof fn counts_no_copies(records: [Record], count: Int, around: [Neighborho
 // All surveys of a class agree about it.
 pub proof fn surveys_agree(
   records: [Record],
+  description: Description,
   label: Str,
   count: Int,
   a: [Neighborhood?],
   b: [Neighborhood?],
 ) {
-  require is_survey_of(records, label, count, a), is_survey_of(records, label, count, b)
+  require is_survey_of(records, description, label, count, a),
+    is_survey_of(records, description, label, count, b)
 
   claim every at, record in records {
     if record.label == label { identical(a[at], b[at]) }
@@ -146,7 +171,7 @@ pub proof fn surveys_agree(
     if record.label == label { identical(a[at], b[at]) }
   } by {
     if a[at] is some(one) and b[at] is some(other) {
-      nearness.only_one_answer(records, at, count, one.neighbors, other.neighbors)
+      nearness.only_one_answer(records, description, at, count, one.neighbors, other.neighbors)
     }
   }
 }

@@ -1,11 +1,13 @@
 import random
+import ./features { Description }
 import ./samples { line, training_in }
 import ./survey { survey }
 
 test "only another class's neighbors crowd a rare record, and none crowds an isolated one" {
   records = line("faulty", [0.0, 1.0, 30.0]) + line("good", [2.0, 9.0, 29.0, 31.0])
   training = training_in(records)
-  expect crowding(training, survey(training, Set.of(["faulty"]), 2)) == [0, 0, 0, 2, 0, 0, 0]
+  expect crowding(training, survey(training, Description {}, Set.of(["faulty"]), 2))
+    == [0, 0, 0, 2, 0, 0, 0]
 }
 
 test "the records that crowd the most go first" (seed: Int) {

@@ -3,33 +3,58 @@
 
 part of space
 
-// Whether this holds the records' features.
-pub spec fn Space.is_of(self, records: [Record]) -> Bool {
+// Whether this holds the records' features that count.
+pub spec fn Space.is_of(self, records: [Record], description: Description) -> Bool {
   are_training(records)
     and @labels.size == records.size
-    and (every record in records {
-      record.numbers.size == @numbers.size and record.categories.size == @categories.size
-    })
     and (every a in 0..records.size {
       every b in 0..records.size {
         (@labels[a] == @labels[b]) == (records[a].label == records[b].label)
       }
     })
-    and (every at, column in @numbers { column.is_of(nearness.feature_of(records, at)) })
-    and every at, column in @categories {
-      every a in 0..records.size {
-        every b in 0..records.size {
-          (column[a] == column[b])
-            == (records[a].categories.get(at) == records[b].categories.get(at))
-        }
-      }
+    and if records.first() is some(first) {
+      @has_numbers(records, description, nearness.counted_numbers(description, first))
+        and @has_categories(records, description, nearness.counted_categories(description, first))
     }
 }
 
-spec fn NumberColumn.is_of(self, feature: [F64]) -> Bool {
-  identical(@weight, nearness.weight(feature))
+spec fn Space.has_numbers(
+  self,
+  records: [Record],
+  description: Description,
+  columns: [Size],
+) -> Bool {
+  @numbers.size == columns.size and every i, at in columns {
+    @numbers[i].is_of(
+      nearness.feature_of(records, at),
+      features.weight_of(description.weights, :number(at)),
+    )
+  }
+}
+
+spec fn Space.has_categories(
+  self,
+  records: [Record],
+  description: Description,
+  columns: [Size],
+) -> Bool {
+  @categories.size == columns.size and every i, at in columns {
+    @categories[i].is_of(records, at, features.weight_of(description.weights, :category(at)))
+  }
+}
+
+spec fn NumberColumn.is_of(self, feature: [F64], weight: F64) -> Bool {
+  identical(@factor, nearness.factor(feature, weight))
     and @exponent == nearness.exponent(feature)
     and identical(@values, feature)
+}
+
+spec fn CategoryColumn.is_of(self, records: [Record], at: Size, weight: F64) -> Bool {
+  identical(@weight, weight) and @codes.size == records.size and every a in 0..records.size {
+    every b in 0..records.size {
+      (@codes[a] == @codes[b]) == (records[a].categories.get(at) == records[b].categories.get(at))
+    }
+  }
 }
 
 // The distance between two slots, over the first `numbers` columns and the first `categories`.
@@ -41,11 +66,11 @@ spec fn Space.partial_distance(self, slot: Int, other: Int, numbers: Int, catego
   if categories > 0 {
     column = @categories[categories - 1]
     @partial_distance(slot, other, numbers, categories - 1)
-      + if column[other] == column[slot] { 0.0 } else { 1.0 }
+      + if column.codes[other] == column.codes[slot] { 0.0 } else { column.weight * column.weight }
   } else if numbers > 0 {
     column = @numbers[numbers - 1]
     scale = F64.ldexp(1.0, -column.exponent)
-    gap = (column.values[other] * scale - column.values[slot] * scale) * column.weight
+    gap = (column.values[other] * scale - column.values[slot] * scale) * column.factor
     @partial_distance(slot, other, numbers - 1, 0) + gap * gap
   } else {
     0.0
@@ -68,7 +93,7 @@ spec fn Space.partial_close_up(self, slot: Int, other: Int, numbers: Int) -> F64
   length = @partial_close_up(slot, other, numbers - 1)
   difference = column.values[other] - column.values[slot]
   if difference == 0.0 { return length }
-  length.hypot(difference.ldexp(zoom - column.exponent) * column.weight)
+  length.hypot(difference.ldexp(zoom - column.exponent) * column.factor)
 }
 
 // `other` as a candidate for the neighbors of `slot`.
@@ -185,44 +210,75 @@ proof fn keeps_the_best(
   }
 }
 
-proof fn measures_as_specified(space: Space, records: [Record], slot: Int, other: Int) {
-  require space.is_of(records), 0 <= slot < records.size, 0 <= other < records.size
+proof fn measures_as_specified(
+  space: Space,
+  records: [Record],
+  description: Description,
+  slot: Int,
+  other: Int,
+) {
+  require space.is_of(records, description), 0 <= slot < records.size, 0 <= other < records.size
 
   claim identical(
     space.distance(slot, other),
-    nearness.distance(records, records[slot], records[other]),
+    nearness.distance(records, description, records[slot], records[other]),
   )
 
   claim identical(
     space.partial_close_up(slot, other, space.numbers.size),
-    nearness.close_up(records, records[slot], records[other], space.numbers.size),
+    nearness.close_up(
+      records,
+      description,
+      records[slot],
+      records[other],
+      nearness.counted_numbers(description, records[slot]),
+    ),
   )
 
   spec a = records[slot]
   spec b = records[other]
+  spec numbers = nearness.counted_numbers(description, a)
+  spec categories = nearness.counted_categories(description, a)
   prove every n in 0..=space.numbers.size {
-    identical(space.partial_distance(slot, other, n, 0), nearness.over_numbers(records, a, b, n))
+    identical(
+      space.partial_distance(slot, other, n, 0),
+      nearness.over_numbers(records, description, a, b, numbers[..n]),
+    )
   }
 
   prove every n in 0..=space.numbers.size {
-    identical(space.partial_close_up(slot, other, n), nearness.close_up(records, a, b, n))
+    identical(
+      space.partial_close_up(slot, other, n),
+      nearness.close_up(records, description, a, b, numbers[..n]),
+    )
   }
 
   prove every n in 0..=space.categories.size {
     identical(
       space.partial_distance(slot, other, space.numbers.size, n),
-      nearness.plus_categories(nearness.over_numbers(records, a, b, a.numbers.size), a, b, n),
+      nearness.plus_categories(
+        nearness.over_numbers(records, description, a, b, numbers),
+        description,
+        a,
+        b,
+        categories[..n],
+      ),
     )
   }
 }
 
-proof fn orders_as_specified(space: Space, records: [Record], slot: Size) {
-  require space.is_of(records), slot < records.size
+proof fn orders_as_specified(
+  space: Space,
+  records: [Record],
+  description: Description,
+  slot: Size,
+) {
+  require space.is_of(records, description), slot < records.size
 
   claim every a in 0..records.size {
     every b in 0..records.size {
       is_farther(space.candidate(slot, b), space.candidate(slot, a))
-        == nearness.is_nearer(records, slot, a, b)
+        == nearness.is_nearer(records, description, slot, a, b)
     }
   }
 
@@ -230,22 +286,25 @@ proof fn orders_as_specified(space: Space, records: [Record], slot: Size) {
     (
       space.candidate(slot, other).distance.ordered_bits(),
       space.candidate(slot, other).close_up.ordered_bits(),
-    ) == nearness.remoteness(training_of(records), records[slot], records[other])
+    ) == nearness.remoteness(training_of(records), description, records[slot], records[other])
   } by {
-    measures_as_specified(space, records, slot, other)
+    measures_as_specified(space, records, description, slot, other)
   }
 }
 
 pub proof fn finds_the_nearest(
   space: Space,
   records: [Record],
+  description: Description,
   slot: Size,
   count: Int,
   found: [Size],
 ) {
-  require space.is_of(records), slot < records.size, space.are_nearest(slot, count, found)
+  require space.is_of(records, description),
+    slot < records.size,
+    space.are_nearest(slot, count, found)
 
-  claim nearness.are_nearest(records, slot, count, found)
+  claim nearness.are_nearest(records, description, slot, count, found)
 
-  orders_as_specified(space, records, slot)
+  orders_as_specified(space, records, description, slot)
 }

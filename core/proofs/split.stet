@@ -5,36 +5,37 @@ part of split
 pub proof fn keeps_neighborhoods_right(
   split: Split,
   records: [Record],
+  description: Description,
   count: Int,
   around: [Neighborhood?],
   placed: [Neighborhood?],
 ) {
   require split.is_of(records), split.places(around, placed)
-  require survey.are_right(split.training, count, around)
+  require survey.are_right(split.training, description, count, around)
 
-  claim survey.are_right(records, count, placed)
+  claim survey.are_right(records, description, count, placed)
 
   prove every slot, at in split.positions {
     if placed[at] is some(found) {
       found.is_classed_rightly(records, records[at].label)
-        and are_nearest(records, at, count, found.neighbors)
+        and are_nearest(records, description, at, count, found.neighbors)
     }
   } by {
     if around[slot] is some(found) and placed[at] is some(moved) {
       keeps_kind(split, records, found, moved, records[at].label)
-      keeps_nearest(split, records, slot, count, found, moved)
+      keeps_nearest(split, records, description, slot, count, found, moved)
     }
   }
 }
 
-proof fn keeps_order(split: Split, records: [Record], own: Int) {
+proof fn keeps_order(split: Split, records: [Record], description: Description, own: Int) {
   require split.is_of(records), 0 <= own < split.positions.size
 
   claim training_of(split.training).size == training_of(records).size
   claim every a, first in split.positions {
     every b, second in split.positions {
-      is_nearer(records, split.positions[own], first, second)
-        == is_nearer(split.training, own, a, b)
+      is_nearer(records, description, split.positions[own], first, second)
+        == is_nearer(split.training, description, own, a, b)
     }
   }
 }
@@ -42,17 +43,18 @@ proof fn keeps_order(split: Split, records: [Record], own: Int) {
 proof fn keeps_nearest(
   split: Split,
   records: [Record],
+  description: Description,
   own: Int,
   count: Int,
   found: Neighborhood,
   placed: Neighborhood,
 ) {
   require split.is_of(records), 0 <= own < split.positions.size, split.places_one(found, placed)
-  require are_nearest(split.training, own, count, found.neighbors)
+  require are_nearest(split.training, description, own, count, found.neighbors)
 
-  claim are_nearest(records, split.positions[own], count, placed.neighbors)
+  claim are_nearest(records, description, split.positions[own], count, placed.neighbors)
 
-  keeps_order(split, records, own)
+  keeps_order(split, records, description, own)
   prove every slot, at in split.positions {
     if found.neighbors.has(slot) { placed.neighbors.has(at) }
   }
