@@ -16,6 +16,7 @@ pub type BadRecord = input.BadRecord
 pub type Flaw = input.Flaw
 pub type Feature = features.Feature
 pub type Weights = features.Weights
+pub type Units = features.Units
 pub type Description = features.Description  // The options' weights and units, as claims name them.
 pub type BadDescription = features.BadDescription
 pub type Objection = features.Objection
@@ -36,9 +37,13 @@ pub data Options {
   seed: Int = 0,
   // How much each feature counts: 0, or from 0.001 to 1,000. One that's left out has a weight of 1.
   weights: Weights = Map(),
+  // The unit of the number at each position. One that's left out has its standard deviation.
+  units: Units = Map(),
 }
 
-spec fn Options.description(self) -> Description { Description { weights: @weights } }
+spec fn Options.description(self) -> Description {
+  Description { weights: @weights, units: @units }
+}
 
 pub data Dataset {
   // The new training set: the records that were kept, in their input order, then the invented ones.
@@ -166,7 +171,7 @@ pub fn to_targets(records: [Record], targets: Targets, options: Options = Option
   }
 
   input.check(records)
-  description = Description { weights: options.weights }
+  description = Description { weights: options.weights, units: options.units }
   description.check(records)
   split = Split.new(records)
   groups = classes.group(split.training, targets)
@@ -239,7 +244,7 @@ pub fn classify(records: [Record], label: Str, options: Options = Options {}) ->
   }
 
   input.check(records)
-  description = Description { weights: options.weights }
+  description = Description { weights: options.weights, units: options.units }
   description.check(records)
   var rare = Set<Text>()
   rare.add(label)

@@ -358,6 +358,57 @@ test "a NaN makes a bad record whatever its weight, and that's reported first" {
   expect to_targets(records, Map(), options) fails BadRecord { position: 3, flaw: :not_finite(1) }
 }
 
+fn in_units(column: Size, unit: F64, options: Options = Options {}) -> Options {
+  Options { ..options, units: Map.of_pairs([(column, unit)]) }
+}
+
+test "a unit keeps one wild reading from flattening its feature" (seed: Int) {
+  records = points("faulty", [(0.0, 0.0), (1.0, 1.0)])
+    + points("good", [(10.0, 0.0), (11.0, 1.0), (999999.0, 0.0)])
+  one = Options { neighbors: 1 }
+  flattened = classify(records, "faulty", one)
+  expect flattened[0] == Neighborhood { kind: :isolated, neighbors: [2] }
+  expect flattened[1] == Neighborhood { kind: :isolated, neighbors: [3] }
+  expect kinds(classify(records, "faulty", in_units(0, 1.0, one))) == [:safe, :safe]
+
+  dataset =
+    to_targets(records, targets_of([("good", 2)]), in_units(0, 1.0, Options { neighbors: 2, seed }))
+  expect kinds(dataset.neighborhoods) == [:borderline, :borderline]
+  expect dataset.kept() == [0, 1, 3, 4]
+}
+
+test "a category's weight is set against a number's weighted units" {
+  records = [
+    ("faulty", 0.0, "steel"),
+    ("good", 3.0, "steel"),
+    ("good", 0.0, "brass"),
+    ("good", 5.0, "steel"),
+  ].map(((label, x, metal)) => Record { label, numbers: [x], categories: [metal] })
+  (weight, expected) = each((0.0, [2, 1, 3]), (1.0, [2, 1, 3]), (2.0, [1, 2, 3]), (3.0, [1, 3, 2]))
+  options = in_units(0, 4.0, weighing([(:number(0), 2.0), (:category(0), weight)]))
+  expect classify(records, "faulty", options)[0]
+    == Neighborhood { kind: :isolated, neighbors: expected.map(at => Size(at)) }
+}
+
+test "a unit that isn't allowed, or is too small for the values, is refused" {
+  for unit in [0.0, -1.0, F64.infinity(), F64.nan()] {
+    expect_refused(in_units(1, unit), BadDescription { feature: :number(1), reason: :bad_unit })
+  }
+
+  expect_refused(in_units(1, 1e-99), BadDescription {
+    feature: :number(1),
+    reason: :too_many_units(1),
+  })
+
+  expect_refused(in_units(2, 1.0), BadDescription { feature: :number(2), reason: :no_such_feature })
+}
+
+test "a unit may be tiny, and as tiny as it likes if its weight is 0" {
+  (unit, weight, kind) = each((1e-97, 1.0, Kind.isolated), (1e-99, 0.0, Kind.safe))
+  options = in_units(1, unit, weighing([(:number(1), weight)], 1))
+  expect kinds(classify(drowned(), "faulty", options)) == [kind, kind]
+}
+
 // The tests below run on generated datasets.
 
 data Job {
@@ -380,7 +431,8 @@ fn Job.options(self, records: [Record]) -> Options {
   options = Options { neighbors: 1 + @neighbors % 7, seed: @seed }
   first = records.first_where(record => not record.is_test) else return options
   if not @is_described { return options }
-  Options { ..options, weights: any_description(@seed, first).weights }
+  Description { weights, units } = any_description(@seed, first)
+  Options { ..options, weights, units }
 }
 
 // Returns none if a class lacks parents.

@@ -2,7 +2,7 @@
 // description of their features. It's only for claims. space.stet does the real work, and is proved
 // to agree, so they must share no code.
 
-import ./features { Description, Feature, are_copies, weight_of }
+import ./features { Description, are_copies, weight_of }
 import ./records { Record, training_of }
 
 // Whether `neighbors` has the positions of the `count` nearest records that may be neighbors of the
@@ -114,7 +114,9 @@ pub spec fn close_up(
   difference = number(b, column) - number(a, column)
   if difference == 0.0 { return earlier }
   weight = weight_of(description.weights, :number(column))
-  earlier.hypot(difference.ldexp(1200 - exponent(feature)) * factor(feature, weight))
+  unit = description.units.get(column)
+  zoomed = difference.ldexp(1200 - exponent(magnitude(feature, unit)))
+  earlier.hypot(gap_of(zoomed, feature, unit, weight))
 }
 
 // The sum of the squares of the gaps. Floats round, so the order of the sums is part of the rule.
@@ -125,7 +127,6 @@ pub spec fn distance(training: [Record], description: Description, a: Record, b:
   plus_categories(start, description, a, b, counted_categories(description, a))
 }
 
-// A number's gap is its difference in standard deviations, times its weight.
 pub spec fn over_numbers(
   training: [Record],
   description: Description,
@@ -136,8 +137,14 @@ pub spec fn over_numbers(
   column = columns.last() else return 0.0
   feature = feature_of(training, column)
   weight = weight_of(description.weights, :number(column))
-  difference = scaled(number(b, column), feature) - scaled(number(a, column), feature)
-  gap = difference * factor(feature, weight)
+  unit = description.units.get(column)
+  size = magnitude(feature, unit)
+  gap = gap_of(
+    scaled(number(b, column), size) - scaled(number(a, column), size),
+    feature,
+    unit,
+    weight,
+  )
   over_numbers(training, description, a, b, columns[..columns.size - 1]) + gap * gap
 }
 
@@ -163,14 +170,25 @@ pub spec fn feature_of(training: [Record], column: Int) -> [F64] {
   training.map(record => number(record, column))
 }
 
-// A feature is scaled by a power of two that takes its largest number close to 1.
-pub spec fn scaled(x: F64, feature: [F64]) -> F64 { x * F64.ldexp(1.0, -exponent(feature)) }
+// A number's gap is its difference, over its unit, times its weight. The difference is scaled.
+pub spec fn gap_of(difference: F64, feature: [F64], unit: F64?, weight: F64) -> F64 {
+  match unit {
+    some(size) => difference / scaled(size, size) * weight
+    none => difference * per_deviation(feature, weight)
+  }
+}
 
-pub spec fn exponent(feature: [F64]) -> Int { largest(feature).frexp().1.clamp(-1000, 1000) }
+// A feature is scaled by a power of two that takes its unit, or else its largest number, close
+// to 1.
+pub spec fn magnitude(feature: [F64], unit: F64?) -> F64 { unit else largest(feature) }
+
+pub spec fn scaled(x: F64, size: F64) -> F64 { x * F64.ldexp(1.0, -exponent(size)) }
+
+pub spec fn exponent(size: F64) -> Int { size.frexp().1.clamp(-1000, 1000) }
 
 // The weight over the scaled feature's standard deviation, or 0 if it has none.
-pub spec fn factor(feature: [F64], weight: F64) -> F64 {
-  deviation = deviation_of(feature.map(x => scaled(x, feature)))
+pub spec fn per_deviation(feature: [F64], weight: F64) -> F64 {
+  deviation = deviation_of(feature.map(x => scaled(x, largest(feature))))
   if deviation > 0.0 { weight / deviation } else { 0.0 }
 }
 

@@ -3,6 +3,7 @@
 
 import big { Integer }
 import random { Rng }
+import ./features { Feature, Units }
 import ./samples { any_description, training_in }
 import ./space { Space }
 
@@ -34,6 +35,11 @@ fn per_variance(feature: [F64]) -> Integer {
     else Integer.from_int(0)
 }
 
+fn per_square(unit: F64) -> Integer {
+  Integer.from_int(1).shl(places).div_rounded(whole(unit).pow(2), :half_even)
+    else panic("a unit is above 0")
+}
+
 fn exact_distance(a: Record, b: Record, description: Description, scales: [Integer]) -> Integer {
   differs = a.categories[0] != b.categories[0]
   var sum = weight_squared(description, :category(0)).mul_int(Int(differs)).shl(places)
@@ -57,6 +63,18 @@ fn any_feature(edit rng: Rng, size: Size) -> List<F64> {
   feature
 }
 
+// Units of any size that's allowed, for some of the features. Half are close to a difference.
+fn any_units(edit rng: Rng, columns: [List<F64>]) -> Units {
+  var units: Units = Map()
+  for at, feature in columns {
+    any_size = rng.float().ldexp(rng.between(-1074, 1024))
+    unit = [any_size, (feature[0] - feature[1]).abs() * 3.0 * rng.float()][rng.below(2)]
+    if unit.is_finite() and feature.all(x => x.abs() / unit <= 1e100) { units[at] = unit }
+  }
+
+  units
+}
+
 test "no neighbor is farther than the next by over one part in a billion" (seed: Int) {
   var rng = random.new(seed)
   size = Size(rng.between(2, 12))
@@ -67,8 +85,17 @@ test "no neighbor is farther than the next by over one part in a billion" (seed:
     categories: [["steel", "brass"][rng.below(2)]],
   })
 
-  scales = columns.map(feature => per_variance(feature))
-  for description in [Description {}, any_description(seed, records[0])] {
+  described = Description {
+    ..any_description(seed, records[0]),
+    units: any_units(edit rng, columns),
+  }
+
+  for description in [Description {}, described] {
+    scales = List.filled_by(columns.size, at => match description.units.get(at) {
+      some(unit) => per_square(unit)
+      none => per_variance(columns[at])
+    })
+
     space = Space.new(training_in(records), description)
     for slot, own in records {
       distances =

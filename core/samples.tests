@@ -1,7 +1,7 @@
 // Datasets that several modules' tests share.
 
 import random
-import ./features { Description, Weights }
+import ./features { Description, Units, Weights }
 import ./records { Record }
 import ./split { Split }
 
@@ -45,7 +45,7 @@ pub fn look_alikes(seed: Int, size: Size) -> List<Record> {
   })
 }
 
-// Any allowed weights for some of the features that `record` has.
+// Any allowed weights, and everyday units, for some of the features that `record` has.
 pub fn any_description(seed: Int, record: Record) -> Description {
   var rng = random.new(seed ^ 1), weights: Weights = Map()
   all = List.filled_by(record.numbers.size, at => features.Feature.number(at))
@@ -55,5 +55,10 @@ pub fn any_description(seed: Int, record: Record) -> Description {
     if rng.below(4) > 0 { weights[feature] = weight }
   }
 
-  Description { weights }
+  var units: Units = Map()
+  for at in 0..record.numbers.size {
+    if rng.below(2) == 0 { units[at] = [0.1, 1.0, 3.0, 250.0][rng.below(4)] }
+  }
+
+  Description { weights, units }
 }

@@ -1,7 +1,8 @@
 // Measures how far apart training records are, and finds each one's nearest neighbors.
 //
-// A number's gap is its difference in its feature's standard deviations, times its weight. A
-// category's gap is its weight if it differs. A distance is the sum of the squares of the gaps.
+// A number's gap is its difference, over its unit, times its weight. The unit is the feature's
+// standard deviation unless one is given. A category's gap is its weight if it differs. A distance
+// is the sum of the squares of the gaps.
 
 part proofs/space
 
@@ -29,8 +30,9 @@ pub type Space { labels: List<Int>, numbers: List<NumberColumn>, categories: Lis
   claim every column in @numbers { column.values.size == @labels.size }
   claim every column in @categories { column.codes.size == @labels.size }
 
-// A difference of two values, over 2^exponent and times the factor, is their gap.
-data NumberColumn { values: List<F64>, exponent: Exponent, factor: F64 }
+// The values are compared once they're scaled by 2^-exponent, as `unit` is. If no unit was given,
+// `factor` has the deviation in it as well as the weight.
+data NumberColumn { values: List<F64>, exponent: Exponent, unit: F64?, factor: F64 }
 
 data CategoryColumn { codes: List<Int>, weight: F64 }
 
@@ -46,7 +48,8 @@ pub fn Space.new(records: [read Record], description: Description) -> Space {
   first = records.first() else return Space { labels: [], numbers: [], categories: [] }
   labels = codes(records.map(record => record.label[..]))
   numbers = counted(first.numbers.size, at => description.weight(:number(at))).map(at => {
-    NumberColumn.new(records.map(record => record.numbers[at]), description.weight(:number(at)))
+    values = records.map(record => record.numbers[at])
+    NumberColumn.new(values, description.units.get(at), description.weight(:number(at)))
   })
 
   categories = counted(first.categories.size, at => description.weight(:category(at)))
@@ -86,11 +89,21 @@ fn codes(texts: [Str]) -> List<Int> {
   coded
 }
 
-fn NumberColumn.new(take numbers: List<F64>, weight: F64) -> NumberColumn {
-  claim result.is_of(old numbers, weight)
+fn NumberColumn.new(take numbers: List<F64>, unit: F64?, weight: F64) -> NumberColumn {
+  claim result.is_of(old numbers, unit, weight)
 
-  // Scaling by a power of two keeps squares from overflowing or vanishing. Unlike a division by the
-  // deviation, it also leaves equal differences equal, so ties stay ties.
+  // Scaling by a power of two keeps differences and squares from overflowing or vanishing. Unlike a
+  // division by the unit, it also leaves equal differences equal, so ties stay ties.
+  if unit is some(size) {
+    exponent = exponent_of(size)
+    return NumberColumn {
+      values: numbers,
+      exponent,
+      unit: size * F64.ldexp(1.0, -exponent),
+      factor: weight,
+    }
+  }
+
   var largest = 0.0
   for at, x in numbers {
     invariant identical(largest, nearness.largest(numbers[..at]))
@@ -98,15 +111,23 @@ fn NumberColumn.new(take numbers: List<F64>, weight: F64) -> NumberColumn {
     largest = max(largest, x.abs())
   }
 
-  exponent = largest.frexp().1.clamp(-max_exponent, max_exponent)
+  exponent = exponent_of(largest)
   scale = F64.ldexp(1.0, -exponent)
   scaled = numbers.map(x => x * scale)
 
-  prove identical(scaled, numbers.map(x => nearness.scaled(x, numbers)))
+  prove identical(scaled, numbers.map(x => nearness.scaled(x, nearness.largest(numbers))))
   deviation = deviation_of(scaled)
   factor = if deviation > 0.0 { weight / deviation } else { 0.0 }
 
-  NumberColumn { values: numbers, exponent, factor }
+  NumberColumn { values: numbers, exponent, unit: none, factor }
+}
+
+fn exponent_of(x: F64) -> Exponent { x.frexp().1.clamp(-max_exponent, max_exponent) }
+
+// A given unit is divided by, though that's slower. Times its reciprocal, a difference of just one
+// unit can come out under 1, and so break a tie.
+inline fn gap_of(difference: F64, unit: F64?, factor: F64) -> F64 {
+  if unit is some(size) { difference / size * factor } else { difference * factor }
 }
 
 fn deviation_of(values: [F64]) -> F64 {
@@ -236,7 +257,8 @@ fn Space.close_up(self, slot: Size, other: Size) -> F64 {
     // Most tiny distances are between equal numbers, which this keeps cheap.
     difference = column.values[other] - column.values[slot]
     if difference == 0.0 { continue }
-    length = length.hypot(difference.ldexp(zoom - column.exponent) * column.factor)
+    length =
+      length.hypot(gap_of(difference.ldexp(zoom - column.exponent), column.unit, column.factor))
   }
 
   length
@@ -256,10 +278,10 @@ simd fn Space.measure(self, slot: Size, start: Size, edit distances: [F64]) {
 
     scale = F64.ldexp(1.0, -column.exponent)
     own = column.values[slot] * scale
-    factor = column.factor
+    (unit, factor) = (column.unit, column.factor)
     others = column.values[start..start + distances.size]
     for i in 0..distances.size {
-      gap = (others[i] * scale - own) * factor
+      gap = gap_of(others[i] * scale - own, unit, factor)
       distances[i] += gap * gap
     }
   }

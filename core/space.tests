@@ -46,6 +46,38 @@ test "a different category counts as one standard deviation" {
   expect space_of(steel + [brass]).nearest(0, 3) == [2, 5, 1]
 }
 
+test "a difference of one unit ties with a category, whatever the unit" {
+  steel = Record { label: "a", numbers: [0.0], categories: ["steel"] }
+  brass = Record { ..steel, categories: ["brass"] }
+  for unit in List.filled_by(200, i => F64(i + 1)) + [0.1, 5e-324, F64.max_value()] {
+    wider = Record { ..steel, numbers: [unit] }
+    description = Description { units: Map.of_pairs([(0, unit)]) }
+    expect space_of([steel, brass, wider, brass], description).nearest(0, 3) == [1, 2, 3]
+  }
+}
+
+test "numbers that are within 1e100 units of 0 are a finite distance apart" {
+  (x, unit) = each((1e100, 1.0), (F64.max_value(), 1e209), (1e-224, 5e-324))
+  description = Description {
+    weights: Map.of_pairs([(:number(0), 1000.0)]),
+    units: Map.of_pairs([(0, unit)]),
+  }
+
+  var distances = [0.0; 2]
+  space_of(line("a", [x, -x]), description).measure(0, 0, edit distances)
+  expect distances[0] == 0.0 and distances[1].is_near(4e6 * (x / unit).powi(2), 1e195)
+}
+
+test "the least differences are ordered in the greatest unit, at the least weight" {
+  description = Description {
+    weights: Map.of_pairs([(:number(0), 0.001)]),
+    units: Map.of_pairs([(0, F64.max_value())]),
+  }
+
+  expect space_of(line("a", [0.0, 1.5e-323, 1.0, 5e-324, 1e-323]), description).nearest(0, 4)
+    == [3, 4, 1, 2]
+}
+
 test "every category counts toward the distance" {
   rows = [["a", "b", "c"], ["a", "x", "x"], ["x", "x", "x"], ["a", "b", "x"], ["a", "b", "c"]]
   var records = rows.map(row => Record { label: "a", categories: row.map(text => Text(text)) })
@@ -88,7 +120,11 @@ fn plain_nearest(
       difference = other.numbers[column] - own.numbers[column]
       if weight > 0.0 and difference != 0.0 { is_copy = false }
       if deviation == 0.0 { continue }
-      gap = difference * (weight / deviation)
+      gap = match description.units.get(column) {
+        some(unit) => difference / unit * weight
+        none => difference * (weight / deviation)
+      }
+
       distance += gap * gap
     }
 

@@ -27,6 +27,7 @@ spec fn Space.has_numbers(
   @numbers.size == columns.size and every i, at in columns {
     @numbers[i].is_of(
       nearness.feature_of(records, at),
+      description.units.get(at),
       features.weight_of(description.weights, :number(at)),
     )
   }
@@ -43,10 +44,15 @@ spec fn Space.has_categories(
   }
 }
 
-spec fn NumberColumn.is_of(self, feature: [F64], weight: F64) -> Bool {
-  identical(@factor, nearness.factor(feature, weight))
-    and @exponent == nearness.exponent(feature)
-    and identical(@values, feature)
+spec fn NumberColumn.is_of(self, feature: [F64], unit: F64?, weight: F64) -> Bool {
+  identical(@values, feature)
+    and @exponent == nearness.exponent(nearness.magnitude(feature, unit))
+    and match unit {
+      some(size) => @unit is some(own)
+        and identical(own, nearness.scaled(size, size))
+        and identical(@factor, weight)
+      none => @unit is none and identical(@factor, nearness.per_deviation(feature, weight))
+    }
 }
 
 spec fn CategoryColumn.is_of(self, records: [Record], at: Size, weight: F64) -> Bool {
@@ -70,7 +76,11 @@ spec fn Space.partial_distance(self, slot: Int, other: Int, numbers: Int, catego
   } else if numbers > 0 {
     column = @numbers[numbers - 1]
     scale = F64.ldexp(1.0, -column.exponent)
-    gap = (column.values[other] * scale - column.values[slot] * scale) * column.factor
+    gap = gap_of(
+      column.values[other] * scale - column.values[slot] * scale,
+      column.unit,
+      column.factor,
+    )
     @partial_distance(slot, other, numbers - 1, 0) + gap * gap
   } else {
     0.0
@@ -93,7 +103,7 @@ spec fn Space.partial_close_up(self, slot: Int, other: Int, numbers: Int) -> F64
   length = @partial_close_up(slot, other, numbers - 1)
   difference = column.values[other] - column.values[slot]
   if difference == 0.0 { return length }
-  length.hypot(difference.ldexp(zoom - column.exponent) * column.factor)
+  length.hypot(gap_of(difference.ldexp(zoom - column.exponent), column.unit, column.factor))
 }
 
 // `other` as a candidate for the neighbors of `slot`.
