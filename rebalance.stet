@@ -9,6 +9,7 @@ import ./core/parents
 import ./core/records as input
 import ./core/rows
 import ./core/split as splits { Split }
+import ./core/suggestion
 import ./core/survey
 
 pub type Record = input.Record
@@ -29,6 +30,8 @@ pub type Origin = rows.Origin
 pub type Lineage = parents.Lineage
 pub type NoParents = parents.NoParents
 pub type Shortage = parents.Shortage
+pub type EmptyGroup = suggestion.EmptyGroup
+pub type Group = suggestion.Group
 
 pub data Options {
   // How many nearest neighbors decide a record's kind, and are considered as its partners.
@@ -255,4 +258,11 @@ pub fn classify(records: [Record], label: Str, options: Options = Options {}) ->
     split, records, description, options.neighbors, around, neighborhoods,
   )
   neighborhoods
+}
+
+// Suggests a weight for every feature, by how well it alone separates this label's training records
+// from all the others. The result can be edited, or used as the options' `weights` as it is.
+pub fn suggest_weights(records: [Record], label: Str) -> Weights fails BadRecord | EmptyGroup {
+  input.check(records)
+  suggestion.weights_for(Split.new(records).training, label)
 }
