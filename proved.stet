@@ -1,7 +1,12 @@
 // The rules that compare two calls.
 
+import ./core/classes
+import ./core/features
 import ./core/records { Record, are_usable, training_of }
-import ./rebalance { BadRecord, NoParents, Options, Targets, to_targets }
+import ./core/rows
+import ./core/split { Split }
+import ./core/survey
+import ./rebalance { BadDescription, BadRecord, NoParents, Options, Targets, to_targets }
 
 // However many test records there are, wherever they stand and whatever they hold, the same
 // training records give the same rows in the same order, or are refused alike.
@@ -41,9 +46,36 @@ pub proof fn test_records_affect_nothing(
     one.label == other.label
   }
 
-  // This is what decides whether a call fails with BadRecord.
+  claim if to_targets(a, targets, options) fails BadDescription(one)
+      and to_targets(b, targets, options) fails BadDescription(other) {
+    one.feature == other.feature
+  }
+
+  // These are what decide whether a call fails with BadRecord or BadDescription.
   claim are_usable(a) == are_usable(b)
+  claim options.description().suits(a) == options.description().suits(b)
+
+  places_rows_by_slot(a, targets, options)
+  places_rows_by_slot(b, targets, options)
 
   // Only the training records are checked, in either input.
   prove are_usable(a) == are_usable(training_of(a)), are_usable(b) == are_usable(training_of(b))
+
+  features.ignores_test_records(options.description(), a)
+  features.ignores_test_records(options.description(), b)
+  prove options.description().suits(a) == options.description().suits(b)
+}
+
+// A dataset's rows are worked out from the training records alone, and then given their positions.
+proof fn places_rows_by_slot(records: [Record], targets: Targets, options: Options) {
+  spec split = Split.new(records)
+
+  claim if to_targets(records, targets, options) returns dataset {
+    groups = classes.group(split.training, targets)
+    rare = classes.rare_labels(groups, targets)
+    around = survey.survey(split.training, options.description(), rare, options.neighbors)
+    rows.resample(split.training, targets, groups, around, options.seed) returns by_slot
+      and by_slot.size == dataset.rows.size
+      and every i, row in by_slot { split.places_row(row, dataset.rows[i]) }
+  }
 }

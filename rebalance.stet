@@ -44,7 +44,7 @@ pub data Options {
   units: Units = Map(),
 }
 
-spec fn Options.description(self) -> Description {
+pub spec fn Options.description(self) -> Description {
   Description { weights: @weights, units: @units }
 }
 

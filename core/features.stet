@@ -1,6 +1,6 @@
 // What a user may say about how much each feature counts, and what makes that usable.
 
-import ./records { Record, are_usable }
+import ./records { Record, are_usable, training_of }
 
 const min_weight = 0.001
 const max_weight = 1000.0
@@ -84,14 +84,18 @@ pub spec fn Objection.holds(
     :bad_unit => unit is some(size) and not (size.is_finite() and size > 0.0)
     :no_such_feature => (description.weights.has(feature) or unit is not none)
       and any record in records { not record.is_test and not has_feature(record, feature) }
-    :too_many_units(position) => weight > 0.0
-      and unit is some(size)
-      and feature is :number(column)
-      and records.get(position) is some(record)
-      and not record.is_test
-      and record.numbers.get(column) is some(x)
-      and x.abs() / size > 1e100
+    :too_many_units(position) =>
+      records.get(position) is some(record) and is_too_far(record, description, feature)
   }
+}
+
+spec fn is_too_far(record: Record, description: Description, feature: Feature) -> Bool {
+  not record.is_test
+    and weight_of(description.weights, feature) > 0.0
+    and unit_of(description.units, feature) is some(size)
+    and feature is :number(column)
+    and record.numbers.get(column) is some(x)
+    and x.abs() / size > 1e100
 }
 
 spec fn has_feature(record: Record, feature: Feature) -> Bool {
@@ -102,7 +106,10 @@ spec fn has_feature(record: Record, feature: Feature) -> Bool {
 }
 
 pub spec fn Description.allows(self, records: [Record], feature: Feature) -> Bool {
-  every reason: Objection { not reason.holds(records, self, feature) }
+  not Objection.bad_weight.holds(records, self, feature)
+    and not Objection.bad_unit.holds(records, self, feature)
+    and not Objection.no_such_feature.holds(records, self, feature)
+    and not any record in records { is_too_far(record, self, feature) }
 }
 
 pub spec fn Description.suits(self, records: [Record]) -> Bool {
@@ -187,4 +194,11 @@ fn find_too_far(records: [Record], column: Size, unit: F64) -> Size? {
   records.find_where(
     record => not record.is_test and record.numbers[column].abs() / unit > max_units
   )
+}
+
+// Only the training records decide whether a feature's description is allowed.
+pub proof fn ignores_test_records(description: Description, records: [Record]) {
+  claim every feature: Feature {
+    description.allows(records, feature) == description.allows(training_of(records), feature)
+  }
 }

@@ -90,15 +90,29 @@ const tiny = 1e-280
 
 // The positions of the numbers whose weight is above 0.
 pub spec fn counted_numbers(description: Description, record: Record) -> [Size] {
+  claim every at: Size {
+    result.has(at)
+      == (at < record.numbers.size and weight_of(description.weights, :number(at)) > 0.0)
+  }
+
   positions(record.numbers.size).filter(at => weight_of(description.weights, :number(at)) > 0.0)
 }
 
 pub spec fn counted_categories(description: Description, record: Record) -> [Size] {
+  claim every at: Size {
+    result.has(at)
+      == (at < record.categories.size and weight_of(description.weights, :category(at)) > 0.0)
+  }
+
   positions(record.categories.size)
     .filter(at => weight_of(description.weights, :category(at)) > 0.0)
 }
 
-spec fn positions(size: Size) -> [Size] { range_list(0, size).map(at => Size(at)) }
+pub spec fn positions(size: Size) -> [Size] {
+  claim result.size == size and every at in 0..size { result[at] == at }
+
+  range_list(0, size).map(at => Size(at))
+}
 
 // The square root of `over_numbers`, times 2^1200.
 pub spec fn close_up(

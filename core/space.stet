@@ -47,23 +47,41 @@ pub fn Space.new(records: [read Record], description: Description) -> Space {
 
   first = records.first() else return Space { labels: [], numbers: [], categories: [] }
   labels = codes(records.map(record => record.label[..]))
-  numbers = counted(first.numbers.size, at => description.weight(:number(at))).map(at => {
+  numbers = counted_numbers(description, first).map(at => {
     values = records.map(record => record.numbers[at])
     NumberColumn.new(values, description.units.get(at), description.weight(:number(at)))
   })
 
-  categories = counted(first.categories.size, at => description.weight(:category(at)))
-    .map(at => CategoryColumn {
-      codes: codes(records.map(record => record.categories[at][..])),
-      weight: description.weight(:category(at)),
-    })
-
+  categories = counted_categories(description, first)
+    .map(at => CategoryColumn.new(records, at, description.weight(:category(at))))
   Space { labels, numbers, categories }
 }
 
-// The positions of the features whose weight is above 0.
-fn counted(size: Size, weight: pure fn(Size) -> F64) -> List<Size> {
-  List.filled_by(size, at => Size(at)).filter(at => weight(at) > 0.0)
+// The positions of the numbers whose weight is above 0.
+fn counted_numbers(description: Description, record: Record) -> List<Size> {
+  claim result == nearness.counted_numbers(description, record)
+
+  positions(record.numbers.size).filter(at => description.weight(:number(at)) > 0.0)
+}
+
+fn counted_categories(description: Description, record: Record) -> List<Size> {
+  claim result == nearness.counted_categories(description, record)
+
+  positions(record.categories.size).filter(at => description.weight(:category(at)) > 0.0)
+}
+
+fn positions(size: Size) -> List<Size> {
+  claim identical(result, nearness.positions(size))
+
+  List.filled_by(size, at => Size(at))
+}
+
+fn CategoryColumn.new(records: [read Record], at: Size, weight: F64) -> CategoryColumn {
+  proved require every record in records { at < record.categories.size }
+
+  claim result.is_of(records, at, weight)
+
+  CategoryColumn { codes: codes(records.map(record => record.categories[at][..])), weight }
 }
 
 // Replaces each text with a number that only equal texts share.

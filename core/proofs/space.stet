@@ -302,6 +302,28 @@ proof fn orders_as_specified(
   }
 }
 
+proof fn copies_as_specified(
+  space: Space,
+  records: [Record],
+  description: Description,
+  slot: Size,
+  other: Size,
+) {
+  require space.is_of(records, description), slot < records.size, other < records.size
+
+  claim space.are_copies(slot, other)
+    == (other == slot or features.are_copies(description.weights, records[slot], records[other]))
+
+  spec a = records[slot]
+  spec b = records[other]
+  spec numbers = nearness.counted_numbers(description, records[0])
+  spec categories = nearness.counted_categories(description, records[0])
+  prove space.numbers.all(column => column.values[other] == column.values[slot])
+    == every at in numbers { a.numbers[at] == b.numbers[at] }
+  prove space.categories.all(column => column.codes[other] == column.codes[slot])
+    == every at in categories { a.categories[at] == b.categories[at] }
+}
+
 pub proof fn finds_the_nearest(
   space: Space,
   records: [Record],
@@ -317,4 +339,9 @@ pub proof fn finds_the_nearest(
   claim nearness.are_nearest(records, description, slot, count, found)
 
   orders_as_specified(space, records, description, slot)
+  prove every other in 0..records.size {
+    space.are_copies(slot, other) == not nearness.may_be_neighbor(records, description, slot, other)
+  } by {
+    copies_as_specified(space, records, description, slot, other)
+  }
 }
