@@ -6,7 +6,9 @@ import ./core/records { Record, are_usable, training_of }
 import ./core/rows
 import ./core/split { Split }
 import ./core/survey
-import ./rebalance { BadDescription, BadRecord, NoParents, Options, Targets, to_targets }
+import ./rebalance {
+  BadDescription, BadRecord, NoParents, Options, Targets, suggest_weights, to_targets,
+}
 
 // However many test records there are, wherever they stand and whatever they hold, the same
 // training records give the same rows in the same order, or are refused alike.
@@ -78,4 +80,17 @@ proof fn places_rows_by_slot(records: [Record], targets: Targets, options: Optio
       and by_slot.size == dataset.rows.size
       and every i, row in by_slot { split.places_row(row, dataset.rows[i]) }
   }
+}
+
+// The same training records get the same suggestion, or are both refused.
+pub proof fn test_records_affect_no_suggestion(a: [Record], b: [Record], label: Str) {
+  require identical(training_of(a), training_of(b))
+
+  claim if suggest_weights(a, label) returns one and suggest_weights(b, label) returns other {
+    identical(one, other)
+  }
+
+  claim if suggest_weights(a, label) fails _ { not (suggest_weights(b, label) returns _) }
+
+  prove are_usable(a) == are_usable(training_of(a)), are_usable(b) == are_usable(training_of(b))
 }

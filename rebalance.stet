@@ -263,6 +263,26 @@ pub fn classify(records: [Record], label: Str, options: Options = Options {}) ->
 // Suggests a weight for every feature, by how well it alone separates this label's training records
 // from all the others. The result can be edited, or used as the options' `weights` as it is.
 pub fn suggest_weights(records: [Record], label: Str) -> Weights fails BadRecord | EmptyGroup {
+  claim never panics
+  claim terminates
+
+  // Nothing is refused but unusable records, and then an empty group. A refusal is true.
+  spec own = classes.training_count(records, label)
+  claim (fails BadRecord) == not input.are_usable(records)
+  claim (fails EmptyGroup)
+    == (input.are_usable(records) and (own == 0 or suggestion.others_count(records, label) == 0))
+  claim if fails BadRecord(problem) { problem.is_true_of(records) }
+  claim if fails EmptyGroup(problem) {
+    problem.label == label and (problem.group == :own) == (own == 0)
+  }
+
+  // Each feature gets a weight, and the other calls won't refuse those.
+  claim if succeeds {
+    every record in records { record.is_test or suggestion.weighs_all(result, record) }
+  }
+
+  claim if succeeds { Description { weights: result }.suits(records) }
+
   input.check(records)
   suggestion.weights_for(Split.new(records).training, label)
 }

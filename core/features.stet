@@ -98,7 +98,7 @@ spec fn is_too_far(record: Record, description: Description, feature: Feature) -
     and x.abs() / size > 1e100
 }
 
-spec fn has_feature(record: Record, feature: Feature) -> Bool {
+pub spec fn has_feature(record: Record, feature: Feature) -> Bool {
   match feature {
     :number(column) => column < record.numbers.size
     :category(column) => column < record.categories.size

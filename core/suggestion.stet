@@ -4,7 +4,8 @@
 // of 0.7 to a weight of 0.48.
 
 import parallel
-import ./features { Feature, Weights }
+import ./classes { training_count }
+import ./features { Feature, Weights, has_feature }
 import ./records { Record, are_training }
 
 // There's nothing to compare, since the label has no training records or no other label has any.
@@ -23,6 +24,16 @@ EmptyGroup is Shown {
   }
 }
 
+pub spec fn others_count(records: [Record], label: Str) -> Int {
+  records.count(record => not record.is_test and record.label != label)
+}
+
+// Whether there's a weight from 0.01 to 1 for each of the record's features, and for no others.
+pub spec fn weighs_all(weights: Weights, record: Record) -> Bool {
+  (every feature: Feature { weights.has(feature) == has_feature(record, feature) })
+    and every _, weight in weights { 0.01 <= weight <= 1.0 }
+}
+
 // The sizes of the two groups. A share is counted in parts of `whole()`.
 data Sizes { own: Size, others: Size } where own >= 1, others >= 1
 
@@ -33,8 +44,21 @@ fn Sizes.lead(self, is_own: Bool) -> Int {
   if is_own { @others } else { -@own }
 }
 
+// No set of the records has a greater lead than `gains`, or a greater lag than `losses`.
+spec fn gains(leads: [Int]) -> Int { leads.sum(lead => max(lead, 0)) }
+
+spec fn losses(leads: [Int]) -> Int { leads.sum(lead => max(-lead, 0)) }
+
 pub fn weights_for(records: [read Record], label: Str) -> Weights fails EmptyGroup {
   proved require are_training(records)
+
+  claim never panics
+  claim fails == (training_count(records, label) == 0 or others_count(records, label) == 0)
+  claim if fails EmptyGroup(problem) {
+    problem.label == label and (problem.group == :own) == (training_count(records, label) == 0)
+  }
+
+  claim if succeeds { weighs_all(result, records[0]) }
 
   own = records.count(record => record.label == label)
   if own == 0 { fail EmptyGroup { label, group: :own } }
@@ -42,18 +66,51 @@ pub fn weights_for(records: [read Record], label: Str) -> Weights fails EmptyGro
 
   sizes = Sizes { own, others: records.size - own }
   leads = records.map(record => sizes.lead(record.label == label))
-  numbers = parallel.filled_by(records[0].numbers.size, column => {
-    square(in_any_range(records.map(record => record.numbers[column]), leads), sizes.whole())
-  })
+  prove every n in 0..=records.size {
+    gains(leads[..n]) == records[..n].count(record => record.label == label) * sizes.others
+      and losses(leads[..n])
+        == (n - records[..n].count(record => record.label == label)) * sizes.own
+  }
 
-  categories = parallel.filled_by(records[0].categories.size, column => {
-    square(at_any_value(records.map(record => record.categories[column][..]), leads), sizes.whole())
-  })
+  prove gains(leads) == sizes.whole(), losses(leads) == sizes.whole()
+  all = features_of(records[0])
+  separations = parallel.filled_by(all.size, at => largest_lead(records, all[at], leads))
 
   var weights: Weights = Map()
-  for column, weight in numbers { weights[:number(column)] = weight }
-  for column, weight in categories { weights[:category(column)] = weight }
+  for at, feature in all {
+    invariant every other: Feature { weights.has(other) == all[..at].has(other) }
+    invariant every _, weight in weights { 0.01 <= weight <= 1.0 }
+
+    weights[feature] = square(separations[at], sizes.whole())
+  }
+
   weights
+}
+
+fn features_of(record: Record) -> List<Feature> {
+  claim every feature: Feature { result.has(feature) == has_feature(record, feature) }
+
+  all = List.filled_by(record.numbers.size, column => Feature.number(column))
+    + List.filled_by(record.categories.size, column => Feature.category(column))
+  prove every column in 0..record.numbers.size { all[column] == :number(column) }
+  prove every column in 0..record.categories.size {
+    all[record.numbers.size + column] == :category(column)
+  }
+
+  all
+}
+
+// A feature's separation, in parts of the whole.
+fn largest_lead(records: [read Record], feature: Feature, leads: [Int]) -> i128 {
+  proved require leads.size == records.size,
+    every record in records { has_feature(record, feature) }
+
+  claim 0 <= result <= max(gains(leads), losses(leads))
+
+  match feature {
+    :number(column) => in_any_range(records.map(record => record.numbers[column]), leads)
+    :category(column) => at_any_value(records.map(record => record.categories[column][..]), leads)
+  }
 }
 
 // The largest lead, either way, of the records in one range of values. A range's lead is the
@@ -61,11 +118,20 @@ pub fn weights_for(records: [read Record], label: Str) -> Weights fails EmptyGro
 fn in_any_range(values: [F64], leads: [Int]) -> i128 {
   require values.size == leads.size
 
+  claim never panics
+  claim 0 <= result <= max(gains(leads), losses(leads))
+
   var sorted = List.filled_by(values.size, at => (values[at], leads[at]))
   sorted.sort_with((a, b) => a.0 < b.0)
 
+  spec steps = sorted.map(item => item.1)
+  prove gains(steps) == gains(leads), losses(steps) == losses(leads)
   var total: i128 = 0, lowest: i128 = 0, highest: i128 = 0
   for at, (value, lead) in sorted {
+    invariant lowest <= 0 <= highest and total.abs() <= at * (1 << 63)
+    invariant total - lowest <= gains(steps[..at]) and highest - total <= losses(steps[..at])
+    invariant highest - lowest <= max(gains(steps[..at]), losses(steps[..at]))
+
     total += lead
 
     // No range ends between equal values.
@@ -81,16 +147,28 @@ fn in_any_range(values: [F64], leads: [Int]) -> i128 {
 fn at_any_value(values: [Str], leads: [Int]) -> i128 {
   require values.size == leads.size
 
+  claim never panics
+  claim 0 <= result <= max(gains(leads), losses(leads))
+
   var totals = Map<Text, i128>(), largest: i128 = 0
-  for at, value in values { totals.get_or_insert(value, 0) += leads[at] }
+  for at, value in values {
+    invariant every _, total in totals { -losses(leads[..at]) <= total <= gains(leads[..at]) }
+    invariant every _, total in totals { -at * (1 << 63) <= total <= at * (1 << 63) }
+
+    totals.get_or_insert(value, 0) += leads[at]
+  }
+
   for _, total in totals { largest = max(largest, total.abs()) }
   largest
 }
 
 // The square of `part / whole`, rounded down to a hundredth, but at least 0.01.
 fn square(part: i128, whole: i128) -> F64 {
-  require 0 <= part <= whole, whole >= 1
+  proved require 0 <= part <= whole, 1 <= whole <= 1 << 112
+
+  claim 0.01 <= result <= 1.0
 
   hundredths = ((100 * part).mul_div(part, whole, :floor) else never) / whole
+  prove hundredths <= 100
   F64(max(Int(hundredths), 1)) / 100.0
 }
