@@ -2,12 +2,13 @@
 
 import ./core/classes
 import ./core/features
+import ./core/idle
 import ./core/records { Record, are_usable, training_of }
 import ./core/rows
 import ./core/split { Split }
-import ./core/survey
+import ./core/survey { Neighborhood }
 import ./rebalance {
-  BadDescription, BadRecord, NoParents, Options, Targets, suggest_weights, to_targets,
+  BadDescription, BadRecord, NoParents, Options, Targets, classify, suggest_weights, to_targets,
 }
 
 // However many test records there are, wherever they stand and whatever they hold, the same
@@ -93,4 +94,38 @@ pub proof fn test_records_affect_no_suggestion(a: [Record], b: [Record], label: 
   claim if suggest_weights(a, label) fails _ { not (suggest_weights(b, label) returns _) }
 
   prove are_usable(a) == are_usable(training_of(a)), are_usable(b) == are_usable(training_of(b))
+}
+
+// Whatever the features of weight 0 hold, each record has the same kind and neighbors.
+pub proof fn idle_features_move_no_neighbor(
+  a: [Record],
+  b: [Record],
+  label: Str,
+  targets: Targets,
+  options: Options,
+) {
+  require idle.are_alike(options.weights, a, b)
+
+  claim if classify(a, label, options) returns one and classify(b, label, options) returns other {
+    identical(one, other)
+  }
+
+  claim if to_targets(a, targets, options) returns one
+      and to_targets(b, targets, options) returns other {
+    identical(one.neighborhoods, other.neighborhoods)
+  }
+
+  prove every one: List<Neighborhood?> {
+    every other: List<Neighborhood?> {
+      if survey.are_right(a, options.description(), options.neighbors, one)
+          and survey.are_right(b, options.description(), options.neighbors, other)
+          and (every at in 0..a.size { (one[at] is none) == (other[at] is none) }) {
+        identical(one, other)
+      }
+    }
+  } by {
+    idle.neighborhoods_agree(a, b, options.description(), options.neighbors, one, other)
+  }
+
+  idle.keeps_rarity(options.weights, a, b, targets)
 }
