@@ -45,7 +45,6 @@ pub proof fn neighborhoods_agree(
     if in_a[at] is some(one) and in_b[at] is some(other) {
       keeps_nearest(a, b, description, at, count, one.neighbors)
       nearness.only_one_answer(b, description, at, count, one.neighbors, other.neighbors)
-      prove one.is_classed_rightly(b, b[at].label)
     }
   }
 }

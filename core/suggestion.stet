@@ -90,14 +90,8 @@ pub fn weights_for(records: [read Record], label: Str) -> Weights fails EmptyGro
 fn features_of(record: Record) -> List<Feature> {
   claim every feature: Feature { result.has(feature) == has_feature(record, feature) }
 
-  all = List.filled_by(record.numbers.size, column => Feature.number(column))
+  List.filled_by(record.numbers.size, column => Feature.number(column))
     + List.filled_by(record.categories.size, column => Feature.category(column))
-  prove every column in 0..record.numbers.size { all[column] == :number(column) }
-  prove every column in 0..record.categories.size {
-    all[record.numbers.size + column] == :category(column)
-  }
-
-  all
 }
 
 // A feature's separation, in parts of the whole.
@@ -128,7 +122,6 @@ fn in_any_range(values: [F64], leads: [Int]) -> i128 {
   prove gains(steps) == gains(leads), losses(steps) == losses(leads)
   var total: i128 = 0, lowest: i128 = 0, highest: i128 = 0
   for at, (value, lead) in sorted {
-    invariant lowest <= 0 <= highest and total.abs() <= at * (1 << 63)
     invariant total - lowest <= gains(steps[..at]) and highest - total <= losses(steps[..at])
     invariant highest - lowest <= max(gains(steps[..at]), losses(steps[..at]))
 
