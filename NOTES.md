@@ -31,3 +31,4 @@ They hold with any weights and units.
 - A description is checked even if no class is rare. With no training records, a weight or unit that isn't allowed is still refused, and so is such a unit on a number of weight 0.
 - If one feature's description has several faults, the failure gives the first of these: its weight, its unit, that there's no such feature, and the earliest training value that's too many units from 0.
 - If both groups are empty when weights are suggested, the failure says that the label has no training records.
+- A value's units from 0 are its size over its unit, as floats divide, so rounding decides a value that's almost exactly 1e100 units out.

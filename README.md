@@ -32,26 +32,53 @@ demo/main.stet has fifty faulty parts among fifty thousand good ones. Its classi
 |-|-|
 | `to_targets(records, targets, options)` | A `Dataset`: the training `rows`, the untouched `test` records, and each rare record's kind and neighbors in `neighborhoods` |
 | `classify(records, label, options)` | Just the kinds and neighbors of one class, to look at before you choose targets or after a refusal |
+| `suggest_weights(records, label)` | A weight for every feature, by how well it tells that class from the others |
 
-A target counts training rows, and a class without one stays as it is. The options may be left out, and are `Options { neighbors: 5, seed: 0 }`. Parents and neighbors are positions in your input. Kept rows come first, in their input order, so shuffle the rows if your trainer needs that.
+A target counts training rows, and a class without one stays as it is. The options may be left out, and are `Options { neighbors: 5, seed: 0 }` with no weights or units. Parents and neighbors are positions in your input. Kept rows come first, in their input order, so shuffle the rows if your trainer needs that.
 
-There are two failures, and each prints as a sentence:
+There are four failures, and each prints as a sentence. If several apply, you get the first:
 - `BadRecord` names a training record that has a NaN or an infinity, or more or fewer features than the first. Fill in missing values beforehand.
-- `NoParents` names a class that has to grow and can't, with the reason and its counts of training, isolated and test records. If too many are isolated, a larger `neighbors` may help.
+- `BadDescription` names the earliest feature, numbers before categories, whose weight or unit can't be used, and the reason. Either that isn't allowed, or the training records have no such feature, or a number of weight above 0 has a training value that's more than 1e100 of its units from 0.
+- `NoParents` names a class that has to grow and can't, with the reason and its counts of training, isolated and test records. If too many are isolated, a larger `neighbors` may help, and so may weights.
+- `EmptyGroup` says that no weights can be suggested, since the label has no training records or there are no others.
 
 A repeated row is no evidence that a record has company. So data with few distinct values, such as categories alone, is refused more often than other data, and a class whose records are all the same can't grow at all.
 
+## Saying how much each feature counts
+By default every feature counts alike, so those that tell nothing can drown the rest. The options can describe any of them, by position among the numbers or among the categories, counting from 0.
+- A feature's **weight** is 0, or from 0.001 to 1,000. The default is 1.
+- A number's **unit**, such as a tolerance, is finite and above 0. The default is its standard deviation.
+
+```stet
+var weights = rebalance.suggest_weights(parts, "faulty")
+weights[:category(0)] = 0.0  // The metal is only carried along.
+options = rebalance.Options { weights, units: Map.of_pairs([(0, 0.1)]) }  // Widths count by the 0.1 mm.
+dataset = rebalance.to_targets(parts, Map.of_pairs([("faulty", 10), ("good", 10)]), options)
+```
+
+To choose the weights yourself, write `weights: Map.of_pairs([(:number(0), 2.0), (:category(0), 0.5)])`.
+
+A feature of weight 0 decides nothing, which suits a serial number. New rows still blend it or take it from the nearer parent, and a NaN or an infinity in it still makes a bad record.
+
+`suggest_weights` compares the label's training records with all the other training records, counting copies like any record. A number's *separation* is the largest difference, either way, between the shares of the two groups that lie in any one range of values, ends included. A category's is the largest such difference for any one of its values. The weight is the exact square of the separation, rounded down to a hundredth, but at least 0.01. In test/idle_numbers.stet, 50 faulty parts among 50,000 have two telling numbers and twenty idle ones. The suggested weights take the isolated parts from 44 to 9.
+
+Look over a suggestion before you use it:
+- It looks at one feature at a time, so it misses features that only tell the classes apart together.
+- It favors a feature that gives the label away, such as the row number of a sorted file. Give that a weight of 0.
+
 ## How it works
 - **Rare classes.** A class is rare if it has to grow, or if it stays at its size and is smaller than one that has to be thinned. So a class that's thinned is never rare. `classify` classes whichever label it's given.
-- **Distance.** Numbers are measured in their feature's standard deviations, and a different category counts as one standard deviation. One wild number, such as 9999999 for "missing", inflates its feature's deviation until the feature hardly counts, so replace those beforehand.
-- **Neighbors.** A record's neighbors are the nearest training records that aren't its copies, or all of those if there are too few. Two records are *copies* if their labels, numbers and categories are all equal. 0 and -0 are equal, and numbers that differ by however little are not. In all else, copies are ordinary records: they're kept, they count toward targets, deviations and a refusal's counts, and several may be another record's neighbors.
+- **Distance.** A number's gap is its difference, over its unit, times its weight. A category's gap is its weight if it differs, and otherwise 0. Records are ordered by the sum of the squares of their gaps. One wild number, such as 9999999 for "missing", inflates its feature's deviation until the feature hardly counts, so replace those beforehand or give the feature a unit.
+- **Neighbors.** A record's neighbors are the nearest training records that aren't its copies, or all of those if there are too few. Two records are *copies* if their labels and all their features of weight above 0 are equal. 0 and -0 are equal, and numbers that differ by however little are not. In all else, copies are ordinary records: they're kept, they count toward targets, deviations and a refusal's counts, and several may be another record's neighbors.
 - **Kinds.** A rare record is *safe* if more than half of its neighbors are of its class, *isolated* if none is, and otherwise *borderline*.
 - **Drawing.** A pair is suitable if the two are training records of one class, neither is isolated, and the second is among the first's neighbors. A borderline record is the first parent three times as often as a safe one. The new row's numbers are `blend` of the way from the first parent's to the second's, and its categories are all the nearer parent's.
 - **Thinning.** The first records to go are those that the most safe or borderline records of the rare classes have as a neighbor. The rest are thinned at random, as all are if no class is rare.
 
-Each rare record is compared with every training record, in parallel. With 24 features and four cores, 50 among 50,000 take 0.1 s, 5,000 among 50,000 take 1 s, and 1,000 among a million take 16 s, or 9 s if the rare records aren't all together. Thinning two common classes takes no longer than thinning one of their total size. But if the smaller stays at its size it's rare, and with about 100,000 in each, the call takes up to a minute. Everything is held in memory, where a row of 24 features takes about 550 bytes.
+Each rare record is compared with every training record, in parallel. With 24 features and four cores, 50 among 50,000 take 0.1 s, 5,000 among 50,000 take 1 s, and 1,000 among a million take 16 s, or 9 s if the rare records aren't all together. Weights cost no time, and a unit on every number makes the search up to 70% slower. Suggesting weights for a million records with 22 numbers takes under a second. Thinning two common classes takes no longer than thinning one of their total size. But if the smaller stays at its size it's rare, and with about 100,000 in each, the call takes up to a minute. Everything is held in memory, where a row of 24 features takes about 550 bytes.
 
 ## What's proved
+All of this holds with any weights and units.
+
 For every call of `to_targets` that returns a dataset:
 - Each class has exactly its target count.
 - An invented row has a suitable pair of parents: two records of its own class that aren't copies, neither isolated nor marked for testing, the second of which is among the first's neighbors.
@@ -60,15 +87,21 @@ For every call of `to_targets` that returns a dataset:
 - The training records of the rare classes have a neighborhood, and no others do. A class that loses rows has none.
 - The test records come back unchanged and in order.
 
-Test records affect nothing that's drawn or thinned. With the same targets and options, any two inputs that have the same training records in the same order give the same rows, parents and blends, or are both refused. Only the positions and a refusal's count of test records may differ. So repeating a call repeats its rows.
+Test records affect nothing that's drawn or thinned. With the same targets and options, any two inputs that have the same training records in the same order give the same rows, parents and blends, but for the positions, or are both refused. If a refusal names a class or a feature, it's the same one. So repeating a call repeats its rows.
 
-In both calls:
+In `to_targets` and `classify`:
 - A record's neighbors are other training records that aren't its copies. None is listed twice, and there are as many as you asked for, or all that there are. They're the nearest, nearest first, with ties broken as NOTES.md says. Its kind is the one that they give it, so its copies never keep it from being isolated.
-- A call is refused only for a bad training record or, in `to_targets`, for a class that has to grow and has no suitable pair among its true nearest neighbors.
-- A refusal is true. `BadRecord` names the earliest bad record and a flaw that it has, and `NoParents` has the class's counts and the reason that they give.
+- Whatever the features of weight 0 hold, two calls that both succeed give the same kinds and neighbors.
+- A call is always refused for a bad training record, and otherwise for a description that can't be used. The only other refusal is in `to_targets`, for a class that has to grow and has no suitable pair among its true nearest neighbors.
+- A refusal is true. `BadRecord` names the earliest bad record and a flaw that it has, `BadDescription` names the earliest wrongly described feature and a reason that holds, and `NoParents` has the class's counts and the reason that they give.
 - Every call ends, and none panics, unless memory runs out.
 
-The claims are at the top of the two functions in rebalance.stet, and in proved.stet. core/nearness.stet says what "nearest" means, and core/records.stet what copies are.
+In `suggest_weights`:
+- Test records affect no suggested weight.
+- Each feature gets a weight from 0.01 to 1, and the other calls accept those weights for the same records.
+- It's refused just for a bad training record or an empty group, and the refusal is true. Every call ends, and none panics, unless memory runs out.
+
+The claims are at the top of the three functions in rebalance.stet, and in proved.stet. core/nearness.stet says what "nearest" means, and core/features.stet what copies are and which descriptions can be used.
 
 ### Where the proofs stop
 - "Nearest" is defined with the same float arithmetic that the search uses. That it agrees with exact arithmetic is only tested, and two distances that are almost equal may be ordered by their rounding.
@@ -78,10 +111,13 @@ The claims are at the top of the two functions in rebalance.stet, and in proved.
 
 ## What's only tested
 - That drawing and thinning concentrate on the border: each record's share of the new rows, and which records are thinned first.
-- That thinning goes only by the rare records' neighborhoods and by chance, and so that a thinned class doesn't decide which of another's records go.
+- That thinning goes only by the rare records' neighborhoods and by chance, and so that nothing is thinned for crowding a class that's itself thinned.
+- That a feature of weight 0 decides no kept record, parent, blend or refusal.
+- That a suggested weight is the square of the separation, which is compared with a plain version that tries every range.
+- That with nothing described, or only weights of 1, each seed gives the dataset that it gave before there were weights.
 - That chance is spread evenly, over first parents, partners, blends and the records that are thinned, and that another seed gives another dataset.
-- That neighbors are in the order that exact arithmetic gives, to one part in a billion, whatever a feature's unit, its zero or its wildest number.
+- That neighbors are in the order that exact arithmetic gives, to one part in a billion, whatever a feature's weight, its unit, its scale, its zero or its wildest number.
 - That blends of huge and tiny numbers are as accurate as others, and that no distance is a NaN or an infinity.
-- Which class is named when several lack parents, and the wording of the failures.
+- Which class is named when several lack parents, which reason is given when a description has several, and the wording of the failures.
 
 None of the proved rules relies on a check of the answer at run time.
