@@ -47,11 +47,7 @@ pub fn Space.new(records: [read Record], description: Description) -> Space {
 
   first = records.first() else return Space { labels: [], numbers: [], categories: [] }
   labels = codes(records.map(record => record.label[..]))
-  numbers = counted_numbers(description, first).map(at => {
-    values = records.map(record => record.numbers[at])
-    NumberColumn.new(values, description.units.get(at), description.weight(:number(at)))
-  })
-
+  numbers = counted_numbers(description, first).map(at => number_column(records, description, at))
   categories = counted_categories(description, first)
     .map(at => CategoryColumn.new(records, at, description.weight(:category(at))))
   Space { labels, numbers, categories }
@@ -74,6 +70,20 @@ fn positions(size: Size) -> List<Size> {
   claim identical(result, nearness.positions(size))
 
   List.filled_by(size, at => Size(at))
+}
+
+fn number_column(records: [read Record], description: Description, at: Size) -> NumberColumn {
+  proved require every record in records { at < record.numbers.size }
+
+  claim result.is_of(
+    nearness.feature_of(records, at),
+    description.units.get(at),
+    features.weight_of(description.weights, :number(at)),
+  )
+
+  values = records.map(record => record.numbers[at])
+  prove identical(values, nearness.feature_of(records, at))
+  NumberColumn.new(values, description.units.get(at), description.weight(:number(at)))
 }
 
 fn CategoryColumn.new(records: [read Record], at: Size, weight: F64) -> CategoryColumn {

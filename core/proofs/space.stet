@@ -45,6 +45,8 @@ spec fn Space.has_categories(
 }
 
 spec fn NumberColumn.is_of(self, feature: [F64], unit: F64?, weight: F64) -> Bool {
+  opaque
+
   identical(@values, feature)
     and @exponent == nearness.exponent(nearness.magnitude(feature, unit))
     and match unit {
@@ -56,6 +58,8 @@ spec fn NumberColumn.is_of(self, feature: [F64], unit: F64?, weight: F64) -> Boo
 }
 
 spec fn CategoryColumn.is_of(self, records: [Record], at: Size, weight: F64) -> Bool {
+  opaque
+
   identical(@weight, weight) and @codes.size == records.size and every a in 0..records.size {
     every b in 0..records.size {
       (@codes[a] == @codes[b]) == (records[a].categories.get(at) == records[b].categories.get(at))
