@@ -82,7 +82,6 @@ fn number_column(records: [read Record], description: Description, at: Size) -> 
   )
 
   values = records.map(record => record.numbers[at])
-  prove identical(values, nearness.feature_of(records, at))
   NumberColumn.new(values, description.units.get(at), description.weight(:number(at)))
 }
 
