@@ -1,21 +1,23 @@
 # Notes
 
 ## Open questions about the spec
-None.
+- What should a new row hold if the nearest multiple of a step isn't between its parents' numbers? That happens when a record isn't itself in whole steps: with a step of 1, a blend of 2.4 between 2.3 and 6 would round to 2. The ticket on steps doesn't mention rule 2, so I kept the rule. The row gets the nearest multiple that is between its parents, which is 3 here. If there's none, as between 2.3 and 2.6, it gets the number of the parent whose categories it has, since a real part had that.
 
 ## Rules that must always hold
-They hold with any weights and units.
+They hold with any weights, units and steps.
 
 1. Each class ends at exactly its target count, or I'm told why it lacks suitable parents.
 2. An invented row has two different parents of its own class, and each of its numbers lies between theirs.
 3. An isolated record is never a parent.
 4. My test records never leak into training. They're never parents, they affect nothing that's drawn or thinned, and they come back unchanged.
-5. Every row says truthfully where it came from: it's one of my records, unchanged and not repeated, or just what its parents and blend give.
+5. Every row says truthfully where it came from: it's one of my records, unchanged and not repeated, or just what its parents, its blend and my steps give.
 6. The same records, targets, options and seed give the same dataset.
 7. A record's own copies never keep it from being isolated, and no row is drawn between two copies. Two records are copies if their labels and all their features of weight above 0 are equal.
 8. Nothing is thinned for crowding a class that's itself thinned.
 9. A feature of weight 0 decides nothing. Whatever finite numbers or categories it holds, I get the same kinds, neighbors, kept records, parents and blends.
 10. Test records affect no suggested weight.
+11. A step changes nothing but that number in the invented rows. Kinds, neighbors, kept records, parents and blends are as they'd be without it.
+12. With no steps, every seed gives the dataset that it gave before there were steps.
 
 ## Other rules
 - Of equally distant neighbors, those of the record's own class come first, and then the earlier ones.
@@ -28,7 +30,10 @@ They hold with any weights and units.
 - Test records aren't checked, so they may have missing values or other features.
 - Labels and categories are compared exactly, including case and spaces.
 - A weight of -0 is a weight of 0.
-- A description is checked even if no class is rare. With no training records, a weight or unit that isn't allowed is still refused, and so is such a unit on a number of weight 0.
-- If one feature's description has several faults, the failure gives the first of these: its weight, its unit, that there's no such feature, and the earliest training value that's too many units from 0.
+- A description is checked even if no class is rare. With no training records, a weight, unit or step that isn't allowed is still refused, and so is such a unit or step on a number of weight 0.
+- If one feature's description has several faults, the failure gives the first of these: its weight, its unit, its step, that there's no such feature, and the earliest training value that's too many units from 0.
 - If both groups are empty when weights are suggested, the failure says that the label has no training records.
 - A value's units from 0 are its size over its unit, as floats divide, so rounding decides a value that's almost exactly 1e100 units out.
+- A step of up to 12 significant digits counts as typed even if it doesn't divide 1, so three steps of 0.3 are 0.9. A step such as `1.0 / 3.0` counts as that fraction. Any other counts as the float that it is, and so does one below 2.3e-308, where floats lose digits.
+- A step is too fine for a value if it's no more than the gap from that value to the next float toward 0.
+- Halfway goes by the blended float. With a step of 0.1, 20.25 is halfway, but the float that prints as 20.15 is a little nearer to 20.1.
