@@ -680,6 +680,22 @@ test "weights of 1 change no seed's dataset" {
   }) == first_fingerprint
 }
 
+// This was taken before numbers could have steps.
+test "each seed gives the features that it always has, bit for bit" {
+  var text = ""
+  for seed in 0..200 {
+    plain = Job { seed, size: u8(seed), neighbors: u8(seed), good: 10, worn: 20, faulty: 20 }
+    for job in [plain, Job { ..plain, is_described: true }] {
+      dataset = job.run(job.records()) else continue
+      for row in dataset.rows {
+        text.add("{row.origin} {row.record.numbers.map(x => x.bits())} {row.record.categories}")
+      }
+    }
+  }
+
+  expect fnv.hash_64(text) == 609378090447784942
+}
+
 // All that's decided about a job, which leaves out just the rows' features.
 type Decision = met(List<Neighborhood?>, List<Origin>) | refused(NoParents)
 
