@@ -18,7 +18,8 @@ pub type Flaw = input.Flaw
 pub type Feature = features.Feature
 pub type Weights = features.Weights
 pub type Units = features.Units
-pub type Description = features.Description  // The options' weights and units, as claims name them.
+pub type Steps = features.Steps
+pub type Description = features.Description  // What the options say of features, as claims name it.
 pub type BadDescription = features.BadDescription
 pub type Objection = features.Objection
 pub type Kind = survey.Kind
@@ -42,10 +43,12 @@ pub data Options {
   weights: Weights = Map(),
   // The unit of the number at each position. One that's left out has its standard deviation.
   units: Units = Map(),
+  // The step of the number at each position. New rows have that number rounded to a multiple of it.
+  steps: Steps = Map(),
 }
 
 pub spec fn Options.description(self) -> Description {
-  Description { weights: @weights, units: @units }
+  Description { weights: @weights, units: @units, steps: @steps }
 }
 
 pub data Dataset {
@@ -174,7 +177,7 @@ pub fn to_targets(records: [Record], targets: Targets, options: Options = Option
   }
 
   input.check(records)
-  description = Description { weights: options.weights, units: options.units }
+  description = Description { weights: options.weights, units: options.units, steps: options.steps }
   description.check(records)
   split = Split.new(records)
   groups = classes.group(split.training, targets)
@@ -247,7 +250,7 @@ pub fn classify(records: [Record], label: Str, options: Options = Options {}) ->
   }
 
   input.check(records)
-  description = Description { weights: options.weights, units: options.units }
+  description = Description { weights: options.weights, units: options.units, steps: options.steps }
   description.check(records)
   var rare = Set<Text>()
   rare.add(label)

@@ -330,14 +330,12 @@ test "a weight that isn't allowed, or is for no feature, is refused" {
 }
 
 // Rebalancing is tried with no rare class, and with one that lacks parents.
-fn expect_refused(options: Options, expected: BadDescription) {
+fn expect_refused(options: Options, expected: BadDescription, records: [Record] = drowned()) {
   var problems = List<BadDescription>()
-  _ = classify(drowned(), "faulty", options) catch BadDescription(problem) {
-    problems.push(problem)
-  }
+  _ = classify(records, "faulty", options) catch BadDescription(problem) { problems.push(problem) }
 
   for targets in [targets_of([]), targets_of([("lost", 5)])] {
-    _ = to_targets(drowned(), targets, options) catch BadDescription(problem) {
+    _ = to_targets(records, targets, options) catch BadDescription(problem) {
       problems.push(problem)
     }
   }
@@ -407,6 +405,35 @@ test "a unit may be tiny, and as tiny as it likes if its weight is 0" {
   (unit, weight, kind) = each((1e-97, 1.0, Kind.isolated), (1e-99, 0.0, Kind.safe))
   options = in_units(1, unit, weighing([(:number(1), weight)], 1))
   expect kinds(classify(drowned(), "faulty", options)) == [kind, kind]
+}
+
+fn in_steps(pairs: [(Size, F64)], seed: Int = 0) -> Options {
+  Options { neighbors: 1, seed, steps: Map.of_pairs(pairs) }
+}
+
+fn scratched() -> List<Record> { line("faulty", [2.0, 6.0]) + line("good", [100.0, 101.0]) }
+
+test "a step that isn't allowed, or is for no number, is refused" {
+  options = in_steps([(0, each(0.0, -1.0, F64.infinity(), F64.nan()))])
+  expect_refused(options, BadDescription { feature: :number(0), reason: :bad_step }, scratched())
+  expect_refused(
+    in_units(0, -1.0, options),
+    BadDescription { feature: :number(0), reason: :bad_unit },
+    scratched(),
+  )
+  expect_refused(
+    in_steps([(1, 1.0)]),
+    BadDescription { feature: :number(1), reason: :no_such_feature },
+    scratched(),
+  )
+}
+
+test "a bad record is reported before a bad step" {
+  var records = scratched()
+  records[3].numbers[0] = F64.nan()
+  options = in_steps([(0, 0.0)])
+  expect classify(records, "faulty", options) fails BadRecord { position: 3, flaw: :not_finite(0) }
+  expect to_targets(records, Map(), options) fails BadRecord { position: 3, flaw: :not_finite(0) }
 }
 
 fn inspected() -> List<Record> {
@@ -480,7 +507,7 @@ fn Job.options(self, records: [Record]) -> Options {
   options = Options { neighbors: 1 + @neighbors % 7, seed: @seed }
   first = records.first_where(record => not record.is_test) else return options
   if not @is_described { return options }
-  Description { weights, units } = any_description(@seed, first)
+  Description { weights, units, .. } = any_description(@seed, first)
   Options { ..options, weights, units }
 }
 

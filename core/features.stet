@@ -1,4 +1,4 @@
-// What a user may say about how much each feature counts, and what makes that usable.
+// What a user may say about each feature, and what makes that usable.
 
 import ./records { Record, are_usable, training_of }
 
@@ -17,14 +17,18 @@ pub type Weights = Map<Feature, F64>
 // The unit of the number at each position. One that's left out has its standard deviation.
 pub type Units = Map<Size, F64>
 
-pub data Description { weights: Weights = Map(), units: Units = Map() }
+// The step of the number at each position, to which new rows are rounded. Most numbers have none.
+pub type Steps = Map<Size, F64>
 
-// A feature's weight or unit can't be used.
+pub data Description { weights: Weights = Map(), units: Units = Map(), steps: Steps = Map() }
+
+// A feature's weight, unit or step can't be used.
 pub data BadDescription { feature: Feature, reason: Objection }
 
 pub type Objection =
   | bad_weight
   | bad_unit
+  | bad_step
   | no_such_feature
   | too_many_units(position: Size)  // The training record there is over 1e100 units from 0.
 
@@ -42,6 +46,7 @@ BadDescription is Shown {
     detail = match @reason {
       :bad_weight => "has a weight that's neither 0 nor from 0.001 to 1,000"
       :bad_unit => "has a unit that isn't finite and above 0"
+      :bad_step => "has a step that isn't finite and above 0"
       :no_such_feature => "is described, but the training records have no such feature"
       :too_many_units(position) => "is more than 1e100 of its units from 0 in record {position}"
     }
@@ -54,6 +59,16 @@ pub spec fn weight_of(weights: Weights, feature: Feature) -> F64 { weights.get(f
 
 pub spec fn unit_of(units: Units, feature: Feature) -> F64? {
   if feature is :number(column) { units.get(column) } else { none }
+}
+
+pub spec fn step_of(steps: Steps, feature: Feature) -> F64? {
+  if feature is :number(column) { steps.get(column) } else { none }
+}
+
+spec fn Description.mentions(self, feature: Feature) -> Bool {
+  @weights.has(feature)
+    or unit_of(@units, feature) is not none
+    or step_of(@steps, feature) is not none
 }
 
 // Whether one record just repeats the other, in its label and all the features that count. As
@@ -79,10 +94,12 @@ pub spec fn Objection.holds(
 ) -> Bool {
   weight = weight_of(description.weights, feature)
   unit = unit_of(description.units, feature)
+  step = step_of(description.steps, feature)
   match self {
     :bad_weight => not (weight == 0.0 or 0.001 <= weight <= 1000.0)
     :bad_unit => unit is some(size) and not (size.is_finite() and size > 0.0)
-    :no_such_feature => (description.weights.has(feature) or unit is not none)
+    :bad_step => step is some(size) and not (size.is_finite() and size > 0.0)
+    :no_such_feature => description.mentions(feature)
       and any record in records { not record.is_test and not has_feature(record, feature) }
     :too_many_units(position) =>
       records.get(position) is some(record) and is_too_far(record, description, feature)
@@ -108,6 +125,7 @@ pub spec fn has_feature(record: Record, feature: Feature) -> Bool {
 pub spec fn Description.allows(self, records: [Record], feature: Feature) -> Bool {
   not Objection.bad_weight.holds(records, self, feature)
     and not Objection.bad_unit.holds(records, self, feature)
+    and not Objection.bad_step.holds(records, self, feature)
     and not Objection.no_such_feature.holds(records, self, feature)
     and not any record in records { is_too_far(record, self, feature) }
 }
@@ -140,10 +158,9 @@ pub fn Description.check(self, records: [Record]) fails BadDescription {
   claim succeeds == @suits(records)
   claim if fails BadDescription(problem) { problem.is_true_of(records, self) }
 
-  described = @weights.keys() + @units.keys().map(column => Feature.number(column))
-  prove every feature: Feature {
-    described.has(feature) == (@weights.has(feature) or unit_of(@units, feature) is not none)
-  }
+  described =
+    @weights.keys() + (@units.keys() + @steps.keys()).map(column => Feature.number(column))
+  prove every feature: Feature { described.has(feature) == @mentions(feature) }
 
   prove every feature: Feature { described.has(feature) or @allows(records, feature) }
   var earliest: BadDescription? = none
@@ -171,15 +188,17 @@ fn Feature.rank(self) -> (Int, Size) {
 
 fn Description.objection(self, records: [Record], feature: Feature) -> Objection? {
   proved require are_usable(records)
-  proved require @weights.has(feature) or unit_of(@units, feature) is not none
+  proved require @mentions(feature)
 
   claim (result is none) == @allows(records, feature)
   claim if result is some(reason) { reason.holds(records, self, feature) }
 
   weight = @weight(feature)
   unit: F64? = if feature is :number(column) { @units.get(column) } else { none }
+  step: F64? = if feature is :number(column) { @steps.get(column) } else { none }
   if not (weight == 0.0 or min_weight <= weight <= max_weight) { return :bad_weight }
   if unit is some(size) and not (size.is_finite() and size > 0.0) { return :bad_unit }
+  if step is some(size) and not (size.is_finite() and size > 0.0) { return :bad_step }
 
   first = try records.first_where(record => not record.is_test)
   match feature {
