@@ -135,9 +135,9 @@ pub fn to_targets(records: [Record], targets: Targets, options: Options = Option
   }
 
   // Each row is an unchanged training record, or lies between a suitable pair of its own class,
-  // just where its blend says.
+  // just where its blend and the steps say.
   claim if succeeds {
-    every row in result.rows { row.is_sound(records, result.neighborhoods) }
+    every row in result.rows { row.is_sound(records, result.neighborhoods, options.steps) }
   }
 
   // No record is repeated, and none is dropped unless its class is above its target.
@@ -207,9 +207,12 @@ pub fn to_targets(records: [Record], targets: Targets, options: Options = Option
     (around[slot] is not none) == classes.is_rare(records, targets, record.label)
   }
 
-  spec by_slot = resampled
-  placed = split.place_rows(resampled)
-  proof splits.keeps_rows_sound(split, records, around, neighborhoods, by_slot, placed)
+  rounded = rows.round_to_steps(split.training, options.steps, resampled)
+  spec by_slot = rounded
+  placed = split.place_rows(rounded)
+  proof splits.keeps_rows_sound(
+    split, records, around, neighborhoods, options.steps, by_slot, placed,
+  )
   proof splits.keeps_counts(split, by_slot, placed)
 
   Dataset { rows: placed, test: records.filter(record => record.is_test), neighborhoods }

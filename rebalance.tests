@@ -436,6 +436,106 @@ test "a bad record is reported before a bad step" {
   expect to_targets(records, Map(), options) fails BadRecord { position: 3, flaw: :not_finite(0) }
 }
 
+fn Dataset.invented(self) -> List<(Lineage, List<F64>)> {
+  @rows.filter_map(row => if row.origin is :invented(from) {
+    some((from, row.record.numbers))
+  } else {
+    none
+  })
+}
+
+// The values that a number has in the new rows, in order. By their bits, -0 isn't 0.
+fn Dataset.new_values(self, column: Size) -> List<F64> {
+  Set.of(@invented().map(((_, numbers)) => numbers[column].ordered_bits()))
+    .keys()
+    .sorted()
+    .map(bits => F64.from_ordered_bits(bits))
+}
+
+// The dataset with these numbers blanked in its new rows.
+fn Dataset.apart_from(self, columns: [Size]) -> Dataset {
+  var rest = copy self
+  for edit row in rest.rows {
+    if row.origin is :original(_) { continue }
+    for column in columns { row.record.numbers[column] = 0.0 }
+  }
+
+  rest
+}
+
+fn thousand_more() -> Targets { targets_of([("faulty", 1002)]) }
+
+test "a count comes out whole" (seed: Int) {
+  dataset = to_targets(scratched(), thousand_more(), in_steps([(0, 1.0)], seed))
+  expect dataset.invented().size == 1000 and dataset.new_values(0) == [2.0, 3.0, 4.0, 5.0, 6.0]
+  for (from, numbers) in dataset.invented() {
+    passed = F64([0.125, 0.375, 0.625, 0.875].count(edge => from.blend >= edge))
+    expect numbers[0] == if from.first == 0 { 2.0 + passed } else { 6.0 - passed }
+  }
+}
+
+test "each number has its own step, whose multiples count from 0 both ways" (seed: Int) {
+  records = [
+    ("faulty", -10.0, 0.5, "steel"),
+    ("faulty", 15.0, 1.25, "brass"),
+    ("good", 200.0, 9.0, "tin"),
+    ("good", 205.0, 9.5, "tin"),
+  ].map(((label, x, y, metal)) => Record { label, numbers: [x, y], categories: [metal] })
+  targets = targets_of([("faulty", 1002), ("good", 1)])
+  plain = to_targets(records, targets, in_steps([], seed))
+
+  one = to_targets(records, targets, in_steps([(0, 5.0)], seed))
+  expect one.new_values(0) == [-10.0, -5.0, 0.0, 5.0, 10.0, 15.0]
+  expect one.new_values(0)[2].bits() == 0
+  expect one.apart_from([0]) == plain.apart_from([0])
+
+  both = to_targets(records, targets, in_steps([(0, 5.0), (1, 0.25)], seed))
+  expect both.new_values(1) == [0.5, 0.75, 1.0, 1.25]
+  expect both.apart_from([1]) == one.apart_from([1])
+}
+
+test "tenths come out as they're typed" (seed: Int) {
+  records = line("faulty", [20.1, 20.5]) + line("good", [30.0, 31.0])
+  expect to_targets(records, thousand_more(), in_steps([(0, 0.1)], seed)).new_values(0)
+    == [20.1, 20.2, 20.3, 20.4, 20.5]
+}
+
+test "a new row that equals a record is still invented, and counts" (seed: Int) {
+  records = line("faulty", [3.0, 4.0]) + line("good", [100.0, 101.0])
+  dataset = to_targets(records, targets_of([("faulty", 10)]), in_steps([(0, 1.0)], seed))
+  expect dataset.count("faulty") == 10 and dataset.invented().size == 8
+  for (from, numbers) in dataset.invented() {
+    expect numbers == records[if from.blend < 0.5 { from.first } else { from.second }].numbers
+  }
+}
+
+test "a step works with a unit and a weight of 0" (seed: Int) {
+  records =
+    points("faulty", [(0.0, 20.0), (1.0, 60.0)]) + points("good", [(10.0, 20.0), (11.0, 60.0)])
+  options = in_units(1, 3.0, Options { ..weighing([(:number(1), 0.0)], 1), seed })
+  dataset =
+    to_targets(records, thousand_more(), Options { ..options, steps: Map.of_pairs([(1, 10.0)]) })
+  expect kinds(dataset.neighborhoods) == [:safe, :safe]
+  expect dataset.new_values(1) == [20.0, 30.0, 40.0, 50.0, 60.0]
+  expect dataset.apart_from([1]) == to_targets(records, thousand_more(), options).apart_from([1])
+}
+
+test "a step that's too fine to show changes nothing" (seed: Int) {
+  records = line("faulty", [1e300, 2e300]) + line("good", [-1e300, -2e300])
+  targets = targets_of([("faulty", 10)])
+  expect to_targets(records, targets, in_steps([(0, 1e-300)], seed))
+    == to_targets(records, targets, in_steps([], seed))
+}
+
+test "records that aren't in whole steps are kept as they are, and no row goes beyond them" {
+  (faulty, expected) = each(([2.3, 4.7], [3.0, 4.0]), ([2.3, 2.6], [2.3, 2.6]))
+  test = held_out(line("faulty", [3.3]))
+  records = line("faulty", faulty) + line("good", [100.5, 101.5])
+  dataset = to_targets(records + test, thousand_more(), in_steps([(0, 1.0)]))
+  expect dataset.new_values(0) == expected
+  expect dataset.rows[..4].map(row => row.record) == records and dataset.test == test
+}
+
 fn inspected() -> List<Record> {
   [
     ("faulty", [8.0, 0.0, 7.0, 1.0], "steel"),
@@ -754,4 +854,38 @@ test "a feature of weight 0 decides nothing, whatever it holds" (
   }
 
   expect decide(changed, job.targets(), options) == decide(records, job.targets(), options)
+}
+
+test "a step changes nothing but that number in the new rows, whatever its size" (
+  job: Job,
+  odd: F64,
+) {
+  records = job.records()
+  plain = job.run(records)
+  column = Size(each(0, 1))
+  for step in [0.1, 3.0, 400.0, odd.abs()].filter(size => size.is_finite() and size > 0.0) {
+    options = Options { ..job.options(records), steps: Map.of_pairs([(column, step)]) }
+    expect classify(records, "worn", options) == classify(records, "worn", job.options(records))
+    expect decide(records, job.targets(), options)
+      == decide(records, job.targets(), job.options(records))
+    without = plain else continue
+    expect to_targets(records, job.targets(), options).apart_from([column])
+      == without.apart_from([column])
+  }
+}
+
+test "a new number is the nearest of all the multiples between its parents'" (job: Job) {
+  records = job.records()
+  plain = job.run(records) else return
+  tenths = each(1, 3, 10, 25, 40)
+  options = Options { ..job.options(records), steps: Map.of_pairs([(0, F64(tenths) / 10.0)]) }
+  rounded = to_targets(records, job.targets(), options).invented()
+  multiples = List.filled_by(100, count => F64(count * tenths) / 10.0)
+  for at, (from, numbers) in plain.invented() {
+    (a, b) = (records[from.first].numbers[0], records[from.second].numbers[0])
+    expected = multiples
+      .filter(x => min(a, b) <= x <= max(a, b))
+      .min_by(x => ((x - numbers[0]).abs(), (x - b).abs()))
+    expect rounded[at].1[0] == (expected else if from.blend < 0.5 { a } else { b })
+  }
 }

@@ -1,5 +1,7 @@
 // Makes one new record from two parents.
 
+import ./features { Steps }
+import ./grid { multiples_near }
 import ./records { Record }
 
 pub spec fn is_between(x: F64, a: F64, b: F64) -> Bool { a <= x <= b or b <= x <= a }
@@ -17,12 +19,29 @@ pub spec fn blended(a: F64, b: F64, blend: F64) -> F64 {
   if is_between(x, a, b) { x } else if x > a and x > b { max(a, b) } else { min(a, b) }
 }
 
-// Whether the child has just the features that its parents and blend give.
-pub spec fn is_blend_of(child: Record, first: Record, second: Record, blend: F64) -> Bool {
+// The blended number, rounded to the nearest multiple of its step that lies between `a` and `b`,
+// and toward `b` in a tie. If no multiple lies between them, it's the nearer of `a` and `b`.
+pub spec fn stepped(a: F64, b: F64, blend: F64, step: F64?) -> F64 {
+  size = step else return blended(a, b, blend)
+  (nearest, other) = multiples_near(blended(a, b, blend), size, a < b)
+  if is_between(nearest, a, b) { return nearest }
+  if is_between(other, a, b) { other } else if blend < 0.5 { a } else { b }
+}
+
+// Whether the child has just the features that its parents, its blend and the steps give.
+pub spec fn is_blend_of(
+  child: Record,
+  first: Record,
+  second: Record,
+  blend: F64,
+  steps: Steps,
+) -> Bool {
   child.categories == (if blend < 0.5 { first.categories } else { second.categories })
     and child.numbers.size == first.numbers.size
     and child.numbers.size == second.numbers.size
-    and every i, x in child.numbers { x == blended(first.numbers[i], second.numbers[i], blend) }
+    and every i, x in child.numbers {
+      x == stepped(first.numbers[i], second.numbers[i], blend, steps.get(i))
+    }
 }
 
 // Returns the training record that's a fraction `blend` of the way from `first` to `second`. All
@@ -33,7 +52,7 @@ pub fn child_of(first: Record, second: Record, blend: F64) -> Record {
   claim result.label == first.label and not result.is_test
   claim result.categories == first.categories or result.categories == second.categories
   claim if first.numbers.all(x => x.is_finite()) and second.numbers.all(x => x.is_finite()) {
-    lies_between(result, first, second) and is_blend_of(result, first, second, blend)
+    lies_between(result, first, second) and is_blend_of(result, first, second, blend, Map())
   }
 
   Record {
@@ -61,4 +80,23 @@ fn mix(a: F64, b: F64, blend: F64) -> F64 {
   // Rounding can leave that just outside the parents, even when they're equal.
   (low, high) = if a <= b { (a, b) } else { (b, a) }
   mixed.max_ignoring_nan(low).min_ignoring_nan(high)
+}
+
+// Rounds each of a child's numbers that has a step.
+pub fn round_child(edit child: Record, first: Record, second: Record, blend: F64, steps: Steps) {
+  require child.numbers.size == first.numbers.size, child.numbers.size == second.numbers.size
+
+  for i, edit x in child.numbers {
+    step = steps.get(i) else continue
+    x = round_between(x, first.numbers[i], second.numbers[i], blend, step)
+  }
+}
+
+// If a parent isn't in whole steps, the nearest multiple can lie beyond it, where no child may go.
+fn round_between(x: F64, a: F64, b: F64, blend: F64, step: F64) -> F64 {
+  (nearest, other) = multiples_near(x, step, prefers_higher: a < b)
+  (low, high) = if a <= b { (a, b) } else { (b, a) }
+  if low <= nearest <= high { return nearest }
+  if low <= other <= high { return other }
+  if blend < 0.5 { a } else { b }
 }

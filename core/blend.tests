@@ -25,3 +25,26 @@ test "a blend is as accurate in any unit" (a: i16, b: i16, step: u16) {
   expect mix(F64(a).ldexp(exponent), F64(b).ldexp(exponent), blend).ldexp(-exponent)
     == mix(F64(a), F64(b), blend)
 }
+
+fn rounded(a: F64, b: F64, blend: F64, step: F64) -> F64 {
+  round_between(mix(a, b, blend), a, b, blend, step)
+}
+
+test "a number that's halfway between two multiples goes toward the second parent" {
+  blends = [0.125, 0.375, 0.625, 0.875]
+  expect blends.map(blend => rounded(2.0, 6.0, blend, 1.0)) == [3.0, 4.0, 5.0, 6.0]
+  expect blends.map(blend => rounded(6.0, 2.0, blend, 1.0)) == [5.0, 4.0, 3.0, 2.0]
+  expect blends.map(blend => rounded(-2.0, -6.0, blend, 1.0)) == [-3.0, -4.0, -5.0, -6.0]
+  expect rounded(20.0, 20.5, 0.5, 0.1) == 20.3 and rounded(20.5, 20.0, 0.5, 0.1) == 20.2
+}
+
+test "a multiple beyond a parent gives way to the nearest one between the parents" {
+  expect rounded(2.3, 6.0, 0.01, 1.0) == 3.0 and rounded(6.0, 2.3, 0.99, 1.0) == 3.0
+  expect rounded(2.0, 5.7, 0.99, 1.0) == 5.0
+  expect rounded(0.0, F64.max_value(), 0.99, 1e308) == 1e308
+}
+
+test "with no multiple between the parents, a number is the nearer parent's" {
+  expect rounded(2.3, 2.6, 0.49, 1.0) == 2.3 and rounded(2.3, 2.6, 0.5, 1.0) == 2.6
+  expect rounded(0.1 + 0.2, 0.1 + 0.2, 0.3, 0.1) == 0.1 + 0.2
+}

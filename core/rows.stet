@@ -1,8 +1,9 @@
 // Builds the rows of the new training set, a class at a time.
 
 import random { Rng }
-import ./blend { child_of, is_blend_of, lies_between }
+import ./blend { child_of, is_blend_of, lies_between, round_child }
 import ./classes { Classes, Targets, are_classes, is_class, training_count }
+import ./features { Steps }
 import ./parents { Lineage, NoPair, has_suitable_pair, is_suitable_pair }
 import ./records { Record, are_training }
 import ./survey { Neighborhood, are_well_formed }
@@ -14,13 +15,13 @@ pub type Origin = original(Size) | invented(Lineage)
 pub data Row { record: Record, origin: Origin }
 
 // Whether a row is what its origin says, and that origin is allowed.
-pub spec fn Row.is_sound(self, records: [Record], around: [Neighborhood?]) -> Bool {
+pub spec fn Row.is_sound(self, records: [Record], around: [Neighborhood?], steps: Steps) -> Bool {
   not @record.is_test and match @origin {
     :original(at) => at < records.size and identical(@record, records[at])
     :invented(from) => is_suitable_pair(records, around, @record.label, from.first, from.second)
       and lies_between(@record, records[from.first], records[from.second])
       and 0.0 <= from.blend < 1.0
-      and is_blend_of(@record, records[from.first], records[from.second], from.blend)
+      and is_blend_of(@record, records[from.first], records[from.second], from.blend, steps)
   }
 }
 
@@ -102,7 +103,7 @@ pub fn resample(
   }
 
   claim if succeeds {
-    repeats_no_record(result) and every row in result { row.is_sound(records, around) }
+    repeats_no_record(result) and every row in result { row.is_sound(records, around, Map()) }
   }
 
   claim if succeeds { are_in_order(result) }
@@ -114,7 +115,7 @@ pub fn resample(
   var rows = List<Row>(), rng = random.new(seed)
   for label, members in classes {
     invariant every row in rows {
-      row.is_sound(records, around) and not _rest.has(row.record.label)
+      row.is_sound(records, around, Map()) and not _rest.has(row.record.label)
     }
 
     invariant repeats_no_record(rows)
@@ -171,8 +172,9 @@ fn resize(
   }
 
   claim if succeeds {
-    result.size == target
-      and every row in result { row.record.label == label and row.is_sound(records, around) }
+    result.size == target and every row in result {
+      row.record.label == label and row.is_sound(records, around, Map())
+    }
   }
 
   if target < members.size {
@@ -197,4 +199,15 @@ fn invention(records: [read Record], from: Lineage) -> Row {
     record: child_of(records[from.first], records[from.second], from.blend),
     origin: :invented(from),
   }
+}
+
+// Rounds the invented rows' numbers to their steps. All else has been decided by then.
+pub fn round_to_steps(records: [read Record], steps: Steps, take rows: List<Row>) -> List<Row> {
+  if steps.is_empty() { return rows }
+  for edit row in rows {
+    :invented(from) = row.origin else continue
+    round_child(edit row.record, records[from.first], records[from.second], from.blend, steps)
+  }
+
+  rows
 }

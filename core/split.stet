@@ -5,7 +5,7 @@
 
 part proofs/split
 
-import ./features { Description }
+import ./features { Description, Steps }
 import ./nearness { are_nearest, is_nearer }
 import ./parents { Lineage }
 import ./records { Record, are_training, are_usable, training_of }

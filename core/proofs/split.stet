@@ -77,15 +77,16 @@ pub proof fn keeps_rows_sound(
   records: [Record],
   around: [Neighborhood?],
   placed: [Neighborhood?],
+  steps: Steps,
   resampled: [Row],
   moved: [Row],
 ) {
   require split.is_of(records), split.places(around, placed)
   require moved.size == resampled.size,
     every i, row in resampled { split.places_row(row, moved[i]) }
-  require every row in resampled { row.is_sound(split.training, around) }
+  require every row in resampled { row.is_sound(split.training, around, steps) }
 
-  claim every row in moved { row.is_sound(records, placed) }
+  claim every row in moved { row.is_sound(records, placed, steps) }
 }
 
 pub proof fn keeps_counts(split: Split, resampled: [Row], moved: [Row]) {
