@@ -4,7 +4,7 @@ import ./core/classes
 import ./core/features
 import ./core/idle
 import ./core/records { Record, are_usable, training_of }
-import ./core/rows
+import ./core/rows { Row }
 import ./core/split { Split }
 import ./core/survey { Neighborhood }
 import ./rebalance {
@@ -77,9 +77,14 @@ proof fn places_rows_by_slot(records: [Record], targets: Targets, options: Optio
     groups = classes.group(split.training, targets)
     rare = classes.rare_labels(groups, targets)
     around = survey.survey(split.training, options.description(), rare, options.neighbors)
-    rows.resample(split.training, targets, groups, around, options.seed) returns by_slot
-      and by_slot.size == dataset.rows.size
-      and every i, row in by_slot { split.places_row(row, dataset.rows[i]) }
+    rows.resample(split.training, targets, groups, around, options.seed) returns resampled
+      and resampled.size == dataset.rows.size
+      and (every i, row in resampled {
+        split.places_row(Row { ..row, record: dataset.rows[i].record }, dataset.rows[i])
+      })
+      and every i, row in rows.round_to_steps(split.training, options.steps, resampled) {
+        split.places_row(row, dataset.rows[i])
+      }
   }
 }
 

@@ -207,7 +207,9 @@ pub fn to_targets(records: [Record], targets: Targets, options: Options = Option
     (around[slot] is not none) == classes.is_rare(records, targets, record.label)
   }
 
+  spec unrounded = resampled
   rounded = rows.round_to_steps(split.training, options.steps, resampled)
+  proof rows.rounding_keeps_counts(split.training, options.steps, unrounded, rounded)
   spec by_slot = rounded
   placed = split.place_rows(rounded)
   proof splits.keeps_rows_sound(

@@ -84,7 +84,10 @@ fn mix(a: F64, b: F64, blend: F64) -> F64 {
 
 // Rounds each of a child's numbers that has a step.
 pub fn round_child(edit child: Record, first: Record, second: Record, blend: F64, steps: Steps) {
-  require child.numbers.size == first.numbers.size, child.numbers.size == second.numbers.size
+  proved require lies_between(child, first, second), is_blend_of(child, first, second, blend, Map())
+
+  claim child.label == old child.label and child.is_test == old child.is_test
+  claim lies_between(child, first, second) and is_blend_of(child, first, second, blend, steps)
 
   for i, edit x in child.numbers {
     step = steps.get(i) else continue
@@ -94,6 +97,11 @@ pub fn round_child(edit child: Record, first: Record, second: Record, blend: F64
 
 // If a parent isn't in whole steps, the nearest multiple can lie beyond it, where no child may go.
 fn round_between(x: F64, a: F64, b: F64, blend: F64, step: F64) -> F64 {
+  proved require is_between(x, a, b), x == blended(a, b, blend)
+
+  claim is_between(result, a, b) and result == stepped(a, b, blend, step)
+
+  prove x == 0.0 or identical(x, blended(a, b, blend))
   (nearest, other) = multiples_near(x, step, prefers_higher: a < b)
   (low, high) = if a <= b { (a, b) } else { (b, a) }
   if low <= nearest <= high { return nearest }

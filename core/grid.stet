@@ -10,8 +10,12 @@ data Grid { top: F64, bottom: F64, typed: (Int, Int)? = none }
 
 // Returns the multiple of `step` that's nearest to `x`, and then the one on the other side of `x`.
 // If they're equally near, the higher comes first just if `prefers_higher`. A multiple that's too
-// large for a float is an infinity. If floats of this size can't show the step, both are `x`.
+// large for a float is an infinity. If `x` is 0, or floats of its size can't show the step, both
+// equal `x`.
 pub fn multiples_near(x: F64, step: F64, prefers_higher: Bool) -> (F64, F64) {
+  claim if x == 0.0 { result.0 == 0.0 and result.1 == 0.0 }
+
+  if x == 0.0 { return (0.0, 0.0) }
   if step <= x.abs() - x.abs().nextafter(0.0) { return (x, x) }
 
   // The division rounds, so the guess may be off by one or two.

@@ -201,8 +201,30 @@ fn invention(records: [read Record], from: Lineage) -> Row {
   }
 }
 
+// Whether an invented row lies just where its parents, its blend and the steps put it.
+spec fn Row.is_blended(self, records: [Record], steps: Steps) -> Bool {
+  :invented(from) = @origin else return true
+  @origin.is_within(records.size)
+    and lies_between(@record, records[from.first], records[from.second])
+    and is_blend_of(@record, records[from.first], records[from.second], from.blend, steps)
+}
+
+pub spec fn Row.is_rounding_of(self, row: Row, records: [Record], steps: Steps) -> Bool {
+  identical(@origin, row.origin)
+    and @record.label == row.record.label
+    and @record.is_test == row.record.is_test
+    and (row.origin is :invented(_) or identical(@record, row.record))
+    and @is_blended(records, steps)
+}
+
 // Rounds the invented rows' numbers to their steps. All else has been decided by then.
 pub fn round_to_steps(records: [read Record], steps: Steps, take rows: List<Row>) -> List<Row> {
+  proved require every row in rows { row.is_blended(records, Map()) }
+
+  claim never panics
+  claim result.size == old rows.size
+  claim every i, row in old rows { result[i].is_rounding_of(row, records, steps) }
+
   if steps.is_empty() { return rows }
   for edit row in rows {
     :invented(from) = row.origin else continue
@@ -210,4 +232,17 @@ pub fn round_to_steps(records: [read Record], steps: Steps, take rows: List<Row>
   }
 
   rows
+}
+
+pub proof fn rounding_keeps_counts(records: [Record], steps: Steps, rows: [Row], rounded: [Row]) {
+  require rounded.size == rows.size,
+    every i, row in rows { rounded[i].is_rounding_of(row, records, steps) }
+
+  claim every label: Text {
+    count_of_class(rounded, label) == count_of_class(rows, label)
+  }
+
+  claim every label: Text {
+    originals_of_class(rounded, label) == originals_of_class(rows, label)
+  }
 }
