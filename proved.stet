@@ -8,7 +8,8 @@ import ./core/rows { Row }
 import ./core/split { Split }
 import ./core/survey { Neighborhood }
 import ./rebalance {
-  BadDescription, BadRecord, NoParents, Options, Targets, classify, suggest_weights, to_targets,
+  BadDescription, BadRecord, NoParents, Options, Steps, Targets, classify, suggest_weights,
+  to_targets,
 }
 
 // However many test records there are, wherever they stand and whatever they hold, the same
@@ -129,8 +130,107 @@ pub proof fn idle_features_move_no_neighbor(
       }
     }
   } by {
-    idle.neighborhoods_agree(a, b, options.description(), options.neighbors, one, other)
+    idle.neighborhoods_agree(
+      a,
+      b,
+      options.description(),
+      options.description(),
+      options.neighbors,
+      one,
+      other,
+    )
   }
 
   idle.keeps_rarity(options.weights, a, b, targets)
+}
+
+// Whatever the steps, a dataset differs only in those numbers of its invented rows that have one.
+pub proof fn steps_change_nothing_else(
+  records: [Record],
+  label: Str,
+  targets: Targets,
+  options: Options,
+) {
+  spec plain = Options { ..options, steps: Map() }
+
+  claim if classify(records, label, options) returns one
+      and classify(records, label, plain) returns other {
+    identical(one, other)
+  }
+
+  claim if to_targets(records, targets, options) returns one
+      and to_targets(records, targets, plain) returns other {
+    identical(one.neighborhoods, other.neighborhoods) and identical(one.test, other.test)
+  }
+
+  claim if to_targets(records, targets, options) returns one
+      and to_targets(records, targets, plain) returns other {
+    one.rows.size == other.rows.size
+      and every i, row in one.rows { differs_only_by_steps(row, other.rows[i], options.steps) }
+  }
+
+  surveys_ignore_steps(records, options, plain)
+  spec split = Split.new(records)
+  prove if are_usable(records) {
+    rare = classes.rare_labels(classes.group(split.training, targets), targets)
+    identical(
+      survey.survey(split.training, options.description(), rare, options.neighbors),
+      survey.survey(split.training, plain.description(), rare, options.neighbors),
+    )
+  } by {
+    surveys_ignore_steps(split.training, options, plain)
+  }
+
+  places_rows_by_slot(records, targets, options)
+  places_rows_by_slot(records, targets, plain)
+  prove if to_targets(records, targets, options) returns one
+      and to_targets(records, targets, plain) returns other {
+    one.rows.size == other.rows.size
+      and every i, row in one.rows { identical(row.origin, other.rows[i].origin) }
+  }
+
+  prove if to_targets(records, targets, options) returns one
+      and to_targets(records, targets, plain) returns other {
+    every i, row in one.rows {
+      row.is_sound(records, one.neighborhoods, options.steps)
+        and other.rows[i].is_sound(records, other.neighborhoods, Map())
+        and differs_only_by_steps(row, other.rows[i], options.steps)
+    }
+  }
+}
+
+spec fn differs_only_by_steps(row: Row, plain: Row, steps: Steps) -> Bool {
+  identical(row.origin, plain.origin) and match row.origin {
+    :original(_) => identical(row.record, plain.record)
+    :invented(_) => row.record.label == plain.record.label
+      and row.record.categories == plain.record.categories
+      and row.record.numbers.size == plain.record.numbers.size
+      and every column, x in row.record.numbers {
+        steps.has(column) or x == plain.record.numbers[column]
+      }
+  }
+}
+
+proof fn surveys_ignore_steps(records: [Record], a: Options, b: Options) {
+  require idle.measure_alike(a.description(), b.description()), a.neighbors == b.neighbors
+
+  claim every one: List<Neighborhood?> {
+    every other: List<Neighborhood?> {
+      if survey.are_right(records, a.description(), a.neighbors, one)
+          and survey.are_right(records, b.description(), b.neighbors, other)
+          and (every at in 0..records.size { (one[at] is none) == (other[at] is none) }) {
+        identical(one, other)
+      }
+    }
+  } by {
+    idle.neighborhoods_agree(
+      records,
+      records,
+      a.description(),
+      b.description(),
+      a.neighbors,
+      one,
+      other,
+    )
+  }
 }

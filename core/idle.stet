@@ -1,4 +1,5 @@
-// Why a feature of weight 0 decides no record's kind or neighbors. It's only for claims.
+// Why neither a feature of weight 0 nor a step decides a record's kind or neighbors. It's only for
+// claims.
 
 import ./classes { Targets, is_rare, training_count }
 import ./features { Description, Weights, are_copies, weight_of }
@@ -27,24 +28,30 @@ spec fn is_alike(weights: Weights, a: Record, b: Record) -> Bool {
     }
 }
 
+// Whether two descriptions differ only in their steps.
+pub spec fn measure_alike(a: Description, b: Description) -> Bool {
+  identical(a.weights, b.weights) and identical(a.units, b.units)
+}
+
 // Where both inputs have a record's true neighborhood, it's the same one.
 pub proof fn neighborhoods_agree(
   a: [Record],
   b: [Record],
-  description: Description,
+  for_a: Description,
+  for_b: Description,
   count: Int,
   in_a: [Neighborhood?],
   in_b: [Neighborhood?],
 ) {
-  require are_alike(description.weights, a, b)
-  require are_right(a, description, count, in_a), are_right(b, description, count, in_b)
+  require measure_alike(for_a, for_b), are_alike(for_a.weights, a, b)
+  require are_right(a, for_a, count, in_a), are_right(b, for_b, count, in_b)
 
   claim every at in 0..a.size {
     if in_a[at] is some(one) and in_b[at] is some(other) { identical(one, other) }
   } by {
     if in_a[at] is some(one) and in_b[at] is some(other) {
-      keeps_nearest(a, b, description, at, count, one.neighbors)
-      nearness.only_one_answer(b, description, at, count, one.neighbors, other.neighbors)
+      keeps_nearest(a, b, for_a, for_b, at, count, one.neighbors)
+      nearness.only_one_answer(b, for_b, at, count, one.neighbors, other.neighbors)
     }
   }
 }
@@ -60,31 +67,32 @@ pub proof fn keeps_rarity(weights: Weights, a: [Record], b: [Record], targets: T
 proof fn keeps_nearest(
   a: [Record],
   b: [Record],
-  description: Description,
+  for_a: Description,
+  for_b: Description,
   own: Int,
   count: Int,
   neighbors: [Size],
 ) {
-  require are_alike(description.weights, a, b), 0 <= own < a.size
-  require are_nearest(a, description, own, count, neighbors)
+  require measure_alike(for_a, for_b), are_alike(for_a.weights, a, b), 0 <= own < a.size
+  require are_nearest(a, for_a, own, count, neighbors)
 
-  claim are_nearest(b, description, own, count, neighbors)
+  claim are_nearest(b, for_b, own, count, neighbors)
 
-  keeps_training(description.weights, a, b)
+  keeps_training(for_a.weights, a, b)
   prove every at in 0..a.size {
-    remoteness(training_of(a), description, a[own], a[at])
-      == remoteness(training_of(b), description, b[own], b[at])
+    remoteness(training_of(a), for_a, a[own], a[at])
+      == remoteness(training_of(b), for_b, b[own], b[at])
   } by {
-    keeps_remoteness(training_of(a), training_of(b), description, (a[own], a[at]), (b[own], b[at]))
+    keeps_remoteness(training_of(a), training_of(b), for_a, for_b, (a[own], a[at]), (b[own], b[at]))
   }
 
   prove every at in 0..a.size {
-    may_be_neighbor(a, description, own, at) == may_be_neighbor(b, description, own, at)
+    may_be_neighbor(a, for_a, own, at) == may_be_neighbor(b, for_b, own, at)
   }
 
   prove every i in 0..a.size {
     every j in 0..a.size {
-      is_nearer(a, description, own, i, j) == is_nearer(b, description, own, i, j)
+      is_nearer(a, for_a, own, i, j) == is_nearer(b, for_b, own, i, j)
     }
   }
 }
@@ -100,20 +108,20 @@ proof fn keeps_training(weights: Weights, a: [Record], b: [Record]) {
 proof fn keeps_remoteness(
   a: [Record],
   b: [Record],
-  description: Description,
+  for_a: Description,
+  for_b: Description,
   in_a: (Record, Record),
   in_b: (Record, Record),
 ) {
-  require are_alike(description.weights, a, b)
-  require is_alike(description.weights, in_a.0, in_b.0),
-    is_alike(description.weights, in_a.1, in_b.1)
+  require measure_alike(for_a, for_b), are_alike(for_a.weights, a, b)
+  require is_alike(for_a.weights, in_a.0, in_b.0), is_alike(for_a.weights, in_a.1, in_b.1)
 
-  claim remoteness(a, description, in_a.0, in_a.1) == remoteness(b, description, in_b.0, in_b.1)
+  claim remoteness(a, for_a, in_a.0, in_a.1) == remoteness(b, for_b, in_b.0, in_b.1)
 
-  spec numbers = counted_numbers(description, in_a.0)
-  spec categories = counted_categories(description, in_a.0)
-  prove identical(numbers, counted_numbers(description, in_b.0))
-  prove identical(categories, counted_categories(description, in_b.0))
+  spec numbers = counted_numbers(for_a, in_a.0)
+  spec categories = counted_categories(for_a, in_a.0)
+  prove identical(numbers, counted_numbers(for_b, in_b.0))
+  prove identical(categories, counted_categories(for_b, in_b.0))
   prove every column in numbers {
     identical(feature_of(a, column), feature_of(b, column))
       and identical(number(in_a.0, column), number(in_b.0, column))
@@ -127,23 +135,23 @@ proof fn keeps_remoteness(
 
   prove every n in 0..=numbers.size {
     identical(
-      over_numbers(a, description, in_a.0, in_a.1, numbers[..n]),
-      over_numbers(b, description, in_b.0, in_b.1, numbers[..n]),
+      over_numbers(a, for_a, in_a.0, in_a.1, numbers[..n]),
+      over_numbers(b, for_b, in_b.0, in_b.1, numbers[..n]),
     )
   }
 
   prove every n in 0..=numbers.size {
     identical(
-      close_up(a, description, in_a.0, in_a.1, numbers[..n]),
-      close_up(b, description, in_b.0, in_b.1, numbers[..n]),
+      close_up(a, for_a, in_a.0, in_a.1, numbers[..n]),
+      close_up(b, for_b, in_b.0, in_b.1, numbers[..n]),
     )
   }
 
-  spec start = over_numbers(a, description, in_a.0, in_a.1, numbers)
+  spec start = over_numbers(a, for_a, in_a.0, in_a.1, numbers)
   prove every n in 0..=categories.size {
     identical(
-      plus_categories(start, description, in_a.0, in_a.1, categories[..n]),
-      plus_categories(start, description, in_b.0, in_b.1, categories[..n]),
+      plus_categories(start, for_a, in_a.0, in_a.1, categories[..n]),
+      plus_categories(start, for_b, in_b.0, in_b.1, categories[..n]),
     )
   }
 }
