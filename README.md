@@ -34,11 +34,11 @@ demo/main.stet has fifty faulty parts among fifty thousand good ones. Its classi
 | `classify(records, label, options)` | Just the kinds and neighbors of one class, to look at before you choose targets or after a refusal |
 | `suggest_weights(records, label)` | A weight for every feature, by how well it tells that class from the others |
 
-A target counts training rows, and a class without one stays as it is. The options may be left out, and are `Options { neighbors: 5, seed: 0 }` with no weights or units. Parents and neighbors are positions in your input. Kept rows come first, in their input order, so shuffle the rows if your trainer needs that.
+A target counts training rows, and a class without one stays as it is. The options may be left out, and are `Options { neighbors: 5, seed: 0 }` with no weights, units or steps. Parents and neighbors are positions in your input. Kept rows come first, in their input order, so shuffle the rows if your trainer needs that.
 
 There are four failures, and each prints as a sentence. If several apply, you get the first:
 - `BadRecord` names a training record that has a NaN or an infinity, or more or fewer features than the first. Fill in missing values beforehand.
-- `BadDescription` names the earliest feature, numbers before categories, whose weight or unit can't be used, and the reason. Either that isn't allowed, or the training records have no such feature, or a number of weight above 0 has a training value that's more than 1e100 of its units from 0.
+- `BadDescription` names the earliest feature, numbers before categories, whose weight, unit or step can't be used, and the reason. Either that isn't allowed, or the training records have no such feature, or a number of weight above 0 has a training value that's more than 1e100 of its units from 0.
 - `NoParents` names a class that has to grow and can't, with the reason and its counts of training, isolated and test records. If too many are isolated, a larger `neighbors` may help, and so may weights.
 - `EmptyGroup` says that no weights can be suggested, since the label has no training records or there are no others.
 
@@ -66,28 +66,46 @@ Look over a suggestion before you use it:
 - It looks at one feature at a time, so it misses features that only tell the classes apart together.
 - It favors a feature that gives the label away, such as the row number of a sorted file. Give that a weight of 0.
 
+## Counting in whole steps
+Some numbers only come in steps, such as a count of scratches or a width from a gauge. Give such a number a **step**, by its position, and new rows have it rounded to the nearest multiple. A step is finite and above 0, and works with any unit or weight. By default a number has none.
+
+```stet
+options = rebalance.Options { steps: Map.of_pairs([(0, 0.1)]) }  // The gauge reads to 0.1 mm.
+dataset = rebalance.to_targets(parts, Map.of_pairs([("faulty", 10), ("good", 10)]), options)
+```
+
+Each new faulty part above is now 20.6, 20.7, 20.8 or 20.9 wide, exactly as you'd type it.
+- Multiples count from 0, both ways, and zero is never -0. A number that's exactly halfway goes toward the second parent.
+- A step that's too fine for a float of the number's size to show leaves it as it is.
+- A new number always lies between its parents'. So if your records aren't in whole steps themselves, it's the nearest multiple between them. If there's none, it's the nearer parent's number, which isn't a multiple.
+- A new row may equal a record or another new row. It's still invented, has the blend that was drawn, and counts toward the target.
+- Your own records are never rounded. `classify` checks the steps, and otherwise ignores them.
+
 ## How it works
 - **Rare classes.** A class is rare if it has to grow, or if it stays at its size and is smaller than one that has to be thinned. So a class that's thinned is never rare. `classify` classes whichever label it's given.
 - **Distance.** A number's gap is its difference, over its unit, times its weight. A category's gap is its weight if it differs, and otherwise 0. Records are ordered by the sum of the squares of their gaps. One wild number, such as 9999999 for "missing", inflates its feature's deviation until the feature hardly counts, so replace those beforehand or give the feature a unit.
 - **Neighbors.** A record's neighbors are the nearest training records that aren't its copies, or all of those if there are too few. Two records are *copies* if their labels and all their features of weight above 0 are equal. 0 and -0 are equal, and numbers that differ by however little are not. In all else, copies are ordinary records: they're kept, they count toward targets, deviations and a refusal's counts, and several may be another record's neighbors.
 - **Kinds.** A rare record is *safe* if more than half of its neighbors are of its class, *isolated* if none is, and otherwise *borderline*.
-- **Drawing.** A pair is suitable if the two are training records of one class, neither is isolated, and the second is among the first's neighbors. A borderline record is the first parent three times as often as a safe one. The new row's numbers are `blend` of the way from the first parent's to the second's, and its categories are all the nearer parent's.
+- **Drawing.** A pair is suitable if the two are training records of one class, neither is isolated, and the second is among the first's neighbors. A borderline record is the first parent three times as often as a safe one. The new row's numbers are `blend` of the way from the first parent's to the second's, and then rounded to any steps. Its categories are all the nearer parent's.
 - **Thinning.** The first records to go are those that the most safe or borderline records of the rare classes have as a neighbor. The rest are thinned at random, as all are if no class is rare.
 
-Each rare record is compared with every training record, in parallel. With 24 features and four cores, 50 among 50,000 take 0.1 s, 5,000 among 50,000 take 1 s, and 1,000 among a million take 16 s, or 9 s if the rare records aren't all together. Weights cost no time, and a unit on every number makes the search up to 70% slower. Suggesting weights for a million records with 22 numbers takes under a second. Thinning two common classes takes no longer than thinning one of their total size. But if the smaller stays at its size it's rare, and with about 100,000 in each, the call takes up to a minute. Everything is held in memory, where a row of 24 features takes about 550 bytes.
+Each rare record is compared with every training record, in parallel. With 24 features and four cores, 50 among 50,000 take 0.1 s, 5,000 among 50,000 take 1 s, and 1,000 among a million take 16 s, or 9 s if the rare records aren't all together. Weights cost no time, and a unit on every number makes the search up to 70% slower. A step on each of 20 numbers adds half a second for a million new rows. Suggesting weights for a million records with 22 numbers takes under a second. Thinning two common classes takes no longer than thinning one of their total size. But if the smaller stays at its size it's rare, and with about 100,000 in each, the call takes up to a minute. Everything is held in memory, where a row of 24 features takes about 550 bytes.
 
 ## What's proved
-All of this holds with any weights and units.
+All of this holds with any weights, units and steps.
 
 For every call of `to_targets` that returns a dataset:
 - Each class has exactly its target count.
 - An invented row has a suitable pair of parents: two records of its own class that aren't copies, neither isolated nor marked for testing, the second of which is among the first's neighbors.
-- Its features are just what its reported blend gives, and that blend is at least 0 and less than 1. Each of its numbers lies between its parents', even after rounding.
+- Its features are just what its reported blend and the steps give, and that blend is at least 0 and less than 1. A number with a step is the first of these that lies between its parents': the multiple that was found nearest, the one on the other side, and the nearer parent's number. Finding those multiples is only tested.
+- Each of its numbers lies between its parents', even after rounding, to a float or to a step.
 - Every other row is an unchanged training record, and those come first, in their input order. None is repeated, and none is dropped unless its class is above its target.
 - The training records of the rare classes have a neighborhood, and no others do. A class that loses rows has none.
 - The test records come back unchanged and in order.
 
 Test records affect nothing that's drawn or thinned. With the same targets and options, any two inputs that have the same training records in the same order give the same rows, parents and blends, but for the positions, or are both refused. If a refusal names a class or a feature, it's the same one. So repeating a call repeats its rows.
+
+If a call succeeds both with its steps and with none, the kinds, neighbors, kept records, parents and blends are the same. The two differ only in those numbers of the invented rows that have a step.
 
 In `to_targets` and `classify`:
 - A record's neighbors are other training records that aren't its copies. None is listed twice, and there are as many as you asked for, or all that there are. They're the nearest, nearest first, with ties broken as NOTES.md says. Its kind is the one that they give it, so its copies never keep it from being isolated.
@@ -101,11 +119,11 @@ In `suggest_weights`:
 - Each feature gets a weight from 0.01 to 1, and the other calls accept those weights for the same records.
 - It's refused just for a bad training record or an empty group, and the refusal is true. Every call ends, and none panics, unless memory runs out.
 
-The claims are at the top of the three functions in rebalance.stet, and in proved.stet. core/nearness.stet says what "nearest" means, and core/features.stet what copies are and which descriptions can be used.
+The claims are at the top of the three functions in rebalance.stet, and in proved.stet. core/nearness.stet says what "nearest" means, and core/features.stet what copies are and which descriptions can be used. core/blend.stet says what a blend and a step give.
 
 ### Where the proofs stop
 - "Nearest" is defined with the same float arithmetic that the search uses. That it agrees with exact arithmetic is only tested, and two distances that are almost equal may be ordered by their rounding.
-- A blended number is proved to be within 1e-8 of `a + (b - a) * blend` only if its parents' numbers are between -1e6 and 1e6.
+- A blended number, before any step, is proved to be within 1e-8 of `a + (b - a) * blend` only if its parents' numbers are between -1e6 and 1e6.
 - Nothing is proved about time or memory, and a huge target can exhaust memory.
 - The proofs assume that Stet's libraries do as they claim.
 
@@ -115,6 +133,8 @@ The claims are at the top of the three functions in rebalance.stet, and in prove
 - That a feature of weight 0 decides no kept record, parent, blend or refusal.
 - That a suggested weight is the square of the separation, which is compared with a plain version that tries every range.
 - That with nothing described, or only weights of 1, each seed gives the dataset that it gave before there were weights.
+- That the multiples found for a step are the nearest on each side, with a tie going toward the second parent. The nearest is compared with exact arithmetic. Also that they're as you'd type them and never -0, and that too fine a step changes nothing.
+- That an allowed step changes no refusal, and that with no steps each seed gives the dataset that it gave before there were steps.
 - That chance is spread evenly, over first parents, partners, blends and the records that are thinned, and that another seed gives another dataset.
 - That neighbors are in the order that exact arithmetic gives, to one part in a billion, whatever a feature's weight, its unit, its scale, its zero or its wildest number.
 - That blends of huge and tiny numbers are as accurate as others, and that no distance is a NaN or an infinity.
