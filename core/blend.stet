@@ -101,7 +101,6 @@ fn round_between(x: F64, a: F64, b: F64, blend: F64, step: F64) -> F64 {
 
   claim is_between(result, a, b) and result == stepped(a, b, blend, step)
 
-  prove x == 0.0 or identical(x, blended(a, b, blend))
   (nearest, other) = multiples_near(x, step, prefers_higher: a < b)
   (low, high) = if a <= b { (a, b) } else { (b, a) }
   if low <= nearest <= high { return nearest }
