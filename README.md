@@ -97,20 +97,22 @@ All of this holds with any weights, units and steps.
 For every call of `to_targets` that returns a dataset:
 - Each class has exactly its target count.
 - An invented row has a suitable pair of parents: two records of its own class that aren't copies, neither isolated nor marked for testing, the second of which is among the first's neighbors.
-- Its features are just what its reported blend and the steps give, and that blend is at least 0 and less than 1. A number with a step is the first of these that lies between its parents': the multiple that was found nearest, the one on the other side, and the nearer parent's number. Finding those multiples is only tested.
-- Each of its numbers lies between its parents', even after rounding, to a float or to a step.
+- Its blend is at least 0 and less than 1. Its categories, and its numbers that have no step, are just what its parents and that blend give.
+- Each of its numbers lies between its parents', with or without a step.
+- A number with a step is blended and then rounded. That this gives a multiple of the step, and the nearest one, is only tested.
 - Every other row is an unchanged training record, and those come first, in their input order. None is repeated, and none is dropped unless its class is above its target.
 - The training records of the rare classes have a neighborhood, and no others do. A class that loses rows has none.
 - The test records come back unchanged and in order.
 
-Test records affect nothing that's drawn or thinned. With the same targets and options, any two inputs that have the same training records in the same order give the same rows, parents and blends, but for the positions, or are both refused. If a refusal names a class or a feature, it's the same one. So repeating a call repeats its rows.
+Test records affect nothing that's drawn or thinned. Add, remove, move or change them, and you get the same rows, parents and blends, though the positions may shift. A call that was refused is still refused, and any class or feature that it names is the same. Repeating a call also repeats its rows.
 
 If a call succeeds both with its steps and with none, the kinds, neighbors, kept records, parents and blends are the same. The two differ only in those numbers of the invented rows that have a step.
 
 In `to_targets` and `classify`:
-- A record's neighbors are other training records that aren't its copies. None is listed twice, and there are as many as you asked for, or all that there are. They're the nearest, nearest first, with ties broken as NOTES.md says. Its kind is the one that they give it, so its copies never keep it from being isolated.
+- A record's neighbors are other training records that aren't its copies. None is listed twice, and there are as many as you asked for, or all that there are. They're the nearest, nearest first. In a tie, its own class comes first, and then the earlier record.
+- A record's kind is the one that its neighbors give it, so its copies never keep it from being isolated.
 - Whatever the features of weight 0 hold, two calls that both succeed give the same kinds and neighbors.
-- A call is always refused for a bad training record, and otherwise for a description that can't be used. The only other refusal is in `to_targets`, for a class that has to grow and has no suitable pair among its true nearest neighbors.
+- A call is refused if a training record is bad, or else if a weight, unit or step can't be used. `to_targets` is also refused if a class has to grow and has no suitable pair of parents. Nothing else is refused.
 - A refusal is true. `BadRecord` names the earliest bad record and a flaw that it has, `BadDescription` names the earliest wrongly described feature and a reason that holds, and `NoParents` has the class's counts and the reason that they give.
 - Every call ends, and none panics, unless memory runs out.
 
@@ -122,7 +124,8 @@ In `suggest_weights`:
 The claims are at the top of the three functions in rebalance.stet, and in proved.stet. core/nearness.stet says what "nearest" means, and core/features.stet what copies are and which descriptions can be used. core/blend.stet says what a blend and a step give.
 
 ### Where the proofs stop
-- "Nearest" is defined with the same float arithmetic that the search uses. That it agrees with exact arithmetic is only tested, and two distances that are almost equal may be ordered by their rounding.
+- "Nearest" is defined with the same float arithmetic that the search uses. That it agrees with exact arithmetic is only tested. Rounding may order two distances that are almost equal, or that are equal as you typed them: 20.2 counts as nearer to 20.1 than to 20.3, so that's no tie. This can change a record's kind.
+- A new number stays between its parents' because that's checked on every call. A blend that strays is moved back to the parent that it passed. A rounded number that strays gives way to the one on the blend's other side, or else to the nearer parent's number. So the proofs would hold even if the rounding to steps were wrong.
 - A blended number, before any step, is proved to be within 1e-8 of `a + (b - a) * blend` only if its parents' numbers are between -1e6 and 1e6.
 - Nothing is proved about time or memory, and a huge target can exhaust memory.
 - The proofs assume that Stet's libraries do as they claim.
@@ -139,5 +142,3 @@ The claims are at the top of the three functions in rebalance.stet, and in prove
 - That neighbors are in the order that exact arithmetic gives, to one part in a billion, whatever a feature's weight, its unit, its scale, its zero or its wildest number.
 - That blends of huge and tiny numbers are as accurate as others, and that no distance is a NaN or an infinity.
 - Which class is named when several lack parents, which reason is given when a description has several, and the wording of the failures.
-
-None of the proved rules relies on a check of the answer at run time.
