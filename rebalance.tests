@@ -536,6 +536,33 @@ test "records that aren't in whole steps are kept as they are, and no row goes b
   expect dataset.rows[..4].map(row => row.record) == records and dataset.test == test
 }
 
+test "times from a clock that ticks 1,024 times a second come out in whole ticks" {
+  sign = each(1.0, -1.0)
+  records = line("faulty", [1000000000.0 * sign, 1000000001.0 * sign])
+    + line("good", [1000000100.0 * sign, 1000000101.0 * sign])
+  rounded = expect_nearest_parts(records, 1024.0)
+  (from, numbers) = rounded.first_where(((one, _)) => one.blend == 0.7329967790569901)
+    else panic("seed 0 draws that blend")
+  expect from.first == 1 and from.second == 0 and numbers == [1000000000.2666015625 * sign]
+}
+
+test "a large number that's close to a parent isn't a whole step off" {
+  records = line("faulty", [960737240945.140625, 960737240946.140625]) + line("good", [0.0, 1.0])
+  _ = expect_nearest_parts(records, 128.0)
+}
+
+// Returns the new rows for a step of 1 over `parts`. That's a power of two, so nothing here rounds.
+fn expect_nearest_parts(records: [Record], parts: F64) -> List<(Lineage, List<F64>)> {
+  rounded = to_targets(records, thousand_more(), in_steps([(0, 1.0 / parts)])).invented()
+  expect rounded.size == 1000
+  for at, (from, numbers) in to_targets(records, thousand_more(), in_steps([])).invented() {
+    toward = (records[from.second].numbers[0] - records[from.first].numbers[0]).sign()
+    expect rounded[at].1[0] == toward * (toward * numbers[0] * parts).round_half_ceiling() / parts
+  }
+
+  rounded
+}
+
 fn inspected() -> List<Record> {
   [
     ("faulty", [8.0, 0.0, 7.0, 1.0], "steel"),
