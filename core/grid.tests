@@ -81,13 +81,17 @@ test "any step gives a multiple on each side of any number" (
 }
 
 // The ticket's rule for a step of `top / bottom`, in whole numbers of any size.
-fn exactly_nearest(x: F64, top: Int, bottom: Int, prefers_higher: Bool) -> F64 {
+fn exact_count(x: F64, top: Integer, bottom: Integer, prefers_higher: Bool) -> Integer {
   (fraction, exponent) = x.frexp()
   whole_x = (Integer.from_float(fraction.ldexp(53)) else panic("x is finite")).shl(exponent + 1074)
-  whole_step = Integer.from_int(top).shl(1127)
-  division = whole_x.mul_int(bottom).div_rem_floor(whole_step) else panic("a step is above 0")
+  whole_step = top.shl(1127)
+  division = whole_x.mul(bottom).div_rem_floor(whole_step) else panic("a step is above 0")
   side = division.remainder.mul_int(2).compare(whole_step)
-  count = division.quotient.add_int(Int(side > 0 or (side == 0 and prefers_higher)))
+  division.quotient.add_int(Int(side > 0 or (side == 0 and prefers_higher)))
+}
+
+fn exactly_nearest(x: F64, top: Int, bottom: Int, prefers_higher: Bool) -> F64 {
+  count = exact_count(x, Integer.from_int(top), Integer.from_int(bottom), prefers_higher)
   count.mul_int(top).divide_to_float(Integer.from_int(bottom)) else panic("the multiple is finite")
 }
 
@@ -119,6 +123,50 @@ test "the nearest multiple is the one that exact arithmetic gives, however coars
         expect multiples_near(x, step, prefers_higher).0
           == exactly_nearest(x, top, bottom, prefers_higher)
       }
+    }
+  }
+}
+
+// A step that's typed with up to 10 digits, or is 1 over a whole number, or is any other float. It
+// comes with the top and the bottom of the fraction that it stands for.
+fn any_step(edit rng: random.Rng) -> (F64, Integer, Integer) {
+  (one, ten) = (Integer.from_int(1), Integer.from_int(10))
+  (top, bottom) = match rng.below(4) {
+    0 => (one, Integer.from_int(rng.between(1, 100_000)))
+    1 => (one, one.shl(rng.below(60)))
+    2 => {
+      // It's odd and has 53 bits, and it's too large to be 1 over anything.
+      digits = Integer.from_int(2 * rng.between(1 << 51, (1 << 52) - 1) + 1)
+      (digits.shl(rng.below(900)), one.shl(51))
+    }
+    else => {
+      digits = Integer.from_int(rng.between(1, 10.pow(rng.between(1, 10)) - 1))
+      exponent = if rng.below(2) == 0 { rng.between(-25, 25) } else { rng.between(-307, 280) }
+      (digits.mul(ten.pow(max(exponent, 0))), ten.pow(max(-exponent, 0)))
+    }
+  }
+
+  (top.divide_to_float(bottom) else panic("the step is finite"), top, bottom)
+}
+
+test "any step that floats can show gives its nearest multiple, at every size" (seed: Int) {
+  var rng = random.new(seed)
+  (step, top, bottom) = any_step(edit rng)
+  for bits in 0..55 {
+    count = (2.0 * rng.float() - 1.0).ldexp(bits)
+    halfway = (count.floor() + 0.5) * step
+    for x in [count * step, halfway, halfway.nextafter(0.0), halfway.nextafter(2.0 * halfway)] {
+      prefers_higher = rng.below(2) == 0
+      (nearest, other) = multiples_near(x, step, prefers_higher)
+      if step <= x.abs() - x.abs().nextafter(0.0) {
+        expect nearest == x and other == x
+        continue
+      }
+
+      steps = exact_count(x, top, bottom, prefers_higher)
+      expect nearest == steps.mul(top).divide_to_float(bottom)
+      expect other
+        == steps.add_int(if nearest > x { -1 } else { 1 }).mul(top).divide_to_float(bottom)
     }
   }
 }
