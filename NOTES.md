@@ -1,7 +1,7 @@
 # Notes
 
 ## Open questions about the spec
-- What should a new row hold if the nearest multiple of a step isn't between its parents' numbers? That happens when a record isn't itself in whole steps: with a step of 1, a blend of 2.4 between 2.3 and 6 would round to 2. The ticket on steps doesn't mention rule 2, so I kept the rule. The row gets the nearest multiple that is between its parents, which is 3 here. If there's none, as between 2.3 and 2.6, it gets the number of the parent whose categories it has, since a real part had that.
+None.
 
 ## Rules that must always hold
 They hold with any weights, units and steps.
@@ -18,6 +18,7 @@ They hold with any weights, units and steps.
 10. Test records affect no suggested weight.
 11. A step changes nothing but that number in the invented rows. Kinds, neighbors, kept records, parents and blends are as they'd be without it.
 12. With no steps, every seed gives the dataset that it gave before there were steps.
+13. A number with a step is the nearest multiple between its parents', at every size where a float can show the step. If there's none between them, it's the nearer parent's number.
 
 ## Other rules
 - Of equally distant neighbors, those of the record's own class come first, and then the earlier ones.

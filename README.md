@@ -78,12 +78,13 @@ Each new faulty part above is now 20.6, 20.7, 20.8 or 20.9 wide, exactly as you'
 - Multiples count from 0, both ways, and zero is never -0. A number that's exactly halfway goes toward the second parent.
 - A step that's too fine for a float of the number's size to show leaves it as it is.
 - A new number always lies between its parents'. So if your records aren't in whole steps themselves, it's the nearest multiple between them. If there's none, it's the nearer parent's number, which isn't a multiple.
+- That holds even for a record that's only a hair off its step, so round such records first. `202 * 0.1` is 20.200000000000003, and with a step of 0.1, every new row between that and 20.3 is 20.3.
 - A new row may equal a record or another new row. It's still invented, has the blend that was drawn, and counts toward the target.
 - Your own records are never rounded. `classify` checks the steps, and otherwise ignores them.
 
 ## How it works
 - **Rare classes.** A class is rare if it has to grow, or if it stays at its size and is smaller than one that has to be thinned. So a class that's thinned is never rare. `classify` classes whichever label it's given.
-- **Distance.** A number's gap is its difference, over its unit, times its weight. A category's gap is its weight if it differs, and otherwise 0. Records are ordered by the sum of the squares of their gaps. One wild number, such as 9999999 for "missing", inflates its feature's deviation until the feature hardly counts, so replace those beforehand or give the feature a unit.
+- **Distance.** A number's gap is its difference, over its unit, times its weight. A category's gap is its weight if it differs, and otherwise 0. Records are ordered by the sum of the squares of their gaps. One wild number, such as 9999999 for "missing", inflates its feature's deviation until the feature hardly counts, so replace those beforehand or give the feature a unit. A unit doesn't keep a rare record with a wild number from being a parent, though. If its nearest records are of its class, it's safe however far away they are, and new rows are drawn all the way to it.
 - **Neighbors.** A record's neighbors are the nearest training records that aren't its copies, or all of those if there are too few. Two records are *copies* if their labels and all their features of weight above 0 are equal. 0 and -0 are equal, and numbers that differ by however little are not. In all else, copies are ordinary records: they're kept, they count toward targets, deviations and a refusal's counts, and several may be another record's neighbors.
 - **Kinds.** A rare record is *safe* if more than half of its neighbors are of its class, *isolated* if none is, and otherwise *borderline*.
 - **Drawing.** A pair is suitable if the two are training records of one class, neither is isolated, and the second is among the first's neighbors. A borderline record is the first parent three times as often as a safe one. The new row's numbers are `blend` of the way from the first parent's to the second's, and then rounded to any steps. Its categories are all the nearer parent's.
@@ -136,7 +137,7 @@ The claims are at the top of the three functions in rebalance.stet, and in prove
 - That a feature of weight 0 decides no kept record, parent, blend or refusal.
 - That a suggested weight is the square of the separation, which is compared with a plain version that tries every range.
 - That with nothing described, or only weights of 1, each seed gives the dataset that it gave before there were weights.
-- That the multiples found for a step are the nearest on each side, with a tie going toward the second parent. The nearest is compared with exact arithmetic. Also that they're as you'd type them and never -0, and that too fine a step changes nothing.
+- That the multiples found for a step are the nearest on each side, with a tie going toward the second parent. Both are compared with exact arithmetic, for steps and numbers of every size. Also that they're as you'd type them and never -0, and that too fine a step changes nothing.
 - That an allowed step changes no refusal, and that with no steps each seed gives the dataset that it gave before there were steps.
 - That chance is spread evenly, over first parents, partners, blends and the records that are thinned, and that another seed gives another dataset.
 - That neighbors are in the order that exact arithmetic gives, to one part in a billion, whatever a feature's weight, its unit, its scale, its zero or its wildest number.

@@ -375,6 +375,18 @@ test "a unit keeps one wild reading from flattening its feature" (seed: Int) {
   expect dataset.kept() == [0, 1, 3, 4]
 }
 
+test "a rare record is safe among its own class, however far away they are" {
+  records = line("good", [0.0, 1.0]) + line("faulty", [10.0, 11.0, 9999999.0])
+  expect classify(records, "faulty", in_units(0, 1.0, Options { neighbors: 1 }))[4]
+    == Neighborhood { kind: :safe, neighbors: [3] }
+}
+
+test "distances that are equal only as they're typed needn't tie" {
+  records = line("faulty", [20.2, 20.3]) + line("good", [20.1, 30.0])
+  expect classify(records, "faulty", Options { neighbors: 1 })[0]
+    == Neighborhood { kind: :isolated, neighbors: [2] }
+}
+
 test "a category's weight is set against a number's weighted units" {
   records = [
     ("faulty", 0.0, "steel"),
@@ -534,6 +546,17 @@ test "records that aren't in whole steps are kept as they are, and no row goes b
   dataset = to_targets(records + test, thousand_more(), in_steps([(0, 1.0)]))
   expect dataset.new_values(0) == expected
   expect dataset.rows[..4].map(row => row.record) == records and dataset.test == test
+}
+
+test "a new number stays between its parents', even if one is only a hair off its step" {
+  (faulty, good, step, expected) = each(
+    ([2.3, 6.0], [100.0, 101.0], 1.0, [3.0, 4.0, 5.0, 6.0][..]),
+    ([2.3, 2.6], [100.0, 101.0], 1.0, [2.3, 2.6][..]),
+    ([20.200000000000003, 20.3], [30.0, 31.0], 0.1, [20.3][..]),
+  )
+
+  records = line("faulty", faulty) + line("good", good)
+  expect to_targets(records, thousand_more(), in_steps([(0, step)])).new_values(0) == expected
 }
 
 test "times from a clock that ticks 1,024 times a second come out in whole ticks" {
