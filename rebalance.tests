@@ -387,6 +387,44 @@ test "distances that are equal only as they're typed needn't tie" {
     == Neighborhood { kind: :isolated, neighbors: [2] }
 }
 
+fn thousand_good() -> List<Record> { line("good", List.filled_by(1000, at => F64(at))) }
+
+test "a rare record with a huge number is isolated, and no parent" {
+  (huge, options) = each(
+    (1e20, Options {}),
+    (1e17, Options {}),
+    (3.4e38, Options {}),
+    (F64.max_value(), Options {}),
+    (1e20, in_units(0, 1.0)),
+  )
+
+  records = thousand_good() + line("faulty", [-10.0, -11.0, -12.0, -13.0, -14.0, huge])
+  dataset = to_targets(records, targets_of([("faulty", 1006)]), options)
+  expect dataset.neighborhoods[1005]
+    == Neighborhood { kind: :isolated, neighbors: [999, 998, 997, 996, 995] }
+  expect dataset.invented().size == 1000
+  expect dataset.new_values(0).all(x => -14.0 <= x <= -10.0)
+}
+
+test "a number still decides beside a category, however little a huge one makes it count" {
+  records = (
+    List.filled_by(1000, at => ("good", F64(at), "steel")) + [
+      ("faulty", 100.5, "brass"),
+      ("faulty", 500.5, "tin"),
+      ("faulty", 900.5, "zinc"),
+      ("good", each(1e13, 1e12, 1e20, F64.max_value()), "steel"),
+    ]
+  ).map(((label, x, metal)) => Record { label, numbers: [x], categories: [metal] })
+  expect classify(records, "faulty")[1001]
+    == Neighborhood { kind: :isolated, neighbors: [500, 501, 499, 502, 498] }
+  expect to_targets(records, targets_of([("faulty", 1000)])) fails NoParents {
+    label: "faulty",
+    reason: :too_isolated,
+    isolated: 3,
+    ..,
+  }
+}
+
 test "a category's weight is set against a number's weighted units" {
   records = [
     ("faulty", 0.0, "steel"),
