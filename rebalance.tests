@@ -425,6 +425,21 @@ test "a number still decides beside a category, however little a huge one makes 
   }
 }
 
+test "an exact tie goes to the record's own class" {
+  one = Options { neighbors: 1 }
+  own_class = Neighborhood { kind: :safe, neighbors: [1] }
+
+  // The two numbers have the same deviation.
+  mirrored = points("faulty", [(0.0, 0.0), (1.0, 3.0)])
+    + points("good", [(3.0, 1.0), (5.0, 5.0), (5.0, 5.0)])
+  expect classify(mirrored, "faulty", one)[0] == own_class
+
+  unit = each(3.0, 7.0)
+  options = Options { ..one, units: Map.of_pairs([(0, unit), (1, unit)]) }
+  records = points("faulty", [(0.0, 0.0), (5.0, 0.0)]) + points("good", [(3.0, 4.0)])
+  expect classify(records, "faulty", options)[0] == own_class
+}
+
 test "a category's weight is set against a number's weighted units" {
   records = [
     ("faulty", 0.0, "steel"),
