@@ -17,8 +17,9 @@ They hold with any weights, units and steps.
 9. A feature of weight 0 decides nothing. Whatever finite numbers or categories it holds, I get the same kinds, neighbors, kept records, parents and blends.
 10. Test records affect no suggested weight.
 11. A step changes nothing but that number in the invented rows. Kinds, neighbors, kept records, parents and blends are as they'd be without it.
-12. With no steps, every seed gives the dataset that it gave before there were steps.
+12. Every seed gives the dataset that it always has, unless that had a wrong neighbor or a wrong multiple.
 13. A number with a step is the nearest multiple between its parents', at every size where a float can show the step. If there's none between them, it's the nearer parent's number.
+14. A record's neighbors are its truly nearest, however huge or tiny any number is, and an exact tie goes to its own class. Numbers, weights and units count as the floats that they are.
 
 ## Other rules
 - Of equally distant neighbors, those of the record's own class come first, and then the earlier ones.

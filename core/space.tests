@@ -1,3 +1,4 @@
+import ./plain { Ruler }
 import ./samples { any_description, line, look_alikes, scatter, training_in }
 import ./split { Split }
 
@@ -98,59 +99,6 @@ test "labels and categories are compared exactly" {
   expect space_of(records).nearest(0, 2) == [2, 1]
 }
 
-// The plain version measures every record as it was given, and sorts them all.
-fn plain_nearest(
-  records: [Record],
-  description: Description,
-  position: Size,
-  count: Size,
-) -> List<Size> {
-  own = records[position]
-  training = records.filter(record => not record.is_test)
-  deviations = List.filled_by(
-    own.numbers.size,
-    column => plain_deviation(training.map(record => record.numbers[column])),
-  )
-
-  var others = List<(F64, Bool, Size)>()
-  for at, other in records {
-    var distance = 0.0, is_copy = other.label == own.label
-    for column, deviation in deviations {
-      weight = description.weights.get(:number(column)) else 1.0
-      difference = other.numbers[column] - own.numbers[column]
-      if weight > 0.0 and difference != 0.0 { is_copy = false }
-      if deviation == 0.0 { continue }
-      gap = match description.units.get(column) {
-        some(unit) => difference / unit * weight
-        none => difference * (weight / deviation)
-      }
-
-      distance += gap * gap
-    }
-
-    for column, category in own.categories {
-      weight = description.weights.get(:category(column)) else 1.0
-      if other.categories[column] == category { continue }
-      if weight > 0.0 { is_copy = false }
-      distance += weight * weight
-    }
-
-    if is_copy or other.is_test { continue }
-    others.push((distance, other.label != own.label, at))
-  }
-
-  others.sort_with((a, b) => a < b)
-  others.first_items(count).map(other => other.2)
-}
-
-fn plain_deviation(feature: [F64]) -> F64 {
-  xs = feature.map(x => x - feature[0])
-  var total = 0.0, squares = 0.0
-  for x in xs { total += x }
-  for x in xs { squares += (x - total / F64(xs.size)).powi(2) }
-  (squares / F64(xs.size)).sqrt()
-}
-
 // Tries the records with nothing described, and with a description that's drawn from the seed.
 fn expect_plain_answers(records: [Record], seed: Int, count: Size, step: Int) {
   split = Split.new(records)
@@ -159,9 +107,10 @@ fn expect_plain_answers(records: [Record], seed: Int, count: Size, step: Int) {
     any_description(seed, records.first() else Record { label: "" }),
   ] {
     space = Space.new(split.training, description)
+    ruler = Ruler.new(records, description)
     for slot in 0..split.training.size by step {
       expect space.nearest(slot, count).map(other => split.positions[other])
-        == plain_nearest(records, description, split.positions[slot], count)
+        == ruler.nearest(records, split.positions[slot], count)
     }
   }
 }
