@@ -1,0 +1,59 @@
+// Checks that awkward input takes little longer than ordinary input of its size. It prints the
+// times.
+
+import random
+import rebalance { Options, Record }
+
+data TooSlow { title: Text, time: Duration, usual: Duration }
+data WrongNeighbors { title: Text }
+
+// The other scripts run at the same time, and may slow any one call.
+const tries = 4
+
+fn time_of(records: [Record], options: Options) -> Duration {
+  faulty = records.count(record => record.label == "faulty")
+  start = Clock.monotonic()
+  _ = rebalance.to_targets(records, Map.of_pairs([("faulty", Size(2 * faulty))]), options)
+  Clock.monotonic() - start
+}
+
+fn expect_within(
+  times: Int,
+  title: Str,
+  awkward: [Record],
+  ordinary: [Record],
+  options: Options = Options {},
+) {
+  for attempt in 1..=tries {
+    (usual, time) = (time_of(ordinary, options), time_of(awkward, options))
+    Console.print("{title}: {time}, against {usual}")
+    if time <= usual * times { return }
+    if attempt == tries or time > usual * 5 * times { fail TooSlow { title, time, usual } }
+  }
+}
+
+// One part in eleven is faulty, and those come first. Their numbers are larger by 1 on average.
+fn make_parts(faulty: Size, numbers: Size) -> List<Record> {
+  var rng = random.new(1)
+  List.filled_by(11 * faulty, at => Record {
+    label: if at < faulty { "faulty" } else { "good" },
+    numbers: List.filled_by(numbers, _ => rng.normal() + if at < faulty { 1.0 } else { 0.0 }),
+  })
+}
+
+fn with_wild(parts: [Record], label: Str, wild: F64) -> List<Record> {
+  parts + [Record { ..parts[0], label, numbers: parts[0].numbers.map(_ => wild) }]
+}
+
+fn check_the_largest_float() {
+  title = "A record full of the largest float"
+  parts = make_parts(5000, 20)
+  wild = with_wild(parts, "good", F64.max_value())
+  expect_within(3, title, wild, parts)
+
+  units: rebalance.Units = Map.of_pairs(List.filled_by(20, at => (Size(at), 1.0)))
+  expected = rebalance.classify(parts, "faulty", Options { units }) + [none]
+  if rebalance.classify(wild, "faulty") != expected { fail WrongNeighbors { title } }
+}
+
+fn main() { check_the_largest_float() }
