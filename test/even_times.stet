@@ -56,4 +56,40 @@ fn check_the_largest_float() {
   if rebalance.classify(wild, "faulty") != expected { fail WrongNeighbors { title } }
 }
 
-fn main() { check_the_largest_float() }
+// Beside a wild record, the other gaps may be too small for a float, or be drowned by a category,
+// or all but tie.
+fn check_any_wild_record() {
+  var rng = random.new(2)
+  parts = make_parts(2000, 20)
+  sorts = [
+    ("fine numbers", parts),
+    (
+      "whole numbers",
+      parts.map(part => Record { ..part, numbers: part.numbers.map(x => x.round()) }),
+    ),
+    (
+      "categories",
+      parts.map(part => Record {
+        ..part,
+        categories: List.filled_by(4, _ => "kind {rng.below(5)}"),
+      }),
+    ),
+    ("a serial", parts.map(part => Record { ..part, categories: ["part {rng.below(1 << 40)}"] })),
+  ]
+
+  for (sort, ordinary) in sorts {
+    for (label, wild) in [
+      ("good", 1e20),
+      ("good", 1e157),
+      ("faulty", 1e290),
+      ("faulty", -F64.max_value()),
+    ] {
+      expect_within(3, "A {label} {wild}, with {sort}", with_wild(ordinary, label, wild), ordinary)
+    }
+  }
+}
+
+fn main() {
+  check_any_wild_record()
+  check_the_largest_float()
+}
