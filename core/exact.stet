@@ -9,6 +9,9 @@ const max_places = 1074
 // How many exponents a float can have.
 const exponents = 2047
 
+// The squares of this many floats' digits add up within an i128.
+const batch_size = 1 << 20
+
 pub type Places = Int where 0 <= it <= max_places
 
 type Digits = Int where -(1 << 53) < it < 1 << 53
@@ -59,4 +62,46 @@ pub fn times(a: Integer, b: Integer) -> Integer {
   }
 
   Integer.from_sign_and_magnitude(a.negative != b.negative, Nat.from_limbs(limbs))
+}
+
+pub fn square(n: Integer) -> Integer { times(n, n) }
+
+// Returns the variance of the values, times the square of how many there are, once each has been
+// multiplied by 2^places. None may have more places than that.
+pub fn spread_of(values: [F64], places: Places) -> Integer {
+  var sum = Integer.from_int(0), squares = Integer.from_int(0)
+  for start in 0..values.size by batch_size {
+    batch = values[start..min(start + batch_size, values.size)]
+    for exponent, total in totals_by_exponent(batch) {
+      if total.squares == 0 { continue }
+      by = exponent - max_places + places
+      sum = sum.add(shifted(Integer.from_i128(total.digits), by))
+      squares = squares.add(shifted(Integer.from_i128(total.squares), 2 * by))
+    }
+  }
+
+  squares.mul_int(values.size).sub(square(sum))
+}
+
+data Total { digits: i128 = 0, squares: i128 = 0 }
+
+// Floats that have the same exponent can be added up exactly without allocating anything.
+fn totals_by_exponent(batch: [F64]) -> List<Total> {
+  require batch.size <= batch_size
+
+  claim never panics
+  claim result.size == exponents
+
+  var totals = List.filled(exponents, Total {})
+  for at, x in batch {
+    invariant totals.size == exponents and every total in totals {
+      -at * (1 << 53) <= total.digits <= at * (1 << 53) and 0 <= total.squares <= at * (1 << 106)
+    }
+
+    (digits, exponent) = take_apart(x)
+    totals[exponent].digits += i128(digits)
+    totals[exponent].squares += i128(digits) * i128(digits)
+  }
+
+  totals
 }
