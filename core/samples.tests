@@ -1,7 +1,9 @@
 // Datasets that several modules' tests share.
 
 import random { Rng }
+import ./columns { Columns }
 import ./features { Description, Units, Weights }
+import ./metric { Point }
 import ./records { Record }
 import ./split { Split }
 
@@ -140,4 +142,19 @@ fn any_units(edit rng: Rng, columns: [List<F64>]) -> Units {
   }
 
   units
+}
+
+// Each text's code is the slot where it first appears.
+pub fn codes_of(texts: [Str]) -> List<Int> {
+  texts.map(text => texts.find(text) else panic("it's there"))
+}
+
+pub fn points_in(columns: Columns) -> List<Point> {
+  labels = codes_of(columns.labels)
+  categories = columns.categories.map(column => codes_of(column.values))
+  List.filled_by(labels.size, slot => Point {
+    label: labels[slot],
+    numbers: columns.numbers.map(column => column.values[slot]),
+    categories: categories.map(codes => codes[slot]),
+  })
 }
