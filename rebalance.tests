@@ -1,4 +1,5 @@
 import fnv
+import ./core/plain { Ruler }
 import ./core/samples { any_description, held_out, line, look_alikes, scatter }
 
 // A cluster of faulty parts that ends among good ones, and one faulty part that's far from the
@@ -875,10 +876,14 @@ test "any finite numbers can be rebalanced, unless the rare ones are all equal" 
   }
 }
 
+// This job had wrong neighbors before distances were exact.
+const mended_seed = 143
+
 // A hash of the neighborhoods and the rows' origins, over many jobs.
 fn fingerprint(run: fn(Job, [Record]) -> Dataset?) -> u64 {
   var text = ""
   for seed in 0..200 {
+    if seed == mended_seed { continue }
     job = Job { seed, size: u8(seed), neighbors: u8(seed), good: 10, worn: 20, faulty: 20 }
     fine = job.records().map(record => Record {
       ..record,
@@ -895,8 +900,8 @@ fn fingerprint(run: fn(Job, [Record]) -> Dataset?) -> u64 {
   fnv.hash_64(text)
 }
 
-// This was taken before features could be described.
-const first_fingerprint: u64 = 15145192967561490158
+// These jobs gave the same before features could be described, and before distances were exact.
+const first_fingerprint: u64 = 18030063468730532126
 
 test "each seed gives the dataset that it always has" {
   expect fingerprint((job, records) => job.run(records)) == first_fingerprint
@@ -908,6 +913,25 @@ test "weights of 1 change no seed's dataset" {
     options = Options { ..job.options(records), weights }
     to_targets(records, job.targets(), options) catch NoParents(_) { return none }
   }) == first_fingerprint
+}
+
+test "the job that's left out of the fingerprint has exact neighbors" {
+  job = Job {
+    seed: mended_seed,
+    size: mended_seed,
+    neighbors: mended_seed,
+    good: 10,
+    worn: 20,
+    faulty: 20,
+  }
+
+  records = job.records()
+  ruler = Ruler.new(records, Description {})
+  dataset = job.run(records) else panic("the job can be met")
+  for at in dataset.classed() {
+    expect dataset.neighborhoods[at]?.neighbors
+      == ruler.nearest(records, at, job.options(records).neighbors)
+  }
 }
 
 // This was taken before numbers could have steps.

@@ -1,9 +1,24 @@
+import ./features { Description }
 import ./plain { Ruler }
+import ./records { Record }
 import ./samples { any_description, line, look_alikes, scatter, training_in }
 import ./split { Split }
 
-fn space_of(records: [Record], description: Description = Description {}) -> Space {
-  Space.new(training_in(records), description)
+// Records that can be searched for any number of neighbors.
+data Searched { records: List<Record>, description: Description }
+
+fn space_of(records: [Record], description: Description = Description {}) -> Searched {
+  Searched { records: copy records, description }
+}
+
+fn Searched.space(self, count: Int) -> Space {
+  Space.new(Columns.new(training_in(@records), @description), count)
+}
+
+fn Searched.nearest(self, slot: Size, count: Int) -> List<Size> { @space(count).nearest(slot) }
+
+fn Searched.distance(self, slot: Size, other: Size) -> F64 {
+  @space(1).candidate(slot, other).estimate.to_float()
 }
 
 test "neighbors come nearest first, without the record itself" {
@@ -31,12 +46,9 @@ test "a feature that never varies doesn't matter" {
   expect space.nearest(0, 2) == [2, 1]
 }
 
-// The proof of the search holds even if a distance is a NaN, so it doesn't show this.
 test "finite numbers are a finite distance apart" (xs: [F64; 4]) {
   space = space_of(line("a", xs.map(x => if x.is_finite() { x } else { F64.max_value() })))
-  var distances = [0.0; 4]
-  space.measure(0, 0, edit distances)
-  expect distances.all(distance => distance.is_finite())
+  for other in 0..4 { expect space.distance(0, other).is_finite() }
 }
 
 test "a different category counts as one standard deviation" {
@@ -64,9 +76,9 @@ test "numbers that are within 1e100 units of 0 are a finite distance apart" {
     units: Map.of_pairs([(0, unit)]),
   }
 
-  var distances = [0.0; 2]
-  space_of(line("a", [x, -x]), description).measure(0, 0, edit distances)
-  expect distances[0] == 0.0 and distances[1].is_near(4e6 * (x / unit).powi(2), 1e195)
+  space = space_of(line("a", [x, -x]), description)
+  expect space.distance(0, 0) == 0.0
+  expect space.distance(0, 1).is_near(4e6 * (x / unit).powi(2), 1e195)
 }
 
 test "the least differences are ordered in the greatest unit, at the least weight" {
@@ -106,10 +118,10 @@ fn expect_plain_answers(records: [Record], seed: Int, count: Size, step: Int) {
     Description {},
     any_description(seed, records.first() else Record { label: "" }),
   ] {
-    space = Space.new(split.training, description)
+    space = Space.new(Columns.new(split.training, description), count)
     ruler = Ruler.new(records, description)
     for slot in 0..split.training.size by step {
-      expect space.nearest(slot, count).map(other => split.positions[other])
+      expect space.nearest(slot).map(other => split.positions[other])
         == ruler.nearest(records, split.positions[slot], count)
     }
   }
@@ -127,8 +139,14 @@ test "the search gives the plain version's answers for any features" (
   expect_plain_answers(look_alikes(seed, size % 40), seed, 1 + count % 12, 1)
 }
 
-test "the search gives the plain version's answers across blocks" {
-  training = scatter(1, 3 * block_size).filter(record => not record.is_test)
-  size = each(block_size - 1, block_size, block_size + 1, 2 * block_size + 7)
-  expect_plain_answers(training[..size], size, each(5, 600), 64)
+// A batch ends at 496, and the next two have one and two of the sieve's blocks.
+test "the search gives the plain version's answers across batches and blocks" {
+  training = scatter(1, 2000).filter(record => not record.is_test)
+  size = each(495, 496, 497, 1008, 1527)
+  var records = copy training[..size]
+  if each(false, true) {
+    for at, edit record in records { record.numbers[1] += F64(at * 37 % 101) }
+  }
+
+  expect_plain_answers(records, size, each(5, 600), size / 8)
 }

@@ -1,10 +1,11 @@
 // Classes each rare record as safe, borderline or isolated, by its nearest neighbors.
 
 import parallel
+import ./columns { Columns }
 import ./features { Description, Weights, are_copies }
 import ./nearness { are_nearest }
 import ./records { Record, are_training }
-import ./space as spaces { Space }
+import ./space { Space }
 
 // A record is safe if more than half of its neighbors are of its own class, isolated if none of
 // them is, and otherwise borderline.
@@ -90,7 +91,7 @@ pub fn survey(
   claim are_right(records, description, count, result) and are_well_formed(result)
   claim every at, record in records { (result[at] is not none) == rare.has(record.label) }
 
-  space = Space.new(records, description)
+  space = Space.new(Columns.new(records, description), count)
   parallel.filled_by(records.size, at => {
     record = records[at]
     if not rare.has(record.label) { return none }
@@ -107,13 +108,11 @@ fn neighbors_of(
   at: Size,
   count: NeighborCount,
 ) -> List<Size> {
-  proved require space.is_of(records, description), at < records.size
+  proved require at < records.size
 
   claim are_nearest(records, description, at, count, result)
 
-  neighbors = space.nearest(at, count)
-  proof spaces.finds_the_nearest(space, records, description, at, count, neighbors)
-  neighbors
+  space.nearest(at)
 }
 
 fn Neighborhood.new(
