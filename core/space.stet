@@ -4,6 +4,7 @@
 import parallel
 import ./columns { Columns }
 import ./metric { Metric, Point }
+import ./order { are_copies, worth_searching }
 import ./sieve { Sieve }
 import ./wide { Wide }
 
@@ -22,8 +23,7 @@ pub fn Space.new(columns: Columns, count: Int) -> Space {
   labels = codes(columns.labels)
   categories = parallel.map(columns.categories, column => codes(column.values))
   points = points_of(columns, labels, categories)
-  slots = List.filled_by(points.size, slot => Size(slot))
-  sieve = Sieve.new(slots, labels, columns.numbers, categories)
+  sieve = Sieve.new(worth_searching(points, count), labels, columns.numbers, categories)
   Space { points, count, metric: Metric.new(columns), sieve }
 }
 
@@ -57,9 +57,6 @@ fn points_of(columns: Columns, labels: [Int], categories: [List<Int>]) -> List<P
     categories: categories.map(column => column[slot]),
   })
 }
-
-// A record is its own copy.
-fn are_copies(points: [Point], a: Size, b: Size) -> Bool { a == b or points[a] == points[b] }
 
 // Returns the slots of the `count` other records that are nearest to the one in `slot`, nearest
 // first, or all of them if there are fewer. Its copies are left out.
