@@ -89,7 +89,48 @@ fn check_any_wild_record() {
   }
 }
 
+fn shuffled(take records: List<Record>) -> List<Record> {
+  var rng = random.new(3)
+  rng.shuffle(edit records)
+  records
+}
+
+// Records at 0, 1, 2 and so on. The last one in thirty is faulty.
+fn rising(size: Size) -> List<Record> {
+  List.filled_by(size, at => Record {
+    label: if at < size - size / 30 { "good" } else { "faulty" },
+    numbers: [F64(at)],
+  })
+}
+
+fn check_a_sorted_file() {
+  title = "A sorted file"
+  records = rising(300_000)
+  expect_within(2, title, records, shuffled(records))
+
+  expected = rebalance.Neighborhood {
+    kind: :safe,
+    neighbors: [290001, 289999, 290002, 289998, 290003],
+  }
+
+  if rebalance.classify(records, "faulty")[290_000] != expected { fail WrongNeighbors { title } }
+}
+
+fn check_a_log() {
+  var rng = random.new(4)
+  log = List.filled_by(500_000, time => Record {
+    label: if rng.float() < 0.02 { "faulty" } else { "good" },
+    numbers: [F64(time), rng.normal(), rng.normal()],
+  })
+
+  expect_within(2, "A log in time order", log, shuffled(log), Options {
+    units: Map.of_pairs([(0, 60.0)]),
+  })
+}
+
 fn main() {
+  check_a_sorted_file()
+  check_a_log()
   check_any_wild_record()
   check_the_largest_float()
 }
