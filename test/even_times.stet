@@ -128,7 +128,33 @@ fn check_a_log() {
   })
 }
 
+// The rare records are at one end of a number, or spread along it.
+fn check_any_order() {
+  var rng = random.new(5)
+  spread = List.filled_by(120_000, at => Record {
+    label: if rng.below(30) == 0 { "faulty" } else { "good" },
+    numbers: [F64(at)],
+    categories: ["shift {at / 10_000}"],
+  })
+
+  for (sort, records) in [("at one end", rising(120_000)), ("spread out", spread)] {
+    middle = F64(records.size / 2)
+    orders = [
+      ("Rising", copy records),
+      ("Falling", records.reversed()),
+      ("From both ends", records.sorted_by(record => -(record.numbers[0] - middle).abs())),
+      ("From the middle", records.sorted_by(record => (record.numbers[0] - middle).abs())),
+      ("In 16 sorted runs", records.sorted_by(record => record.numbers[0].floor_mod(16.0))),
+      ("By label", records.sorted_by(record => record.label[..])),
+    ]
+
+    ordinary = shuffled(records)
+    for (order, ordered) in orders { expect_within(2, "{order}, {sort}", ordered, ordinary) }
+  }
+}
+
 fn main() {
+  check_any_order()
   check_a_sorted_file()
   check_a_log()
   check_any_wild_record()
