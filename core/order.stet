@@ -1,12 +1,23 @@
-// Says which records a search for neighbors looks at. That has no effect on what it finds, only on
-// how long it takes.
+// Says which records a search for neighbors looks at, and in what order. Neither has any effect on
+// what it finds, only on how long it takes.
 
 import parallel
+import random
 import ./metric { Point }
+
+// A search slows down each time that it finds a nearer record. In a sorted file it would find one
+// at every step, so it goes in a shuffled order.
+pub fn search_order(points: [Point], count: Int) -> List<Size> {
+  require count >= 1
+
+  var slots = worth_searching(points, count), rng = random.new(0)
+  rng.shuffle(edit slots)
+  slots
+}
 
 // Leaves out the records that have `count` earlier copies, since each of those would be chosen
 // first. Coarse data is full of them, and they'd all tie.
-pub fn worth_searching(points: [Point], count: Int) -> List<Size> {
+fn worth_searching(points: [Point], count: Int) -> List<Size> {
   require count >= 1
 
   var slots = List<Size>(), copies = List.filled(points.size, 0)

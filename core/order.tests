@@ -20,3 +20,9 @@ test "records whose hashes clash aren't taken for copies" {
   expect hash_of(first) == hash_of(second)
   expect worth_searching([first, second, first], 1) == [0, 1]
 }
+
+test "the records are searched once each, and a sorted file isn't searched in its order" {
+  order = search_order(List.filled_by(1000, at => point(0, F64(at))), 5)
+  expect order.sorted() == List.filled_by(1000, at => Size(at))
+  expect 450 < List.filled_by(999, at => order[at] < order[at + 1]).count(rises => rises) < 550
+}

@@ -4,7 +4,7 @@
 import parallel
 import ./columns { Columns }
 import ./metric { Metric, Point }
-import ./order { are_copies, worth_searching }
+import ./order { are_copies, search_order }
 import ./sieve { Sieve }
 import ./wide { Wide }
 
@@ -23,7 +23,7 @@ pub fn Space.new(columns: Columns, count: Int) -> Space {
   labels = codes(columns.labels)
   categories = parallel.map(columns.categories, column => codes(column.values))
   points = points_of(columns, labels, categories)
-  sieve = Sieve.new(worth_searching(points, count), labels, columns.numbers, categories)
+  sieve = Sieve.new(search_order(points, count), labels, columns.numbers, categories)
   Space { points, count, metric: Metric.new(columns), sieve }
 }
 

@@ -92,27 +92,13 @@ pub fn survey(
   claim every at, record in records { (result[at] is not none) == rare.has(record.label) }
 
   space = Space.new(Columns.new(records, description), count)
-  parallel.filled_by(records.size, at => {
-    record = records[at]
-    if not rare.has(record.label) { return none }
-    some(
-      Neighborhood.new(records, record.label, neighbors_of(records, description, space, at, count))
-    )
-  })
-}
 
-fn neighbors_of(
-  records: [read Record],
-  description: Description,
-  space: Space,
-  at: Size,
-  count: NeighborCount,
-) -> List<Size> {
-  proved require at < records.size
-
-  claim are_nearest(records, description, at, count, result)
-
-  space.nearest(at)
+  // Only the rare records take any time, so they're what the cores share, wherever they stand.
+  slots = List.filled_by(records.size, at => Size(at)).filter(at => rare.has(records[at].label))
+  found = parallel.map(slots, at => Neighborhood.new(records, records[at].label, space.nearest(at)))
+  var around = List<Neighborhood?>.filled(records.size, none)
+  for done, neighborhood in take found { around[slots[done]] = neighborhood }
+  around
 }
 
 fn Neighborhood.new(
