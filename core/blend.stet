@@ -90,6 +90,12 @@ pub fn round_child(edit child: Record, first: Record, second: Record, blend: F64
   claim lies_between(child, first, second) and is_blend_of(child, first, second, blend, steps)
 
   for i, edit x in child.numbers {
+    invariant every done in 0..i {
+      is_between(child.numbers[done], first.numbers[done], second.numbers[done])
+        and child.numbers[done]
+          == stepped(first.numbers[done], second.numbers[done], blend, steps.get(done))
+    }
+
     step = steps.get(i) else continue
     x = round_between(x, first.numbers[i], second.numbers[i], blend, step)
   }
