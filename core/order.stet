@@ -10,6 +10,8 @@ import ./metric { Point }
 pub fn search_order(points: [Point], count: Int) -> List<Size> {
   require count >= 1
 
+  claim are_worth_searching(points, count, result)
+
   var slots = worth_searching(points, count), rng = random.new(0)
   rng.shuffle(edit slots)
   slots
@@ -20,8 +22,25 @@ pub fn search_order(points: [Point], count: Int) -> List<Size> {
 fn worth_searching(points: [Point], count: Int) -> List<Size> {
   require count >= 1
 
+  claim are_worth_searching(points, count, result)
+
   var slots = List<Size>(), copies = List.filled(points.size, 0)
-  for slot, first in first_copies(points) {
+  firsts = first_copies(points)
+  for slot, first in firsts {
+    invariant slots.all_distinct(one => one) and every one in slots { one < slot }
+    invariant copies.size == points.size and every at, found in copies {
+      found <= count and found == slots.count(one => firsts.get(one) == at)
+    }
+
+    invariant every done in 0..slot {
+      slots.has(done) or slots.count(one => one < done and is_copy(points, one, done)) >= count
+    }
+
+    proof counts_no_fewer(
+      slots,
+      one => firsts.get(one) == first,
+      one => one < slot and is_copy(points, one, slot),
+    )
     if copies[first] == count { continue }
     copies[first] += 1
     slots.push(slot)
@@ -33,6 +52,9 @@ fn worth_searching(points: [Point], count: Int) -> List<Size> {
 // Returns the slot of each record's earliest copy. A clash of hashes may hide that, but then it's
 // the record's own slot.
 fn first_copies(points: [Point]) -> List<Size> {
+  claim result.size == points.size
+  claim every slot, first in result { is_copy(points, first, slot) }
+
   var seen = Map<u64, Size>(), firsts = List<Size>()
   for slot, hash in parallel.map(points, point => hash_of(point)) {
     first = seen.get_or_insert(hash, slot)
@@ -52,4 +74,32 @@ fn hash_of(point: Point) -> u64 {
 fn stirred(hash: u64) -> u64 { (hash *% 0x9e37_79b9_7f4a_7c15).rotate_left(29) }
 
 // A record is its own copy.
-pub fn are_copies(points: [Point], a: Size, b: Size) -> Bool { a == b or points[a] == points[b] }
+pub fn are_copies(points: [Point], a: Size, b: Size) -> Bool {
+  proved require a < points.size, b < points.size
+
+  claim result == is_copy(points, a, b)
+
+  a == b or points[a] == points[b]
+}
+
+pub spec fn is_copy(points: [Point], a: Int, b: Int) -> Bool {
+  0 <= a < points.size and 0 <= b < points.size and (a == b or points[a] == points[b])
+}
+
+// Whether `slots` has each record once, unless it has `count` earlier copies of it.
+pub spec fn are_worth_searching(points: [Point], count: Int, slots: [Size]) -> Bool {
+  (every slot in slots { slot < points.size })
+    and slots.all_distinct(slot => slot)
+    and every slot in 0..points.size {
+      slots.has(slot)
+        or slots.count(other => other < slot and is_copy(points, other, slot)) >= count
+    }
+}
+
+proof fn counts_no_fewer(slots: [Size], f: fn(Size) -> Bool, g: fn(Size) -> Bool) {
+  require every slot in slots {
+    if f(slot) { g(slot) }
+  }
+
+  claim slots.count(f) <= slots.count(g)
+}
