@@ -142,6 +142,12 @@ pub proof fn idle_features_move_no_neighbor(
   }
 
   idle.keeps_rarity(options.weights, a, b, targets)
+  prove if to_targets(a, targets, options) returns one
+      and to_targets(b, targets, options) returns other {
+    every at in 0..a.size {
+      (one.neighborhoods[at] is none) == (other.neighborhoods[at] is none)
+    }
+  }
 }
 
 // Whatever the steps, a dataset differs only in those numbers of its invented rows that have one.

@@ -2,13 +2,11 @@
 // claims.
 
 import ./classes { Targets, is_rare, training_count }
-import ./features { Description, Weights, are_copies, weight_of }
-import ./nearness {
-  are_nearest, close_up, counted_categories, counted_numbers, feature_of, is_nearer,
-  may_be_neighbor, number, over_numbers, plus_categories, remoteness,
-}
-import ./records { Record, training_of }
-import ./survey { Neighborhood, are_right }
+import ./columns { Columns }
+import ./features { Description, Weights, weight_of }
+import ./nearness { counted_categories, counted_numbers, feature_of }
+import ./records as input { Record, are_training, slot_of, training_of }
+import ./survey { Neighborhood, are_nearest, are_right }
 
 // Whether two inputs differ only in what their features of weight 0 hold.
 pub spec fn are_alike(weights: Weights, a: [Record], b: [Record]) -> Bool {
@@ -50,8 +48,7 @@ pub proof fn neighborhoods_agree(
     if in_a[at] is some(one) and in_b[at] is some(other) { identical(one, other) }
   } by {
     if in_a[at] is some(one) and in_b[at] is some(other) {
-      keeps_nearest(a, b, for_a, for_b, at, count, one.neighbors)
-      nearness.only_one_answer(b, for_b, at, count, one.neighbors, other.neighbors)
+      keeps_nearest(a, b, for_a, for_b, at, count, one.neighbors, other.neighbors)
     }
   }
 }
@@ -64,6 +61,7 @@ pub proof fn keeps_rarity(weights: Weights, a: [Record], b: [Record], targets: T
   prove every label: Text { training_count(a, label) == training_count(b, label) }
 }
 
+// The search is given the same columns for either input.
 proof fn keeps_nearest(
   a: [Record],
   b: [Record],
@@ -71,30 +69,27 @@ proof fn keeps_nearest(
   for_b: Description,
   own: Int,
   count: Int,
-  neighbors: [Size],
+  in_a: [Size],
+  in_b: [Size],
 ) {
-  require measure_alike(for_a, for_b), are_alike(for_a.weights, a, b), 0 <= own < a.size
-  require are_nearest(a, for_a, own, count, neighbors)
+  require measure_alike(for_a, for_b), are_alike(for_a.weights, a, b)
+  require are_nearest(a, for_a, own, count, in_a), are_nearest(b, for_b, own, count, in_b)
 
-  claim are_nearest(b, for_b, own, count, neighbors)
+  claim in_a == in_b
 
   keeps_training(for_a.weights, a, b)
-  prove every at in 0..a.size {
-    remoteness(training_of(a), for_a, a[own], a[at])
-      == remoteness(training_of(b), for_b, b[own], b[at])
-  } by {
-    keeps_remoteness(training_of(a), training_of(b), for_a, for_b, (a[own], a[at]), (b[own], b[at]))
+  prove every at in 0..=a.size { slot_of(a, at) == slot_of(b, at) }
+  prove are_training(training_of(a))
+    and are_training(training_of(b))
+    and training_of(a).size <= Size.max_items()
+  if Columns.new(training_of(a), for_a) returns of_a
+      and Columns.new(training_of(b), for_b) returns of_b {
+    keeps_columns(training_of(a), training_of(b), for_a, for_b, of_a, of_b)
   }
 
-  prove every at in 0..a.size {
-    may_be_neighbor(a, for_a, own, at) == may_be_neighbor(b, for_b, own, at)
-  }
-
-  prove every i in 0..a.size {
-    every j in 0..a.size {
-      is_nearer(a, for_a, own, i, j) == is_nearer(b, for_b, own, i, j)
-    }
-  }
+  prove in_a.map(at => slot_of(a, at)) == in_b.map(at => slot_of(b, at))
+  input.slots_rise(a)
+  prove in_a.size == in_b.size and every i, at in in_a { slot_of(a, at) == slot_of(a, in_b[i]) }
 }
 
 proof fn keeps_training(weights: Weights, a: [Record], b: [Record]) {
@@ -105,53 +100,30 @@ proof fn keeps_training(weights: Weights, a: [Record], b: [Record]) {
   if a.size > 0 { keeps_training(weights, a[..a.size - 1], b[..b.size - 1]) }
 }
 
-proof fn keeps_remoteness(
+proof fn keeps_columns(
   a: [Record],
   b: [Record],
   for_a: Description,
   for_b: Description,
-  in_a: (Record, Record),
-  in_b: (Record, Record),
+  of_a: Columns,
+  of_b: Columns,
 ) {
   require measure_alike(for_a, for_b), are_alike(for_a.weights, a, b)
-  require is_alike(for_a.weights, in_a.0, in_b.0), is_alike(for_a.weights, in_a.1, in_b.1)
+  require are_training(a), of_a.is_of(a, for_a), of_b.is_of(b, for_b)
 
-  claim remoteness(a, for_a, in_a.0, in_a.1) == remoteness(b, for_b, in_b.0, in_b.1)
+  claim identical(of_a, of_b)
 
-  spec numbers = counted_numbers(for_a, in_a.0)
-  spec categories = counted_categories(for_a, in_a.0)
-  prove identical(numbers, counted_numbers(for_b, in_b.0))
-  prove identical(categories, counted_categories(for_b, in_b.0))
-  prove every column in numbers {
-    identical(feature_of(a, column), feature_of(b, column))
-      and identical(number(in_a.0, column), number(in_b.0, column))
-      and identical(number(in_a.1, column), number(in_b.1, column))
+  if a.size > 0 {
+    prove identical(counted_numbers(for_a, a[0]), counted_numbers(for_b, b[0]))
+    prove identical(counted_categories(for_a, a[0]), counted_categories(for_b, b[0]))
+    prove every at in counted_numbers(for_a, a[0]) {
+      identical(feature_of(a, at), feature_of(b, at))
+    }
+
+    prove every i, column in of_a.categories { identical(column.values, of_b.categories[i].values) }
   }
 
-  prove every column in categories {
-    in_a.0.categories.get(column) == in_b.0.categories.get(column)
-      and in_a.1.categories.get(column) == in_b.1.categories.get(column)
-  }
-
-  prove every n in 0..=numbers.size {
-    identical(
-      over_numbers(a, for_a, in_a.0, in_a.1, numbers[..n]),
-      over_numbers(b, for_b, in_b.0, in_b.1, numbers[..n]),
-    )
-  }
-
-  prove every n in 0..=numbers.size {
-    identical(
-      close_up(a, for_a, in_a.0, in_a.1, numbers[..n]),
-      close_up(b, for_b, in_b.0, in_b.1, numbers[..n]),
-    )
-  }
-
-  spec start = over_numbers(a, for_a, in_a.0, in_a.1, numbers)
-  prove every n in 0..=categories.size {
-    identical(
-      plus_categories(start, for_a, in_a.0, in_a.1, categories[..n]),
-      plus_categories(start, for_b, in_b.0, in_b.1, categories[..n]),
-    )
-  }
+  prove identical(of_a.labels, of_b.labels),
+    identical(of_a.numbers, of_b.numbers),
+    identical(of_a.categories, of_b.categories)
 }

@@ -1,33 +1,47 @@
-// Says which records are another's nearest neighbors, in terms of the records and the
-// description of their features. It's only for claims. space.stet does the real work, and is proved
-// to agree, so they must share no code.
+// Says which records are another's nearest neighbors, in terms of the records and the description
+// of their features. It's all in whole numbers of any size, so nothing is rounded. It's only for
+// claims. space.stet does the real work, so they must share no code.
 
+import big { power }
 import ./features { Description, are_copies, weight_of }
 import ./records { Record, training_of }
 
-// Whether `neighbors` has the positions of the `count` nearest records that may be neighbors of the
-// one at `own`, nearest first, or all of them if there are fewer.
-pub spec fn are_nearest(
+// Whether `neighbors` has the positions of `count` different records that may be neighbors of the
+// one at `own`, or of all of them if there are fewer.
+pub spec fn are_enough(
   records: [Record],
   description: Description,
   own: Int,
   count: Int,
   neighbors: [Size],
 ) -> Bool {
-  opaque
-
   neighbors.size <= count
     and (every at in neighbors { may_be_neighbor(records, description, own, at) })
     and neighbors.all_distinct(at => at)
-    and (every j in 0..neighbors.size {
-      every i in 0..j {
-        is_nearer(records, description, own, neighbors[i], neighbors[j])
-      }
-    })
     and every other in 0..records.size {
       if may_be_neighbor(records, description, own, other) and not neighbors.has(other) {
         neighbors.size == count
-          and every at in neighbors { is_nearer(records, description, own, at, other) }
+      }
+    }
+}
+
+// Whether `neighbors` is in order, nearest first, and leaves out no nearer record.
+pub spec fn are_nearest(
+  records: [Record],
+  description: Description,
+  own: Int,
+  neighbors: [Size],
+) -> Bool {
+  opaque
+
+  (every j in 0..neighbors.size {
+    every i in 0..j {
+      is_nearer(records, description, own, neighbors[i], neighbors[j])
+    }
+  })
+    and every other in 0..records.size {
+      if may_be_neighbor(records, description, own, other) and not neighbors.has(other) {
+        every at in neighbors { is_nearer(records, description, own, at, other) }
       }
     }
 }
@@ -61,32 +75,75 @@ pub spec fn is_nearer(
     return false
   }
 
-  to_a = remoteness(training_of(records), description, records[own], records[a])
-  to_b = remoteness(training_of(records), description, records[own], records[b])
+  to_a = distance(training_of(records), description, records[own], records[a])
+  to_b = distance(training_of(records), description, records[own], records[b])
   a_is_kin = records[a].label == records[own].label
   b_is_kin = records[b].label == records[own].label
   if to_a != to_b { to_a < to_b } else if a_is_kin != b_is_kin { a_is_kin } else { a < b }
 }
 
-// Records are ordered by their distance, or by a close-up if that's too small for a float to hold
-// well. Floats' bits are in the same order as they are.
-pub spec fn remoteness(
+// The sum of the squares of the gaps, times a number above 0 that's the same for any two records.
+// That number is the bottom of the fraction, and the 2^1074 that makes a weight whole, squared.
+pub spec fn distance(training: [Record], description: Description, a: Record, b: Record) -> Int {
+  opaque
+
+  start = over_categories(description, a, b, counted_categories(description, a))
+  plus_numbers(start, training, description, a, b, counted_numbers(description, a)).0
+}
+
+// A category's gap is its weight if it differs.
+pub spec fn over_categories(
+  description: Description,
+  a: Record,
+  b: Record,
+  columns: [Size],
+) -> Int {
+  column = columns.last() else return 0
+  weight = whole(weight_of(description.weights, :category(column)))
+  differs = a.categories.get(column) != b.categories.get(column)
+  over_categories(description, a, b, columns[..columns.size - 1])
+    + if differs { weight * weight } else { 0 }
+}
+
+// A number's gap is its difference, over its unit, times its weight. Returns the top and the bottom
+// of the sum.
+pub spec fn plus_numbers(
+  start: Int,
   training: [Record],
   description: Description,
   a: Record,
   b: Record,
-) -> (u64, u64) {
-  if distance(training, description, a, b) <= tiny {
-    (
-      tiny.ordered_bits(),
-      close_up(training, description, a, b, counted_numbers(description, a)).ordered_bits(),
-    )
-  } else {
-    (distance(training, description, a, b).ordered_bits(), F64.ordered_bits(0.0))
-  }
+  columns: [Size],
+) -> (Int, Int) {
+  column = columns.last() else return (start, 1)
+  (top, bottom) = plus_numbers(start, training, description, a, b, columns[..columns.size - 1])
+  weight = whole(weight_of(description.weights, :number(column)))
+  weighted = (whole(number(b, column)) - whole(number(a, column))) * weight
+  (unit_top, unit_bottom) =
+    unit_squared(feature_of(training, column), description.units.get(column))
+  (top * unit_top + weighted * weighted * unit_bottom * bottom, bottom * unit_top)
 }
 
-const tiny = 1e-280
+// The top and the bottom of the square of a number's unit, which is its variance unless it's given.
+// If that's 0, then so is every difference, and any unit will do.
+spec fn unit_squared(feature: [F64], unit: F64?) -> (Int, Int) {
+  opaque
+
+  if unit is some(size) { return (whole(size) * whole(size), 1) }
+  xs = feature.map(x => whole(x))
+  spread = xs.size * xs.sum(x => x * x) - xs.sum() * xs.sum()
+  if spread == 0 { (1, 1) } else { (spread, xs.size * xs.size) }
+}
+
+// The float times 2^1074, which makes any float whole. A float has 11 bits of exponent,
+// and 52 of digits after an unwritten 1, which the very smallest lack.
+pub spec fn whole(x: F64) -> Int {
+  opaque
+
+  (exponent, digits) = (Int(x.abs().bits() / (1 << 52)), Int(x.abs().bits() % (1 << 52)))
+  size = if exponent == 0 { digits } else { (digits + (1 << 52)) * power(2, exponent - 1) }
+  if x < 0.0 { -size } else { size }
+}
 
 // The positions of the numbers whose weight is above 0.
 pub spec fn counted_numbers(description: Description, record: Record) -> [Size] {
@@ -114,69 +171,6 @@ pub spec fn positions(size: Size) -> [Size] {
   range_list(0, size).map(at => Size(at))
 }
 
-// The square root of `over_numbers`, times 2^1200.
-pub spec fn close_up(
-  training: [Record],
-  description: Description,
-  a: Record,
-  b: Record,
-  columns: [Size],
-) -> F64 {
-  column = columns.last() else return 0.0
-  feature = feature_of(training, column)
-  earlier = close_up(training, description, a, b, columns[..columns.size - 1])
-  difference = number(b, column) - number(a, column)
-  if difference == 0.0 { return earlier }
-  weight = weight_of(description.weights, :number(column))
-  unit = description.units.get(column)
-  zoomed = difference.ldexp(1200 - exponent(magnitude(feature, unit)))
-  earlier.hypot(gap_of(zoomed, feature, unit, weight))
-}
-
-// The sum of the squares of the gaps. Floats round, so the order of the sums is part of the rule.
-pub spec fn distance(training: [Record], description: Description, a: Record, b: Record) -> F64 {
-  opaque
-
-  start = over_numbers(training, description, a, b, counted_numbers(description, a))
-  plus_categories(start, description, a, b, counted_categories(description, a))
-}
-
-pub spec fn over_numbers(
-  training: [Record],
-  description: Description,
-  a: Record,
-  b: Record,
-  columns: [Size],
-) -> F64 {
-  column = columns.last() else return 0.0
-  feature = feature_of(training, column)
-  weight = weight_of(description.weights, :number(column))
-  unit = description.units.get(column)
-  size = magnitude(feature, unit)
-  gap = gap_of(
-    scaled(number(b, column), size) - scaled(number(a, column), size),
-    feature,
-    unit,
-    weight,
-  )
-  over_numbers(training, description, a, b, columns[..columns.size - 1]) + gap * gap
-}
-
-// A category's gap is its weight if it differs.
-pub spec fn plus_categories(
-  start: F64,
-  description: Description,
-  a: Record,
-  b: Record,
-  columns: [Size],
-) -> F64 {
-  column = columns.last() else return start
-  weight = weight_of(description.weights, :category(column))
-  differs = a.categories.get(column) != b.categories.get(column)
-  plus_categories(start, description, a, b, columns[..columns.size - 1])
-    + if differs { weight * weight } else { 0.0 }
-}
-
 // No training record that has been checked lacks a number.
 pub spec fn number(record: Record, column: Int) -> F64 { record.numbers.get(column) else 0.0 }
 
@@ -184,116 +178,49 @@ pub spec fn feature_of(training: [Record], column: Int) -> [F64] {
   training.map(record => number(record, column))
 }
 
-// A number's gap is its difference, over its unit, times its weight. The difference is scaled.
-pub spec fn gap_of(difference: F64, feature: [F64], unit: F64?, weight: F64) -> F64 {
-  match unit {
-    some(size) => difference / scaled(size, size) * weight
-    none => difference * per_deviation(feature, weight)
-  }
-}
-
-// A feature is scaled by a power of two that takes its unit, or else its largest number, close
-// to 1.
-pub spec fn magnitude(feature: [F64], unit: F64?) -> F64 { unit else largest(feature) }
-
-pub spec fn scaled(x: F64, size: F64) -> F64 { x * F64.ldexp(1.0, -exponent(size)) }
-
-pub spec fn exponent(size: F64) -> Int { size.frexp().1.clamp(-1000, 1000) }
-
-// The weight over the scaled feature's standard deviation, or 0 if it has none.
-pub spec fn per_deviation(feature: [F64], weight: F64) -> F64 {
-  deviation = deviation_of(feature.map(x => scaled(x, largest(feature))))
-  if deviation > 0.0 { weight / deviation } else { 0.0 }
-}
-
-pub spec fn deviation_of(xs: [F64]) -> F64 {
-  size = F64(min(xs.size, Int.max_value()))  // A proof's lists have no limit.
-  offsets = xs.map(x => x - xs[0])
-  (squares(offsets, total(offsets) / size) / size).sqrt()
-}
-
-pub spec fn largest(xs: [F64]) -> F64 {
-  last = xs.last() else return 0.0
-  max(largest(xs[..xs.size - 1]), last.abs())
-}
-
-pub spec fn total(xs: [F64]) -> F64 {
-  last = xs.last() else return 0.0
-  total(xs[..xs.size - 1]) + last
-}
-
-pub spec fn squares(xs: [F64], mean: F64) -> F64 {
-  last = xs.last() else return 0.0
-  squares(xs[..xs.size - 1], mean) + (last - mean) * (last - mean)
-}
-
-// Ordering by bits never puts a farther record before a closer one. If both distances are tiny,
-// it's their close-ups that say which is farther.
-pub proof fn nearer_is_no_farther(
-  records: [Record],
-  description: Description,
-  own: Int,
-  a: Int,
-  b: Int,
-) {
-  claim if is_nearer(records, description, own, a, b) {
-    not is_farther(training_of(records), description, records[own], records[a], records[b])
-  }
-}
-
-spec fn is_farther(
+pub proof fn copies_are_equally_far(
   training: [Record],
   description: Description,
   own: Record,
   a: Record,
   b: Record,
-) -> Bool {
-  to_a = distance(training, description, own, a)
-  to_b = distance(training, description, own, b)
-  columns = counted_numbers(description, own)
-  if to_a <= tiny and to_b <= tiny {
-    close_up(training, description, own, a, columns)
-      > close_up(training, description, own, b, columns)
-  } else {
-    to_a > to_b
+) {
+  require are_copies(description.weights, a, b)
+  require own.numbers.size == a.numbers.size, own.categories.size == a.categories.size
+
+  claim distance(training, description, own, a) == distance(training, description, own, b)
+
+  spec numbers = counted_numbers(description, own)
+  spec categories = counted_categories(description, own)
+  prove every column in numbers { whole(number(a, column)) == whole(number(b, column)) }
+  prove every column in categories { a.categories.get(column) == b.categories.get(column) }
+  prove every n in 0..=categories.size {
+    over_categories(description, own, a, categories[..n])
+      == over_categories(description, own, b, categories[..n])
+  }
+
+  spec start = over_categories(description, own, a, categories)
+  prove every n in 0..=numbers.size {
+    plus_numbers(start, training, description, own, a, numbers[..n])
+      == plus_numbers(start, training, description, own, b, numbers[..n])
   }
 }
 
-// Ties are broken, so `are_nearest` allows only one answer.
-pub proof fn only_one_answer(
-  records: [Record],
-  description: Description,
-  own: Int,
-  count: Int,
-  a: [Size],
-  b: [Size],
-) {
-  require are_nearest(records, description, own, count, a),
-    are_nearest(records, description, own, count, b)
+// Ties are broken, so the records are in one line.
+pub proof fn is_a_line(records: [Record], description: Description, own: Int) {
+  require 0 <= own < records.size
 
-  claim a == b
-
-  prove every x in a {
-    every y in b {
-      not (is_nearer(records, description, own, x, y)
-        and is_nearer(records, description, own, y, x))
+  claim every a in 0..records.size {
+    not is_nearer(records, description, own, a, a) and every b in 0..records.size {
+      (a == b
+          or is_nearer(records, description, own, a, b)
+          or is_nearer(records, description, own, b, a))
+        and every c in 0..records.size {
+          if is_nearer(records, description, own, a, b)
+              and is_nearer(records, description, own, b, c) {
+            is_nearer(records, description, own, a, c)
+          }
+        }
     }
-  }
-
-  prove a.size == b.size
-  prove every n in 0..a.size {
-    if every i in 0..n { a[i] == b[i] } {
-      a[n] == b[n] or is_nearer(records, description, own, a[n], b[n])
-    }
-  }
-
-  prove every n in 0..a.size {
-    if every i in 0..n { a[i] == b[i] } {
-      a[n] == b[n] or is_nearer(records, description, own, b[n], a[n])
-    }
-  }
-
-  prove every n in 0..=a.size {
-    every i in 0..n { a[i] == b[i] }
   }
 }

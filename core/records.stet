@@ -43,6 +43,19 @@ pub spec fn training_of(records: [Record]) -> [Record] {
   records.filter(record => not record.is_test)
 }
 
+// The index in `training_of` of the training record at this position.
+pub spec fn slot_of(records: [Record], position: Int) -> Int {
+  range_list(0, position).count(at => records.get(at) is some(record) and not record.is_test)
+}
+
+pub proof fn slots_rise(records: [Record]) {
+  claim every later in 0..=records.size {
+    every at in 0..later {
+      records[at].is_test or slot_of(records, at) < slot_of(records, later)
+    }
+  }
+}
+
 // Whether the records are usable, and none is marked for testing.
 pub spec fn are_training(records: [Record]) -> Bool {
   are_usable(records) and every record in records { not record.is_test }

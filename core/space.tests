@@ -1,7 +1,5 @@
-import ./features { Description }
 import ./plain { Ruler }
-import ./records { Record }
-import ./samples { any_description, line, look_alikes, scatter, training_in }
+import ./samples { any_description, awkward, line, look_alikes, scatter, training_in }
 import ./split { Split }
 
 // Records that can be searched for any number of neighbors.
@@ -149,4 +147,11 @@ test "the search gives the plain version's answers across batches and blocks" {
   }
 
   expect_plain_answers(records, size, each(5, 600), size / 8)
+}
+
+// The proofs of the neighbors' order hold only where this does.
+test "the search's arithmetic is exact, as nearness.stet defines it" (seed: Int) {
+  (records, description) = awkward(seed, 4)
+  space = space_of(records, description).space(2)
+  claim space.is_exact(records, description)
 }

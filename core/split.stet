@@ -6,11 +6,11 @@
 part proofs/split
 
 import ./features { Description, Steps }
-import ./nearness { are_nearest, is_nearer }
+import ./nearness { is_nearer }
 import ./parents { Lineage }
-import ./records { Record, are_training, are_usable, training_of }
+import ./records { Record, are_training, are_usable, slot_of, training_of }
 import ./rows { Origin, Row }
-import ./survey { Neighborhood }
+import ./survey { Neighborhood, are_nearest }
 
 // `training` borrows the records, since they may fill much of memory.
 pub type Split {
@@ -31,6 +31,7 @@ pub spec fn Split.is_of(self, records: [Record]) -> Bool {
     and (every slot, at in @positions {
       at < records.size and not records[at].is_test and identical(@training[slot], records[at])
     })
+    and (every slot, at in @positions { slot_of(records, at) == slot })
     and every at, record in records { record.is_test or @positions.has(at) }
 }
 
@@ -40,6 +41,9 @@ pub fn Split.new(records: [Record]) -> Split {
 
   var training = List<read Record>(), positions = List<Size>()
   for position, record in records {
+    invariant positions.size == slot_of(records, position)
+    invariant every slot, at in positions { slot_of(records, at) == slot }
+
     if record.is_test { continue }
     training.push(record)
     positions.push(position)

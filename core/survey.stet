@@ -3,9 +3,9 @@
 import parallel
 import ./columns { Columns }
 import ./features { Description, Weights, are_copies }
-import ./nearness { are_nearest }
-import ./records { Record, are_training }
-import ./space { Space }
+import ./nearness
+import ./records as input { Record, are_training, slot_of, training_of }
+import ./space as spaces { Space }
 
 // A record is safe if more than half of its neighbors are of its own class, isolated if none of
 // them is, and otherwise borderline.
@@ -38,6 +38,36 @@ pub spec fn Neighborhood.has_company(
       and other.label == record.label
       and not are_copies(weights, record, other)
   }
+}
+
+// Whether `neighbors` has the positions of the `count` nearest records that may be neighbors of the
+// one at `own`, nearest first, or all of them if there are fewer. That they're the nearest rests on
+// `is_exact`, which is only tested. Whatever the arithmetic does, they're enough records that may
+// be neighbors, and they're the one answer that the search gives for these columns.
+pub spec fn are_nearest(
+  records: [Record],
+  description: Description,
+  own: Int,
+  count: Int,
+  neighbors: [Size],
+) -> Bool {
+  opaque
+
+  training = training_of(records)
+  if not (are_training(training) and training.size <= Size.max_items()) { return false }
+  if not (1 <= count <= Int.max_value() and Columns.new(training, description) returns _) {
+    return false
+  }
+
+  columns = Columns.new(training, description)
+  if not (Space.new(columns, count) returns _) { return false }
+  space = Space.new(columns, count)
+
+  nearness.are_enough(records, description, own, count, neighbors)
+    and space.answers(slot_of(records, own), neighbors.map(at => slot_of(records, at)))
+    and if space.is_exact(training, description) {
+      nearness.are_nearest(records, description, own, neighbors)
+    }
 }
 
 // Whether `around` has an item for each record, and each neighborhood in it is a training record's
@@ -91,14 +121,50 @@ pub fn survey(
   claim are_right(records, description, count, result) and are_well_formed(result)
   claim every at, record in records { (result[at] is not none) == rare.has(record.label) }
 
-  space = Space.new(Columns.new(records, description), count)
+  columns = Columns.new(records, description)
+  space = Space.new(columns, count)
 
   // Only the rare records take any time, so they're what the cores share, wherever they stand.
   slots = List.filled_by(records.size, at => Size(at)).filter(at => rare.has(records[at].label))
-  found = parallel.map(slots, at => Neighborhood.new(records, records[at].label, space.nearest(at)))
+  found =
+    parallel.map(slots, at => neighborhood_of(records, description, columns, space, at, count))
   var around = List<Neighborhood?>.filled(records.size, none)
-  for done, neighborhood in take found { around[slots[done]] = neighborhood }
+  for done, neighborhood in take found {
+    invariant are_right(records, description, count, around)
+    invariant every at, item in around { (item is not none) == slots[..done].has(at) }
+
+    around[slots[done]] = neighborhood
+  }
+
   around
+}
+
+fn neighborhood_of(
+  records: [read Record],
+  description: Description,
+  columns: Columns,
+  space: Space,
+  at: Size,
+  count: NeighborCount,
+) -> Neighborhood {
+  proved require are_training(records), at < records.size
+  proved require Columns.new(records, description) returns _
+    and identical(Columns.new(records, description), columns)
+  proved require Space.new(columns, count) returns _ and identical(Space.new(columns, count), space)
+
+  claim are_nearest(records, description, at, count, result.neighbors)
+  claim result.is_classed_rightly(records, records[at].label)
+
+  neighbors = space.nearest(at)
+  proof spaces.finds_the_nearest(space, records, description, columns, at, neighbors)
+  prove identical(training_of(records), records)
+  prove every slot in 0..records.size { slot_of(records, slot) == slot }
+  prove space.answers(at, neighbors)
+  prove identical(
+    neighbors.map(other => slot_of(records, other)),
+    neighbors.map(other => Int(other)),
+  )
+  Neighborhood.new(records, records[at].label, neighbors)
 }
 
 fn Neighborhood.new(
@@ -136,6 +202,24 @@ pub proof fn counts_no_copies(
   }
 }
 
+pub proof fn only_one_answer(
+  records: [Record],
+  description: Description,
+  own: Int,
+  count: Int,
+  a: [Size],
+  b: [Size],
+) {
+  require are_nearest(records, description, own, count, a),
+    are_nearest(records, description, own, count, b)
+
+  claim a == b
+
+  input.slots_rise(records)
+  prove a.map(at => slot_of(records, at)) == b.map(at => slot_of(records, at))
+  prove a.size == b.size and every i, at in a { slot_of(records, at) == slot_of(records, b[i]) }
+}
+
 // All surveys of a class agree about it.
 pub proof fn surveys_agree(
   records: [Record],
@@ -156,7 +240,7 @@ pub proof fn surveys_agree(
     if record.label == label { identical(a[at], b[at]) }
   } by {
     if a[at] is some(one) and b[at] is some(other) {
-      nearness.only_one_answer(records, description, at, count, one.neighbors, other.neighbors)
+      only_one_answer(records, description, at, count, one.neighbors, other.neighbors)
     }
   }
 }

@@ -55,8 +55,18 @@ proof fn keeps_nearest(
   claim are_nearest(records, description, split.positions[own], count, placed.neighbors)
 
   keeps_order(split, records, description, own)
+  prove identical(training_of(split.training), training_of(records))
+  prove every slot in 0..split.training.size { slot_of(split.training, slot) == slot }
+  prove placed.neighbors.map(at => slot_of(records, at))
+    == found.neighbors.map(slot => slot_of(split.training, slot))
   prove every slot, at in split.positions {
     if found.neighbors.has(slot) { placed.neighbors.has(at) }
+  }
+
+  prove nearness.are_enough(split.training, description, own, count, found.neighbors)
+  prove nearness.are_enough(records, description, split.positions[own], count, placed.neighbors)
+  prove if nearness.are_nearest(split.training, description, own, found.neighbors) {
+    nearness.are_nearest(records, description, split.positions[own], placed.neighbors)
   }
 }
 
