@@ -51,3 +51,14 @@ test "floats settle a tie of whole numbers, and see past a huge number" {
   (near, far) = (metric.estimate(points[0], points[1]), metric.estimate(points[0], points[3]))
   expect metric.compare_estimates(near, far) == -1
 }
+
+test "whole numbers are told apart where their squares are too long for a float" {
+  // From the first record, the second's distance is just 1 more than the third's.
+  m = F64((1 << each(20..40)) + 12_345)
+  records = [(0.0, 0.0), (2.0 * m + 1.0, m - 1.0), (m + 1.0, 2.0 * m)].map(((x, y)) => Record {
+    label: "a",
+    numbers: [x, y],
+  })
+
+  expect_exact_comparisons(records, Description { units: Map.of_pairs([(0, 1.0), (1, 1.0)]) })
+}

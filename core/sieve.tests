@@ -64,3 +64,27 @@ test "of the records that differ from the rival in no way that counts, the loser
 
   expect Bench.new(records).sift(0, 3) == [6, 4, 3, 2, 1, 0]
 }
+
+test "a number that's a hair less than the rival's category gets through" {
+  own = Record { label: "a", numbers: [0.0], categories: ["steel"] }
+  unit = F64(each(1..50))
+  records = [
+    own,
+    Record { ..own, categories: ["brass"] },
+    Record { ..own, numbers: [unit.nextafter(0.0)] },
+  ]
+
+  expect Bench.new(records, Description { units: Map.of_pairs([(0, unit)]) }).sift(0, 1).has(2)
+}
+
+test "a record that trades the rival's category for a slightly lighter one gets through" {
+  weight = 0.3 + F64(each(0..20))
+  records = [["a", "a"], ["b", "a"], ["a", "b"]].map(row => Record {
+    label: "a",
+    categories: row.map(text => Text(text)),
+  })
+
+  weights: features.Weights =
+    Map.of_pairs([(:category(0), weight), (:category(1), weight.nextafter(0.0))])
+  expect Bench.new(records, Description { weights }).sift(0, 1).has(2)
+}
