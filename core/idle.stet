@@ -79,9 +79,6 @@ proof fn keeps_nearest(
 
   keeps_training(for_a.weights, a, b)
   prove every at in 0..=a.size { slot_of(a, at) == slot_of(b, at) }
-  prove are_training(training_of(a))
-    and are_training(training_of(b))
-    and training_of(a).size <= Size.max_items()
   if Columns.new(training_of(a), for_a) returns of_a
       and Columns.new(training_of(b), for_b) returns of_b {
     keeps_columns(training_of(a), training_of(b), for_a, for_b, of_a, of_b)

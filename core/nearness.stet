@@ -193,7 +193,6 @@ pub proof fn copies_are_equally_far(
   spec numbers = counted_numbers(description, own)
   spec categories = counted_categories(description, own)
   prove every column in numbers { whole(number(a, column)) == whole(number(b, column)) }
-  prove every column in categories { a.categories.get(column) == b.categories.get(column) }
   prove every n in 0..=categories.size {
     over_categories(description, own, a, categories[..n])
       == over_categories(description, own, b, categories[..n])

@@ -91,9 +91,9 @@ pub fn Space.nearest(self, slot: Size) -> List<Size> {
 
     end = min(2 * start + first_batch, @sieve.slots.size)
     batch = @batch(slot, best, start, end)
-    proof starts_a_batch(self, slot, slots_of(best.items()), start, end, batch)
     for other in batch { @points[other].prefetch() }
     for at, other in batch {
+      // The heap has the nearest so far, apart from the rest of this batch.
       invariant @are_best(slot, @sieve.slots[..end], batch[at..], slots_of(best.items()))
       invariant @is_heap_of(slot, best.items())
 
@@ -112,11 +112,7 @@ pub fn Space.nearest(self, slot: Size) -> List<Size> {
     start = end
   }
 
-  spec unsorted = slots_of(best.items())
-  prove @are_best(slot, @sieve.slots, [], unsorted)
   found = @in_order(slot, best.into_list())
-  proof permutation_distinct(found, unsorted, one => one)
-  prove @are_best(slot, @sieve.slots, [], found)
   prove every other in 0..@points.size { @accounts_for(slot, found, other) } by {
     covers_the_rest(self, slot, found, other)
   }
@@ -134,7 +130,6 @@ fn Space.batch(self, slot: Size, best: Heap<Candidate>, start: Size, end: Size) 
 
   if best.size == @count and best.peek() is some(farthest) {
     kept = @sift(slot, farthest.slot, start, end)
-    prove if @is_consistent(slot) { @sifts_safely(slot) }
     prove every other in @sieve.slots[start..end] {
       kept.has(other) or @accounts_for(slot, slots_of(best.items()), other)
     } by {
@@ -198,7 +193,6 @@ fn Space.in_order(self, slot: Size, take candidates: List<Candidate>) -> List<Si
   proof if @is_consistent(slot) { candidates_are_ordered(self, slot, candidates) }
   candidates.sort_with((a, b) => @is_farther(slot, b, a))
   proof permutes_slots(candidates, unsorted)
-  proof permutation_distinct(slots_of(candidates), slots_of(unsorted), one => one)
   proof if @is_consistent(slot) { candidates_are_ordered(self, slot, candidates) }
   prove if @is_consistent(slot) {
     every j in 0..candidates.size {

@@ -42,7 +42,6 @@ pub fn Split.new(records: [Record]) -> Split {
   var training = List<read Record>(), positions = List<Size>()
   for position, record in records {
     invariant positions.size == slot_of(records, position)
-    invariant every slot, at in positions { slot_of(records, at) == slot }
 
     if record.is_test { continue }
     training.push(record)

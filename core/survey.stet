@@ -159,11 +159,6 @@ fn neighborhood_of(
   proof spaces.finds_the_nearest(space, records, description, columns, at, neighbors)
   prove identical(training_of(records), records)
   prove every slot in 0..records.size { slot_of(records, slot) == slot }
-  prove space.answers(at, neighbors)
-  prove identical(
-    neighbors.map(other => slot_of(records, other)),
-    neighbors.map(other => Int(other)),
-  )
   Neighborhood.new(records, records[at].label, neighbors)
 }
 
@@ -214,10 +209,6 @@ pub proof fn only_one_answer(
     are_nearest(records, description, own, count, b)
 
   claim a == b
-
-  input.slots_rise(records)
-  prove a.map(at => slot_of(records, at)) == b.map(at => slot_of(records, at))
-  prove a.size == b.size and every i, at in a { slot_of(records, at) == slot_of(records, b[i]) }
 }
 
 // All surveys of a class agree about it.

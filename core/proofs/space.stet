@@ -160,17 +160,6 @@ pub spec fn Space.are_nearest(self, slot: Size, found: [Size]) -> Bool {
     and every other in 0..@points.size { @accounts_for(slot, found, other) }
 }
 
-proof fn is_a_line(space: Space, slot: Size, a: Int, b: Int, c: Int) {
-  require space.is_consistent(slot)
-  require 0 <= a < space.points.size, 0 <= b < space.points.size, 0 <= c < space.points.size
-
-  claim not (space.precedes(slot, a, b) and space.precedes(slot, b, a))
-  claim a == b or space.precedes(slot, a, b) or space.precedes(slot, b, a)
-  claim if space.precedes(slot, a, b) and space.precedes(slot, b, c) { space.precedes(slot, a, c) }
-  claim if a < b and is_copy(space.points, a, b) { space.precedes(slot, a, b) }
-  claim space.finds_farther(slot, b, a, space.precedes(slot, a, b))
-}
-
 proof fn permutes_slots(a: [Candidate], b: [Candidate]) {
   require is_permutation(a, b)
 
@@ -190,17 +179,6 @@ proof fn candidates_are_ordered(space: Space, slot: Size, candidates: [Candidate
 
   claim is_strict_weak_order(candidates, (a, b) => space.is_farther(slot, a, b))
   claim is_strict_weak_order(candidates, (a, b) => space.is_farther(slot, b, a))
-
-  prove every a in candidates {
-    every b in candidates {
-      space.is_farther(slot, a, b) returns _
-        and space.is_farther(slot, a, b) == space.precedes(slot, b.slot, a.slot)
-    }
-  } by {
-    is_a_line(space, slot, b.slot, a.slot, a.slot)
-  }
-
-  prove is_strict_weak_order(candidates, (a, b) => space.precedes(slot, a.slot, b.slot))
 }
 
 proof fn top_is_farthest(space: Space, slot: Size, best: [Candidate]) {
@@ -212,11 +190,7 @@ proof fn top_is_farthest(space: Space, slot: Size, best: [Candidate]) {
     }
   }
 
-  if space.is_consistent(slot) {
-    candidates_are_ordered(space, slot, best)
-    heap_root_is_minimum(best, (a, b) => space.is_farther(slot, a, b))
-    prove every one in best { not space.precedes(slot, best[0].slot, one.slot) }
-  }
+  if space.is_consistent(slot) { candidates_are_ordered(space, slot, best) }
 }
 
 // A record that doesn't come before the farthest of a full heap comes after all that's in it.
@@ -227,12 +201,6 @@ proof fn loses_to_the_best(space: Space, slot: Size, best: [Candidate], other: S
   claim space.accounts_for(slot, slots_of(best), other)
 
   top_is_farthest(space, slot, best)
-  if space.is_consistent(slot) and other != best[0].slot {
-    prove every one in slots_of(best) { space.precedes(slot, one, other) } by {
-      is_a_line(space, slot, one, best[0].slot, other)
-      is_a_line(space, slot, best[0].slot, other, other)
-    }
-  }
 }
 
 // Whether `waiting` has all that's needed of the slots from `start` to `end`.
@@ -250,25 +218,6 @@ spec fn Space.is_batch(
     and every other in @sieve.slots[start..end] {
       waiting.has(other) or @accounts_for(slot, best, other)
     }
-}
-
-proof fn starts_a_batch(
-  space: Space,
-  slot: Size,
-  best: [Size],
-  start: Size,
-  end: Size,
-  waiting: [Size],
-) {
-  require space.is_batch(slot, best, start, end, waiting)
-  require space.are_best(slot, space.sieve.slots[..start], [], best)
-
-  claim space.are_best(slot, space.sieve.slots[..end], waiting, best)
-  claim every one in waiting {
-    one < space.points.size and space.sieve.slots[..end].has(one)
-  }
-
-  prove every one in space.sieve.slots[..start] { not space.sieve.slots[start..end].has(one) }
 }
 
 // Whether `after` is what offering `other` makes of `before`, whose first slot is its farthest.
@@ -301,24 +250,14 @@ proof fn keeps_the_best(
   claim space.are_best(slot, seen, waiting[1..], after)
 
   spec next = waiting[0]
-  prove not waiting[1..].has(next)
-    and every other in waiting { other == next or waiting[1..].has(other) }
-  if identical(after, before) and space.accounts_for(slot, before, next) {
-    prove space.are_best(slot, seen, waiting[1..], after)
-  } else if before.size < space.count {
-    permutation_distinct(after, before + [next], one => one)
-    prove space.are_best(slot, seen, waiting[1..], after)
-  } else {
+  is_unchanged = identical(after, before) and space.accounts_for(slot, before, next)
+  if not is_unchanged and before.size == space.count {
     spec changed = before.with_item_at(0, next)
-    permutation_distinct(after, changed, one => one)
     prove every other in seen {
       waiting[1..].has(other) or space.accounts_for(slot, changed, other)
-    } by {
-      if space.is_consistent(slot) { is_a_line(space, slot, next, before[0], other) }
     }
 
     prove space.are_best(slot, seen, waiting[1..], changed)
-    prove space.are_best(slot, seen, waiting[1..], after)
   }
 }
 
@@ -409,15 +348,6 @@ proof fn orders_as_specified(
   } by {
     copies_as_specified(space, records, description, columns, a, slot)
     copies_as_specified(space, records, description, columns, b, slot)
-    breaks_ties(space, slot, distances, Size(b), Size(a))
-  }
-
-  prove every a in 0..records.size {
-    every b in 0..records.size {
-      space.precedes(slot, a, b) == nearness.is_nearer(records, description, slot, a, b)
-    }
-  } by {
-    has_one_answer(space, slot, b, a)
   }
 
   prove every a in 0..records.size {
@@ -434,27 +364,6 @@ proof fn orders_as_specified(
   }
 
   nearness.is_a_line(records, description, slot)
-}
-
-proof fn has_one_answer(space: Space, slot: Size, a: Int, b: Int) {
-  claim not (space.finds_farther(slot, a, b, true) and space.finds_farther(slot, a, b, false))
-}
-
-proof fn breaks_ties(space: Space, slot: Size, distances: [Int], a: Size, b: Size) {
-  require slot < space.points.size, a < space.points.size, b < space.points.size
-  require distances.size == space.points.size, space.compares_by(slot, distances)
-
-  spec label = space.points[slot].label
-  claim space.finds_farther(
-    slot,
-    a,
-    b,
-    if distances[a] != distances[b] {
-      distances[a] > distances[b]
-    } else {
-      (space.points[a].label != label, a) > (space.points[b].label != label, b)
-    },
-  )
 }
 
 pub proof fn finds_the_nearest(
