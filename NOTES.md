@@ -22,7 +22,7 @@ They hold with any weights, units and steps.
 14. A record's neighbors are its truly nearest, however huge or tiny any number is, and an exact tie goes to its own class. Numbers, weights and units count as the floats that they are.
 
 ## Other rules
-- Of equally distant neighbors, those of the record's own class come first, and then the earlier ones.
+- A standard deviation is the exact one of the training records, over their count and not one less.
 - A number that varies and has no unit is measured in its standard deviations, even if it varies only by rounding, as 0.3 and 0.1 + 0.2 do.
 - One suitable pair is enough for a class to grow.
 - A target has no limit.
@@ -36,6 +36,6 @@ They hold with any weights, units and steps.
 - If one feature's description has several faults, the failure gives the first of these: its weight, its unit, its step, that there's no such feature, and the earliest training value that's too many units from 0.
 - If both groups are empty when weights are suggested, the failure says that the label has no training records.
 - A value's units from 0 are its size over its unit, as floats divide, so rounding decides a value that's almost exactly 1e100 units out.
-- A step of up to 10 significant digits counts as typed even if it doesn't divide 1, so three steps of 0.3 are 0.9. A step such as `1.0 / 3.0` counts as that fraction. Any other counts as the float that it is, and so does one below 2.3e-308, where floats lose digits.
+- A step of up to 10 significant digits counts as typed even if it doesn't divide 1, so three steps of 0.3 are 0.9. A step that floats give for 1 over a whole number, such as `1.0 / 3.0`, counts as that fraction. Any other counts as the float that it is, and so does one below 2.3e-308, where floats lose digits.
 - A step is too fine for a value if it's no more than the gap from that value to the next float toward 0.
 - Halfway goes by the blended float. With a step of 0.1, 20.25 is halfway, but the float that prints as 20.15 is a little nearer to 20.1.

@@ -84,13 +84,14 @@ Each new faulty part above is now 20.6, 20.7, 20.8 or 20.9 wide, exactly as you'
 
 ## How it works
 - **Rare classes.** A class is rare if it has to grow, or if it stays at its size and is smaller than one that has to be thinned. So a class that's thinned is never rare. `classify` classes whichever label it's given.
-- **Distance.** A number's gap is its difference, over its unit, times its weight. A category's gap is its weight if it differs, and otherwise 0. Records are ordered by the sum of the squares of their gaps. One wild number, such as 9999999 for "missing", inflates its feature's deviation until the feature hardly counts, so replace those beforehand or give the feature a unit. A unit doesn't keep a rare record with a wild number from being a parent, though. If its nearest records are of its class, it's safe however far away they are, and new rows are drawn all the way to it.
-- **Neighbors.** A record's neighbors are the nearest training records that aren't its copies, or all of those if there are too few. Two records are *copies* if their labels and all their features of weight above 0 are equal. 0 and -0 are equal, and numbers that differ by however little are not. In all else, copies are ordinary records: they're kept, they count toward targets, deviations and a refusal's counts, and several may be another record's neighbors.
+- **Distance.** A number's gap is its difference, over its unit, times its weight. A category's gap is its weight if it differs, and otherwise 0. Records are ordered by the sum of the squares of their gaps, as exact arithmetic gives it, however huge or tiny a number is. Numbers, weights and units count as the floats that they are, so distances that are equal as you typed them needn't tie: 20.2 is nearer to 20.1 than to 20.3.
+- **Wild numbers.** One wild number, such as 9999999 for "missing", inflates its feature's deviation until the feature hardly counts, so replace those beforehand or give the feature a unit. A unit doesn't keep a rare record with a wild number from being a parent, though. If its nearest records are of its class, it's safe however far away they are, and new rows are drawn all the way to it.
+- **Neighbors.** A record's neighbors are the nearest training records that aren't its copies, or all of those if there are too few. An exact tie goes to its own class, and then to the earlier record. Two records are *copies* if their labels and all their features of weight above 0 are equal. 0 and -0 are equal, and numbers that differ by however little are not. In all else, copies are ordinary records: they're kept, they count toward targets, deviations and a refusal's counts, and several may be another record's neighbors.
 - **Kinds.** A rare record is *safe* if more than half of its neighbors are of its class, *isolated* if none is, and otherwise *borderline*.
 - **Drawing.** A pair is suitable if the two are training records of one class, neither is isolated, and the second is among the first's neighbors. A borderline record is the first parent three times as often as a safe one. The new row's numbers are `blend` of the way from the first parent's to the second's, and then rounded to any steps. Its categories are all the nearer parent's.
 - **Thinning.** The first records to go are those that the most safe or borderline records of the rare classes have as a neighbor. The rest are thinned at random, as all are if no class is rare.
 
-Each rare record is compared with every training record, in parallel. With 24 features and four cores, 50 among 50,000 take 0.1 s, 5,000 among 50,000 take 1 s, and 1,000 among a million take 16 s, or 9 s if the rare records aren't all together. Weights cost no time, and a unit on every number makes the search up to 70% slower. A step on each of 20 numbers adds half a second for a million new rows. Suggesting weights for a million records with 22 numbers takes under a second. Thinning two common classes takes no longer than thinning one of their total size. But if the smaller stays at its size it's rare, and with about 100,000 in each, the call takes up to a minute. Everything is held in memory, where a row of 24 features takes about 550 bytes.
+Each rare record is compared with every training record, in parallel. With 24 features and four cores, 50 among 50,000 take 0.1 s, 5,000 among 50,000 take under 1 s, and 1,000 among a million take 6 s. The order of the records makes no difference, and weights and units cost no time. Asking for hundreds of neighbors can double it, and so can one record full of wild numbers. A step on each of 20 numbers adds half a second for a million new rows. Suggesting weights for a million records with 22 numbers takes under a second. Thinning two common classes takes no longer than thinning one of their total size. But if the smaller stays at its size it's rare, and with about 100,000 in each, the call takes up to a minute. Everything is held in memory, where a row of 24 features takes about 550 bytes. While neighbors are searched for, each training record takes about 650 more.
 
 ## What's proved
 All of this holds with any weights, units and steps.
@@ -110,7 +111,8 @@ Test records affect nothing that's drawn or thinned. Add, remove, move or change
 If a call succeeds both with its steps and with none, the kinds, neighbors, kept records, parents and blends are the same. The two differ only in those numbers of the invented rows that have a step.
 
 In `to_targets` and `classify`:
-- A record's neighbors are other training records that aren't its copies. None is listed twice, and there are as many as you asked for, or all that there are. They're the nearest, nearest first. In a tie, its own class comes first, and then the earlier record.
+- A record's neighbors are other training records that aren't its copies. None is listed twice, and there are as many as you asked for, or all that there are.
+- If the search's arithmetic is exact, they're the nearest, nearest first. In a tie, its own class comes first, and then the earlier record. That the arithmetic is exact is only tested, and no other proof takes it as given.
 - A record's kind is the one that its neighbors give it, so its copies never keep it from being isolated.
 - Whatever the features of weight 0 hold, two calls that both succeed give the same kinds and neighbors.
 - A call is refused if a training record is bad, or else if a weight, unit or step can't be used. `to_targets` is also refused if a class has to grow and has no suitable pair of parents. Nothing else is refused.
@@ -122,10 +124,10 @@ In `suggest_weights`:
 - Each feature gets a weight from 0.01 to 1, and the other calls accept those weights for the same records.
 - It's refused just for a bad training record or an empty group, and the refusal is true. Every call ends, and none panics, unless memory runs out.
 
-The claims are at the top of the three functions in rebalance.stet, and in proved.stet. core/nearness.stet says what "nearest" means, and core/features.stet what copies are and which descriptions can be used. core/blend.stet says what a blend and a step give.
+The claims are at the top of the three functions in rebalance.stet, and in proved.stet. core/nearness.stet says what "nearest" means, in whole numbers of any size, and core/features.stet what copies are and which descriptions can be used. core/blend.stet says what a blend and a step give.
 
 ### Where the proofs stop
-- "Nearest" is defined with the same float arithmetic that the search uses. That it agrees with exact arithmetic is only tested. Rounding may order two distances that are almost equal, or that are equal as you typed them: 20.2 counts as nearer to 20.1 than to 20.3, so that's no tie. This can change a record's kind.
+- The prover can't relate floats to exact numbers. So the proof of the neighbors' order takes two things as given: that core/metric.stet compares two distances as exact arithmetic would, and that core/sieve.stet never rules out a record that comes before the one to beat. A slip in either could give a wrong neighbor, and so a wrong kind or refusal, with every proof intact.
 - A new number stays between its parents' because that's checked on every call. A blend that strays is moved back to the parent that it passed. A rounded number that strays gives way to the one on the blend's other side, or else to the nearer parent's number. So the proofs would hold even if the rounding to steps were wrong.
 - A blended number, before any step, is proved to be within 1e-8 of `a + (b - a) * blend` only if its parents' numbers are between -1e6 and 1e6.
 - Nothing is proved about time or memory, and a huge target can exhaust memory.
@@ -136,10 +138,11 @@ The claims are at the top of the three functions in rebalance.stet, and in prove
 - That thinning goes only by the rare records' neighborhoods and by chance, and so that nothing is thinned for crowding a class that's itself thinned.
 - That a feature of weight 0 decides no kept record, parent, blend or refusal.
 - That a suggested weight is the square of the separation, which is compared with a plain version that tries every range.
-- That with nothing described, or only weights of 1, each seed gives the dataset that it gave before there were weights.
+- That with nothing described, or only weights of 1, each seed gives the dataset that it gave before there were weights, unless that had a wrong neighbor.
 - That the multiples found for a step are the nearest on each side, with a tie going toward the second parent. Both are compared with exact arithmetic, for steps and numbers of every size. Also that they're as you'd type them and never -0, and that too fine a step changes nothing.
-- That an allowed step changes no refusal, and that with no steps each seed gives the dataset that it gave before there were steps.
+- That an allowed step changes no refusal, and that with no steps each seed gives the dataset that it gave before there were steps, unless that had a wrong neighbor.
 - That chance is spread evenly, over first parents, partners, blends and the records that are thinned, and that another seed gives another dataset.
-- That neighbors are in the order that exact arithmetic gives, to one part in a billion, whatever a feature's weight, its unit, its scale, its zero or its wildest number.
+- That the search's arithmetic is exact. Its comparisons and its neighbors are checked against a plain version in whole numbers, on drawn records with numbers of every size, wild ones and many ties.
+- That records in any order take at most twice as long as shuffled, and that one wild record at most triples the time. bench/even_times.stet times a range of each.
 - That blends of huge and tiny numbers are as accurate as others, and that no distance is a NaN or an infinity.
 - Which class is named when several lack parents, which reason is given when a description has several, and the wording of the failures.
