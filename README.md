@@ -91,7 +91,7 @@ Each new faulty part above is now 20.6, 20.7, 20.8 or 20.9 wide, exactly as you'
 - **Drawing.** A pair is suitable if the two are training records of one class, neither is isolated, and the second is among the first's neighbors. A borderline record is the first parent three times as often as a safe one. The new row's numbers are `blend` of the way from the first parent's to the second's, and then rounded to any steps. Its categories are all the nearer parent's.
 - **Thinning.** The first records to go are those that the most safe or borderline records of the rare classes have as a neighbor. The rest are thinned at random, as all are if no class is rare.
 
-Each rare record is compared with every training record, in parallel. With 24 features and four cores, 50 among 50,000 take 0.1 s, 5,000 among 50,000 take under 1 s, and 1,000 among a million take 6 s. The order of the records makes no difference, and weights and units cost no time. Asking for hundreds of neighbors can double it, and so can one record full of wild numbers. A step on each of 20 numbers adds half a second for a million new rows. Suggesting weights for a million records with 22 numbers takes under a second. Thinning two common classes takes no longer than thinning one of their total size. But if the smaller stays at its size it's rare, and with about 100,000 in each, the call takes up to a minute. Everything is held in memory, where a row of 24 features takes about 550 bytes. While neighbors are searched for, each training record takes about 650 more.
+Each rare record is compared with every training record, in parallel. With 24 features and four cores, 50 among 50,000 take 0.1 s, 5,000 among 50,000 take under 1 s, and 1,000 among a million take 6 s. The order of the records makes no difference, and weights and units cost no time. Asking for hundreds of neighbors can double or triple the time. One record full of wild numbers can double it too. On data that's nearly all zeros, which is otherwise very quick, such a record can make a call five times as long. A step on each of 20 numbers adds half a second for a million new rows. Suggesting weights for a million records with 22 numbers takes under a second. Thinning two common classes takes no longer than thinning one of their total size. But if the smaller stays at its size it's rare, and with about 100,000 in each, the call takes up to a minute. Everything is held in memory, where a row of 24 features takes about 550 bytes. While neighbors are searched for, each training record takes about 650 more.
 
 ## What's proved
 All of this holds with any weights, units and steps.
@@ -143,6 +143,6 @@ The claims are at the top of the three functions in rebalance.stet, and in prove
 - That an allowed step changes no refusal, and that with no steps each seed gives the dataset that it gave before there were steps, unless that had a wrong neighbor.
 - That chance is spread evenly, over first parents, partners, blends and the records that are thinned, and that another seed gives another dataset.
 - That the search's arithmetic is exact. Its comparisons and its neighbors are checked against a plain version in whole numbers, on drawn records with numbers of every size, wild ones and many ties.
-- That records in any order take at most twice as long as shuffled, and that one wild record at most triples the time. bench/even_times.stet times a range of each.
+- That records in any order take at most twice as long as shuffled, and that one wild record at most triples the time, for the sorts of data in bench/even_times.stet.
 - That blends of huge and tiny numbers are as accurate as others, and that no distance is a NaN or an infinity.
 - Which class is named when several lack parents, which reason is given when a description has several, and the wording of the failures.

@@ -59,6 +59,14 @@ spec fn Members.are_within(self, numbers: Int, categories: Int) -> Bool {
   (every at in @numbers { at < numbers }) and every at in @categories { at < categories }
 }
 
+fn Members.are_equal_in(self, a: Point, b: Point) -> Bool {
+  proved require @are_within(a.numbers.size, a.categories.size),
+    @are_within(b.numbers.size, b.categories.size)
+
+  @numbers.all(at => a.numbers[at] == b.numbers[at])
+    and @categories.all(at => a.categories[at] == b.categories[at])
+}
+
 spec fn Group.fits(self, point: Point) -> Bool {
   @members.are_within(point.numbers.size, point.categories.size)
 }
@@ -281,23 +289,27 @@ fn Group.exact_excess(self, own: Point, a: Point, b: Point) -> Integer {
 fn Metric.compare_exactly(self, own: Point, a: Point, b: Point) -> Int {
   proved require @fits(own), @fits(a), @fits(b)
 
-  excesses = @groups.map(group => group.exact_excess(own, a, b))
+  var excesses = List<(read Group, Integer)>()
+  for group in @groups {
+    if group.members.are_equal_in(a, b) { continue }
+
+    excess = group.exact_excess(own, a, b)
+    if not excess.is_zero() { excesses.push((group, excess)) }
+  }
 
   // Each quotient is off by less than 1. They settle nearly all but true ties, and so spare the
   // fractions below, which grow longer with each group.
   var difference = Integer.from_int(0), error = Integer.from_int(0)
-  for at, excess in excesses {
-    if excess.is_zero() { continue }
-    difference = difference.add(times(excess, @groups[at].quotient))
+  for (group, excess) in excesses {
+    difference = difference.add(times(excess, group.quotient))
     error = error.add(excess.abs())
   }
 
   if difference.magnitude.compare(error.magnitude) >= 0 { return difference.sign() }
 
   var top = Integer.from_int(0), bottom = Integer.from_int(1)
-  for at, excess in excesses {
-    if excess.is_zero() { continue }
-    scale = @groups[at].scale
+  for (group, excess) in excesses {
+    scale = group.scale
     top = times(top, scale.bottom).add(times(times(excess, scale.top), bottom))
     bottom = times(bottom, scale.bottom)
   }
