@@ -154,4 +154,5 @@ test "the search's arithmetic is exact, as nearness.stet defines it" (seed: Int)
   (records, description) = awkward(seed, 4)
   space = space_of(records, description).space(2)
   claim space.is_exact(records, description)
+  expect space.nearest(0) == Ruler.new(records, description).nearest(records, 0, 2)
 }
