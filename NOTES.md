@@ -1,25 +1,18 @@
 # Notes
 
-## Open questions about the spec
-None.
-
 ## Rules that must always hold
 They hold with any weights, units and steps.
 
 1. Each class ends at exactly its target count, or I'm told why it lacks suitable parents.
-2. An invented row has two different parents of its own class, and each of its numbers lies between theirs.
-3. An isolated record is never a parent.
-4. My test records never leak into training. They're never parents, they affect nothing that's drawn or thinned, and they come back unchanged.
+2. An invented row has two different parents of its own class, which aren't copies, and each of its numbers lies between theirs. Two records are copies if their labels and all their features of weight above 0 are equal.
+3. An isolated record is never a parent, and a record's own copies never keep it from being isolated.
+4. My test records never leak into training. They're never parents, they affect nothing that's drawn, thinned or suggested, and they come back unchanged.
 5. Every row says truthfully where it came from: it's one of my records, unchanged and not repeated, or just what its parents, its blend and my steps give.
 6. The same records, targets, options and seed give the same dataset.
-7. A record's own copies never keep it from being isolated, and no row is drawn between two copies. Two records are copies if their labels and all their features of weight above 0 are equal.
-8. Nothing is thinned for crowding a class that's itself thinned.
-9. A feature of weight 0 decides nothing. Whatever finite numbers or categories it holds, I get the same kinds, neighbors, kept records, parents and blends.
-10. Test records affect no suggested weight.
-11. A step changes nothing but that number in the invented rows. Kinds, neighbors, kept records, parents and blends are as they'd be without it.
-12. Every seed gives the dataset that it always has, unless that had a wrong neighbor or a wrong multiple.
-13. A number with a step is the nearest multiple between its parents', at every size where a float can show the step. If there's none between them, it's the nearer parent's number.
-14. A record's neighbors are its truly nearest, however huge or tiny any number is, and an exact tie goes to its own class. Numbers, weights and units count as the floats that they are.
+7. Nothing is thinned for crowding a class that's itself thinned.
+8. A feature of weight 0 decides nothing. Whatever finite numbers or categories it holds, I get the same kinds, neighbors, kept records, parents and blends.
+9. A step changes nothing but that number in the invented rows, so kinds, neighbors, kept records, parents and blends are as they'd be without it. The number is the nearest multiple between its parents', at every size where a float can show the step. If there's none between them, it's the nearer parent's number.
+10. A record's neighbors are its truly nearest, however huge or tiny any number is, and an exact tie goes to its own class. Numbers, weights and units count as the floats that they are.
 
 ## Other rules
 - A standard deviation is the exact one of the training records, over their count and not one less.
