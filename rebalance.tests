@@ -136,6 +136,22 @@ test "a class that can't grow is explained, but one that needn't grow needs no p
   expect to_targets(records, targets_of([("cracked", 1)])).count("cracked") == 1
 }
 
+test "a class with only test records can't grow, but meets a target of zero" {
+  (good, worn) = (line("good", [0.0, 1.0]), held_out(line("worn", [5.0, 6.0])))
+  one = Options { neighbors: 1 }
+  var message = ""
+  _ = to_targets(good + worn, targets_of([("worn", 1)]), one) catch problem {
+    message = "{problem}"
+  }
+
+  expect message
+    == "class \"worn\" lacks suitable parents: it takes two training records "
+      + "(it has 0 for training, 0 of them isolated, and 2 for testing)"
+
+  dataset = to_targets(good + worn, targets_of([("worn", 0)]), one)
+  expect dataset.rows.map(row => row.record) == good and dataset.test == worn
+}
+
 test "labels that differ only in case or spaces are different classes" {
   other = each("Faulty", "faulty ")
   records = line("faulty", [0.0, 2.0]) + line(other, [1.0])
@@ -317,6 +333,17 @@ test "a row that's repeated under a new serial number of weight 0 is a copy" {
   }
 }
 
+test "of many copies, the earliest are the neighbors, and so are thinned first" (seed: Int) {
+  records = points("faulty", [(1.0, 0.0)])
+    + points("good", [(0.0, 1.0), (-0.0, 2.0), (0.0, 3.0), (-0.0, 4.0), (0.0, 5.0)])
+    + points("faulty", [(2.0, 6.0)])
+  options = Options { ..weighing([(:number(1), 0.0)], 3), seed }
+  found = classify(records, "faulty", options)
+  expect found[0] == Neighborhood { kind: :borderline, neighbors: [6, 1, 2] }
+  expect found[6] == Neighborhood { kind: :borderline, neighbors: [0, 1, 2] }
+  expect to_targets(records, targets_of([("good", 3)]), options).kept() == [0, 3, 4, 5, 6]
+}
+
 test "a weight that isn't allowed, or is for no feature, is refused" {
   (feature, weight, reason) = each(
     (Feature.number(1), -1.0, Objection.bad_weight),
@@ -424,6 +451,43 @@ test "a number still decides beside a category, however little a huge one makes 
     isolated: 3,
     ..,
   }
+}
+
+test "gaps are ordered rightly where floats round their squares the wrong way" {
+  // The squares are 2.56e-324 twice, against 6.76e-324, and a float rounds each to 5e-324.
+  records = points("faulty", [(0.0, 0.0), (1.6e-162, 1.6e-162)]) + points("good", [(2.6e-162, 0.0)])
+  options = Options { neighbors: 1, units: Map.of_pairs([(0, 1.0), (1, 1.0)]) }
+  expect classify(records, "faulty", options)[0] == Neighborhood { kind: :safe, neighbors: [1] }
+}
+
+// Beside the tiny gaps to the good parts, both that category and that number overflow in the sieve.
+test "a record of the same category is nearest, though its number is far beyond the others'" {
+  var parts = List.filled_by(5000, at => ("good", F64(at), Text("steel")))
+  for lot in 0..10 {
+    for x in [100.0 * F64(lot) + 0.5, 1e300] { parts.push(("faulty", x, "lot {lot}")) }
+  }
+
+  parts.push(("good", F64.max_value(), "steel"))
+  records = parts.map(((label, x, metal)) => Record { label, numbers: [x], categories: [metal] })
+  found = classify(records, "faulty", Options { neighbors: 1 })
+  for first in 5000..5020 by 2 {
+    expect found[first] == Neighborhood { kind: :safe, neighbors: [first + 1] }
+    expect found[first + 1] == Neighborhood { kind: :safe, neighbors: [first] }
+  }
+}
+
+test "a number ties with a category at just the weight that its exact deviation gives" {
+  // The deviation is exactly 1.
+  records = [
+    ("faulty", 0.0, "steel"),
+    ("good", 2.0, "steel"),
+    ("faulty", 0.0, "brass"),
+    ("good", 2.0, "tin"),
+  ].map(((label, x, metal)) => Record { label, numbers: [x], categories: [metal] })
+  expect classify(records, "faulty", weighing([(:number(0), 0.5)], 1))[0]
+    == Neighborhood { kind: :safe, neighbors: [2] }
+  expect classify(records, "faulty", weighing([(:number(0), 0.49999999999999994)], 1))[0]
+    == Neighborhood { kind: :isolated, neighbors: [1] }
 }
 
 test "an exact tie goes to the record's own class" {
@@ -564,6 +628,13 @@ test "tenths come out as they're typed" (seed: Int) {
   records = line("faulty", [20.1, 20.5]) + line("good", [30.0, 31.0])
   expect to_targets(records, thousand_more(), in_steps([(0, 0.1)], seed)).new_values(0)
     == [20.1, 20.2, 20.3, 20.4, 20.5]
+}
+
+test "steps of 0.3 come out as they're typed, and steps of a third as thirds" {
+  records = points("faulty", [(0.3, 0.0), (1.5, 1.0)]) + points("good", [(30.0, 9.0), (31.0, 9.0)])
+  dataset = to_targets(records, thousand_more(), in_steps([(0, 0.3), (1, 1.0 / 3.0)]))
+  expect dataset.new_values(0) == [0.3, 0.6, 0.9, 1.2, 1.5]
+  expect dataset.new_values(1) == [0.0, 1.0 / 3.0, 2.0 / 3.0, 1.0]
 }
 
 test "a new row that equals a record is still invented, and counts" (seed: Int) {
