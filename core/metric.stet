@@ -11,16 +11,8 @@ import big { Integer }
 import parallel
 import ./columns { Columns, NumberColumn }
 import ./exact { Places, places_of, spread_of, square, times, whole }
+import ./points { Point }
 import ./wide { Wide }
-
-// A record's label and the features that count, with a code in place of each text.
-pub data Point { label: Int, numbers: List<F64>, categories: List<Int> }
-
-// Starts to load the point into the cache, so that several can be on their way at once.
-pub fn Point.prefetch(self) {
-  for at in 0..min(@numbers.size, 32) by 8 { @numbers.prefetch(at) }
-  @categories.prefetch(0)
-}
 
 pub type Metric {
   // About what each number's difference is multiplied by to give its gap, or 0 if it never varies.

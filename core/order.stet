@@ -3,7 +3,7 @@
 
 import parallel
 import random
-import ./metric { Point }
+import ./points { Point, are_copies, is_copy }
 
 // A search slows down each time that it finds a nearer record. In a sorted file it would find one
 // at every step, so it goes in a shuffled order.
@@ -72,19 +72,6 @@ fn hash_of(point: Point) -> u64 {
 }
 
 fn stirred(hash: u64) -> u64 { (hash *% 0x9e37_79b9_7f4a_7c15).rotate_left(29) }
-
-// A record is its own copy.
-pub fn are_copies(points: [Point], a: Size, b: Size) -> Bool {
-  proved require a < points.size, b < points.size
-
-  claim result == is_copy(points, a, b)
-
-  a == b or points[a] == points[b]
-}
-
-pub spec fn is_copy(points: [Point], a: Int, b: Int) -> Bool {
-  0 <= a < points.size and 0 <= b < points.size and (a == b or points[a] == points[b])
-}
 
 // Whether `slots` has each record once, unless it has `count` earlier copies of it.
 pub spec fn are_worth_searching(points: [Point], count: Int, slots: [Size]) -> Bool {

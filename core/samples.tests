@@ -3,7 +3,7 @@
 import random { Rng }
 import ./columns { Columns }
 import ./features { Description, Units, Weights }
-import ./metric { Point }
+import ./points { Point }
 import ./records { Record }
 import ./split { Split }
 

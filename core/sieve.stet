@@ -3,7 +3,8 @@
 
 import parallel
 import ./columns { NumberColumn }
-import ./metric { Metric, Point }
+import ./metric { Metric }
+import ./points { Point }
 import ./wide { Wide }
 
 // How many records are measured at a time. They should stay in the processor's first cache.

@@ -6,9 +6,10 @@ part proofs/space
 import parallel
 import ./columns { Columns }
 import ./features { Description }
-import ./metric { Metric, Point }
+import ./metric { Metric }
 import ./nearness
-import ./order { are_copies, are_worth_searching, is_copy, search_order }
+import ./order { are_worth_searching, search_order }
+import ./points { Point, are_copies, is_copy }
 import ./records { Record, are_training, training_of }
 import ./sieve { Sieve }
 import ./wide { Wide }
