@@ -18,6 +18,8 @@ pub inline fn Metric.compare_estimates(self, a: Wide, b: Wide) -> Int? {
 inline fn Metric.sure_sign(self, difference: Wide, size: Wide) -> Int? {
   error = size.times(Wide.of(@tolerance))
   if difference.abs().exceeds(error) { return difference.sign() }
+
+  // The true difference is now at most twice the error, which may be too little for any but a tie.
   if @resolution.exceeds(error) { 0 } else { none }
 }
 
@@ -33,12 +35,15 @@ pub fn Metric.compare(self, own: Point, a: Point, b: Point) -> Int {
     (excess, rounded) = group.excess(own, a, b)
     if excess.is_zero() and rounded.is_zero() { continue }
     difference = difference.plus(excess.times(group.factor))
+
+    // Scaling an excess and adding it in round it, even if it was exact within its group.
     size = size.plus(excess.abs().plus(rounded).times(group.factor))
   }
 
   @sure_sign(difference, size) else @compare_exactly(own, a, b)
 }
 
+// The same answer as `compare`'s, with nothing left to rounding.
 fn Metric.compare_exactly(self, own: Point, a: Point, b: Point) -> Int {
   proved require @fits(own), @fits(a), @fits(b)
 
@@ -50,8 +55,8 @@ fn Metric.compare_exactly(self, own: Point, a: Point, b: Point) -> Int {
     if not excess.is_zero() { excesses.push((group, excess)) }
   }
 
-  // Each quotient is off by less than 1. They settle nearly all but true ties, and so spare the
-  // fractions below, which grow longer with each group.
+  // Each quotient is off by less than 1, so its product is off by less than its excess. They settle
+  // nearly all but true ties, and so spare the fractions below, which grow longer with each group.
   var difference = Integer.from_int(0), error = Integer.from_int(0)
   for (group, excess) in excesses {
     difference = difference.add(times(excess, group.quotient))
@@ -60,6 +65,7 @@ fn Metric.compare_exactly(self, own: Point, a: Point, b: Point) -> Int {
 
   if difference.magnitude.compare(error.magnitude) >= 0 { return difference.sign() }
 
+  // Every bottom is above 0, so the sum of the fractions has the sign of its top.
   var top = Integer.from_int(0), bottom = Integer.from_int(1)
   for (group, excess) in excesses {
     scale = group.scale

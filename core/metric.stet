@@ -4,6 +4,9 @@
 // A number's gap is its difference, over its unit, times its weight. The unit is the feature's
 // standard deviation unless one is given. A category's gap is its weight if it differs. A distance
 // is the sum of the squares of the gaps.
+//
+// That this arithmetic is right is only tested, so the comments give the reasons. They count errors
+// in roundings. One rounding moves a result by at most half an epsilon of its size.
 
 part comparisons
 
@@ -13,6 +16,20 @@ import ./exact { times }
 import ./points { Point }
 import ./scales { ScaleGroup, groups_of }
 import ./wide { Wide }
+
+// How many epsilons the tolerance has, besides one for each feature. A sum over the features rounds
+// once for each, and the sieve's limit goes through two such sums, which makes that one epsilon.
+// Apart from the sums, no term is off by much more than 10 roundings. A gap's square is off by 8,
+// since the gap has 1 from its difference, 1.5 from `per_unit` and 1 from their product, and
+// squaring doubles those and adds 1. This allows for 40. A larger number would only be slower.
+const spare_epsilons = 20.0
+
+// Plain floats are trusted with a sum of squares above this. A square that underflows can be off by
+// 2.5e-324, which may be all of it, but beside such a sum that's far less than one rounding.
+const least_plain_sum = 1e-200
+
+// And below this. Whatever overflows makes the sum infinite, so any finite bound would do.
+const greatest_plain_sum = 1e200
 
 pub type Metric {
   // About what each number's difference is multiplied by to give its gap, or 0 if it never varies.
@@ -45,9 +62,11 @@ pub fn Metric.new(columns: Columns) -> Metric {
   }
 
   // Each distance is a whole number over the product of the bottoms, which has at most these bits.
+  // So two that aren't equal are more than 2^-bits apart.
   var bits = 0.0
   for group in groups { bits += F64(group.scale.bottom.magnitude.bit_length()) }
 
+  features = F64(columns.numbers.size + columns.categories.size)
   Metric {
     everyday_per_unit: if per_unit.all(one => one.is_everyday()) {
       some(per_unit.map(one => one.to_float()))
@@ -56,7 +75,7 @@ pub fn Metric.new(columns: Columns) -> Metric {
     },
     per_unit,
     squares: columns.categories.map(column => column.weight * column.weight),
-    tolerance: (F64(columns.numbers.size + columns.categories.size) + 20.0) * F64.epsilon(),
+    tolerance: (features + spare_epsilons) * F64.epsilon(),
     resolution: Wide.of(0.5).doubled(-bits),
     groups,
   }
@@ -89,7 +108,7 @@ pub fn Metric.estimate_numbers(self, own: Point, other: Point) -> Wide {
       total += gap * gap
     }
 
-    if 1e-200 < total < 1e200 { return Wide.of(total) }
+    if least_plain_sum < total < greatest_plain_sum { return Wide.of(total) }
   }
 
   var sum = Wide.of(0.0)

@@ -8,6 +8,10 @@ import ./exact { Places, places_of, spread_of, square, times, whole }
 import ./points { Point }
 import ./wide { Wide }
 
+// A float holds every whole number below 2^53. A sum is trusted only below half of that, since the
+// size that it's judged by may itself have been rounded down.
+const exact_bits = 52
+
 // Just what a feature adds to a distance. Its difference times 2^places is a whole number, and it
 // adds the square of that, times `top / bottom`. A category's difference is 0 or 1.
 pub data Scale { places: Places, top: Integer, bottom: Integer }
@@ -59,7 +63,9 @@ pub fn groups_of(columns: Columns) -> List<ScaleGroup> {
     by_scale.get_or_insert(Scale.of_unit(1.0, column.weight, 0), Members {}).categories.push(at)
   }
 
-  // With this many places, each quotient has at least 64 bits, and unequal ones are told apart.
+  // With this many places, each quotient has at least 64 bits, so a `factor` is off by hardly more
+  // than one rounding. Unequal fractions are at least 1 over the product of their bottoms apart, so
+  // their quotients differ too.
   var precision: Size = 64
   for scale, _ in by_scale {
     precision = max(precision, 2 * scale.bottom.magnitude.bit_length() + 64)
@@ -99,10 +105,13 @@ fn ScaleGroup.new(take members: Members, take scale: Scale, precision: Size) -> 
   claim if result is some(group) { identical(group.members, old members) }
 
   division = try scale.top.magnitude.shl(precision).long_div_rem(scale.bottom.magnitude)
+
+  // Each difference is a whole number of 2^-places, so their products, and sums of those, are whole
+  // numbers of 2^(-2 * places). None is rounded while that whole number fits in a float.
   ScaleGroup {
     members,
     factor: Wide.of_nat(division.quotient).doubled(F64(2 * scale.places - precision)),
-    exact_below: Wide.of(1.0).doubled(F64(52 - 2 * scale.places)),
+    exact_below: Wide.of(1.0).doubled(F64(exact_bits - 2 * scale.places)),
     quotient: division.quotient.to_integer(),
     scale,
   }
@@ -118,12 +127,15 @@ pub inline fn ScaleGroup.excess(self, own: Point, a: Point, b: Point) -> (Wide, 
   for at in @members.numbers {
     (start, x, y) = (own.numbers[at], a.numbers[at], b.numbers[at])
     if x == y { continue }
+
+    // This is to_x^2 - to_y^2, as a product. The squares themselves could round to the same float.
     apart = Wide.difference(x, y)
     (to_x, to_y) = (Wide.difference(x, start), Wide.difference(y, start))
     sum = sum.plus(apart.times(to_x.plus(to_y)))
     size = size.plus(apart.abs().times(to_x.abs().plus(to_y.abs())))
   }
 
+  // No difference, product or partial sum has more digits than `size` does.
   (sum, if size.is_zero() or @exact_below.exceeds(size) { Wide.of(0.0) } else { size })
 }
 
