@@ -3,21 +3,14 @@
 
 import parallel
 import ./columns { NumberColumn }
+import ./lens { Gauge, Lens, Lenses }
 import ./metric { Metric }
 import ./points { Point }
-import ./wide { Wide }
 
 // How many records are measured at a time. They should stay in the processor's first cache.
 const block_size = 512
 
-// Gaps are doubled or halved until the rival's distance is about 2 to this power. A square that
-// overflows is then surely too large, and one that vanishes is too small to matter.
-const rival_order = 700.0
-
-// If that distance is 0, they're doubled this often, which takes any other gap far from 0.
-const greatest_zoom = 4000.0
-
-// If more than this many of a block get through one lens, any other is tried too.
+// If more than this many of a block get through one lens, the spare is tried too.
 const too_many = 16
 
 // The records to be searched, stored by column so that they can be measured in vectors.
@@ -34,14 +27,6 @@ pub type Sieve {
 pub spec fn Sieve.fits(self, metric: Metric) -> Bool {
   @numbers.size == metric.per_unit.size and @categories.size == metric.squares.size
 }
-
-// Magnifies the gaps from one record, so that those of about its rival's size fit in floats.
-// `limit` is what the rival's numbers add to its distance, or a little more.
-data Lens { numbers: List<Gauge>, magnification: F64, limit: F64 }
-
-// A number's magnified gap is `(x * scale - start) * factor`, or a little more. No float need hold
-// the product of `factor` and `scale`, which is a power of two.
-data Gauge { scale: F64, start: F64, factor: F64 }
 
 // Takes the items at these slots from each list, in that order.
 pub fn Sieve.new(
@@ -82,46 +67,64 @@ pub fn Sieve.sift(
   claim every slot in result { @slots[start..end].has(slot) }
   claim if @slots.all_distinct(slot => slot) { result.all_distinct(slot => slot) }
 
-  by_numbers = metric.estimate_numbers(own, rival)
-  distance = metric.estimate(own, rival)
-  var lens = Lens.new(metric, own, by_numbers, focus: distance), spare: Lens? = none
-
-  // Beside a wild number, a category can outweigh the numbers by more than a float's whole range.
-  // Then no one lens sees both.
-  if distance.exceeds(by_numbers.doubled(rival_order - 100.0)) {
-    spare = Lens.new(metric, own, by_numbers, focus: by_numbers)
-  }
-
-  var kept = List<Size>(), block = [0.0; block_size], second_block = [0.0; block_size]
+  var lenses = Lenses.new(metric, own, rival), kept = List<Size>(), block = [0.0; block_size]
   for first in start..end by block_size {
-    invariant @has_kept(start, first, kept) and lens.numbers.size == @numbers.size
-    invariant if spare is some(other) { other.numbers.size == @numbers.size }
+    invariant @has_kept(start, first, kept) and lenses.fit(own)
 
     edit excesses = block[..min(block_size, end - first)]
-    through = @measure(metric, own, rival, lens, first, edit excesses)
+    through = @measure(metric, own, rival, lenses.main, first, edit excesses)
     if through == 0 { continue }
-    if through > too_many and edit spare is some(other) {
-      edit again = second_block[..excesses.size]
-      if @measure(metric, own, rival, other, first, edit again) < through {
-        swap(edit lens, edit other)
-      }
-
-      for i, edit excess in excesses {
-        if again[i] > 0.0 { excess = again[i] }
-      }
+    if through > too_many {
+      @try_the_spare(metric, own, rival, edit lenses, first, through, edit excesses)
     }
 
     for i, excess in excesses {
       invariant @has_kept(start, first + i, kept)
 
+      // A record whose excess is a NaN may be nearer, so it has to get past both tests.
       if excess > 0.0 { continue }
-      slot = @slots[first + i]
-      loses_a_tie = (@labels[first + i] != own.label, slot) > (rival.label != own.label, rival_slot)
-      if not (excess == 0.0 and loses_a_tie) { kept.push(slot) }
+      loses = @loses_a_tie(first + i, own, rival, rival_slot)
+      if not (excess == 0.0 and loses) { kept.push(@slots[first + i]) }
     }
   }
 
   kept
+}
+
+// Whether the record at index `at` would come after the rival, if they were just as far from `own`.
+inline fn Sieve.loses_a_tie(self, at: Size, own: Point, rival: Point, rival_slot: Size) -> Bool {
+  proved require at < @slots.size
+
+  (@labels[at] != own.label, @slots[at]) > (rival.label != own.label, rival_slot)
+}
+
+// Measures a block again through any spare lens. Either lens is safe by itself, so a record is
+// farther if either says so. If the spare lets fewer than `through` pass, it becomes the main lens.
+fn Sieve.try_the_spare(
+  self,
+  metric: Metric,
+  own: Point,
+  rival: Point,
+  edit lenses: Lenses,
+  first: Size,
+  through: Int,
+  edit excesses: [F64],
+) {
+  proved require @fits(metric), metric.fits(own), metric.fits(rival), lenses.fit(own)
+  proved require excesses.size <= block_size, first + excesses.size <= @slots.size
+
+  claim lenses.fit(own)
+
+  edit spare = lenses.spare else return
+  var block = [0.0; block_size]
+  edit again = block[..excesses.size]
+  if @measure(metric, own, rival, spare, first, edit again) < through {
+    swap(edit lenses.main, edit spare)
+  }
+
+  for i, edit excess in excesses {
+    if again[i] > 0.0 { excess = again[i] }
+  }
 }
 
 // Whether `kept` has some of `@slots[start..end]`, and none more often than that does.
@@ -131,42 +134,11 @@ spec fn Sieve.has_kept(self, start: Int, end: Int, kept: [Size]) -> Bool {
     and if @slots.all_distinct(slot => slot) { kept.all_distinct(slot => slot) }
 }
 
-// The lens takes `focus` to about 2^rival_order.
-fn Lens.new(metric: Metric, own: Point, by_numbers: Wide, focus: Wide) -> Lens {
-  proved require metric.fits(own)
-
-  claim result.numbers.size == own.numbers.size
-
-  zoom = if focus.is_zero() { greatest_zoom } else { (0.5 * (rival_order - focus.order())).floor() }
-  less = Wide.of(1.0 - metric.tolerance)
-  Lens {
-    numbers: List.filled_by(
-      own.numbers.size,
-      at => Gauge.new(own.numbers[at], metric.per_unit[at].times(less).doubled(zoom)),
-    ),
-    magnification: Wide.of(1.0).doubled(2.0 * zoom).to_float(),
-    // The 1 makes up for all that vanishes.
-    limit: if by_numbers.is_zero() {
-      0.0
-    } else {
-      by_numbers.doubled(2.0 * zoom).to_float() * (1.0 + metric.tolerance) + 1.0
-    },
-  }
-}
-
-// `start` is kept well within a float's range. So a difference either can't overflow, as between
-// two halves, or does so only where its gap is huge too.
-fn Gauge.new(own: F64, per_unit: Wide) -> Gauge {
-  room = 1000.0 - max(Wide.of(own).order(), 0.0)
-  doublings = max(min(per_unit.order(), room), -1.0)
-  scale = Wide.of(1.0).doubled(doublings).to_float()
-  Gauge { scale, start: own * scale, factor: min(per_unit.doubled(-doublings).to_float(), 1e300) }
-}
-
 // Works out how much farther than the rival each record from `first` on is, through the lens. Each
 // term errs on the low side by more than rounding can add, so a record whose excess is above 0 is
-// farther, and one whose excess is 0 is no nearer. A NaN says nothing. Returns how many records
-// may not be farther.
+// farther, and one whose excess is 0 is no nearer. If a record is nearer by its categories and
+// farther by its numbers, and both overflow, its excess is a NaN, which says nothing. Returns how
+// many records may not be farther.
 simd fn Sieve.measure(
   self,
   metric: Metric,
@@ -195,6 +167,7 @@ simd fn Sieve.measure(
     }
   }
 
+  // The magnification may be infinite, and 0 times that would be a NaN.
   (magnification, limit) = (lens.magnification, lens.limit)
   if not @categories.is_empty() {
     for edit excess in excesses {
