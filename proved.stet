@@ -2,7 +2,7 @@
 
 import ./core/classes
 import ./core/features
-import ./core/idle
+import ./core/proofs/same_neighbors
 import ./core/records { Record, are_usable, training_of }
 import ./core/rows { Row }
 import ./core/split { Split }
@@ -110,7 +110,7 @@ pub proof fn idle_features_move_no_neighbor(
   targets: Targets,
   options: Options,
 ) {
-  require idle.are_alike(options.weights, a, b)
+  require same_neighbors.are_alike(options.weights, a, b)
 
   claim if classify(a, label, options) returns one and classify(b, label, options) returns other {
     identical(one, other)
@@ -130,7 +130,7 @@ pub proof fn idle_features_move_no_neighbor(
       }
     }
   } by {
-    idle.neighborhoods_agree(
+    same_neighbors.neighborhoods_agree(
       a,
       b,
       options.description(),
@@ -141,7 +141,7 @@ pub proof fn idle_features_move_no_neighbor(
     )
   }
 
-  idle.keeps_rarity(options.weights, a, b, targets)
+  same_neighbors.keeps_rarity(options.weights, a, b, targets)
   prove if to_targets(a, targets, options) returns one
       and to_targets(b, targets, options) returns other {
     every at in 0..a.size {
@@ -218,7 +218,7 @@ spec fn differs_only_by_steps(row: Row, plain: Row, steps: Steps) -> Bool {
 }
 
 proof fn surveys_ignore_steps(records: [Record], a: Options, b: Options) {
-  require idle.measure_alike(a.description(), b.description()), a.neighbors == b.neighbors
+  require same_neighbors.measure_alike(a.description(), b.description()), a.neighbors == b.neighbors
 
   claim every one: List<Neighborhood?> {
     every other: List<Neighborhood?> {
@@ -229,7 +229,7 @@ proof fn surveys_ignore_steps(records: [Record], a: Options, b: Options) {
       }
     }
   } by {
-    idle.neighborhoods_agree(
+    same_neighbors.neighborhoods_agree(
       records,
       records,
       a.description(),

@@ -112,7 +112,7 @@ pub fn to_targets(records: [Record], targets: Targets, options: Options = Option
   }
 
   // Each neighborhood has its record's nearest neighbors, and the kind that they give it. That
-  // they're the nearest rests on the search's arithmetic, as `survey.are_nearest` says.
+  // they're the nearest rests on the search's arithmetic, as `survey.are_nearest_if_exact` says.
   claim if succeeds {
     survey.are_right(records, options.description(), options.neighbors, result.neighborhoods)
   }

@@ -81,7 +81,7 @@ pub fn Space.nearest(self, slot: Size) -> List<Size> {
 
   claim never panics
   claim terminates
-  claim @are_nearest(slot, result)
+  claim @ranks_first(slot, result)
 
   // The farthest candidate is on top. It changes less and less often, so each batch is longer.
   var best = Heap<Candidate>(), start: Size = 0

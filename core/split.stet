@@ -10,7 +10,7 @@ import ./nearness { is_nearer }
 import ./parents { Lineage }
 import ./records { Record, are_training, are_usable, slot_of, training_of }
 import ./rows { Origin, Row }
-import ./survey { Neighborhood, are_nearest }
+import ./survey { Neighborhood, are_nearest_if_exact }
 
 // `training` borrows the records, since they may fill much of memory.
 pub type Split {

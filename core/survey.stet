@@ -40,11 +40,11 @@ pub spec fn Neighborhood.has_company(
   }
 }
 
-// Whether `neighbors` has the positions of the `count` nearest records that may be neighbors of the
-// one at `own`, nearest first, or all of them if there are fewer. That they're the nearest rests on
-// `is_exact`, which is only tested. Whatever the arithmetic does, they're enough records that may
-// be neighbors, and they're the one answer that the search gives for these columns.
-pub spec fn are_nearest(
+// Whether three things are true of the positions in `neighbors`, for the record at `own`:
+// - They're `count` different records that may be its neighbors, or all of them if there are fewer.
+// - They're the one answer that the search gives for these columns, so any two calls agree.
+// - They're the nearest, in order, if the search's arithmetic `is_exact`. That's only tested.
+pub spec fn are_nearest_if_exact(
   records: [Record],
   description: Description,
   own: Int,
@@ -53,6 +53,9 @@ pub spec fn are_nearest(
 ) -> Bool {
   opaque
 
+  // The last two run the real search, and a spec has to be defined for any input. So this is false
+  // unless the records are usable, they and the count fit the code's types, and both calls return.
+  // That excuses nothing, since a claim that this is true has to prove those things too.
   training = training_of(records)
   if not (are_training(training) and training.size <= Size.max_items()) { return false }
   if not (1 <= count <= Int.max_value() and Columns.new(training, description) returns _) {
@@ -71,7 +74,7 @@ pub spec fn are_nearest(
 }
 
 // Whether `around` has an item for each record, and each neighborhood in it is a training record's
-// `count` nearest neighbors, with the kind that they give it.
+// `count` neighbors, as `are_nearest_if_exact` says, with the kind that they give it.
 pub spec fn are_right(
   records: [Record],
   description: Description,
@@ -81,7 +84,7 @@ pub spec fn are_right(
   around.size == records.size and every at, record in records {
     if around[at] is some(found) {
       not record.is_test
-        and are_nearest(records, description, at, count, found.neighbors)
+        and are_nearest_if_exact(records, description, at, count, found.neighbors)
         and found.is_classed_rightly(records, record.label)
     }
   }
@@ -152,7 +155,7 @@ fn neighborhood_of(
     and identical(Columns.new(records, description), columns)
   proved require Space.new(columns, count) returns _ and identical(Space.new(columns, count), space)
 
-  claim are_nearest(records, description, at, count, result.neighbors)
+  claim are_nearest_if_exact(records, description, at, count, result.neighbors)
   claim result.is_classed_rightly(records, records[at].label)
 
   neighbors = space.nearest(at)
@@ -205,8 +208,8 @@ pub proof fn only_one_answer(
   a: [Size],
   b: [Size],
 ) {
-  require are_nearest(records, description, own, count, a),
-    are_nearest(records, description, own, count, b)
+  require are_nearest_if_exact(records, description, own, count, a),
+    are_nearest_if_exact(records, description, own, count, b)
 
   claim a == b
 }

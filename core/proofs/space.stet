@@ -152,7 +152,9 @@ spec fn Space.is_in_order(self, slot: Size, found: [Size]) -> Bool {
   }
 }
 
-pub spec fn Space.are_nearest(self, slot: Size, found: [Size]) -> Bool {
+// Whether `found` has the slots that come first by the Space's own comparisons, in their order.
+// Only `is_exact` ties those to true distances.
+pub spec fn Space.ranks_first(self, slot: Size, found: [Size]) -> Bool {
   found.size <= @count
     and found.all_distinct(one => one)
     and (every one in found { one < @points.size and not is_copy(@points, slot, one) })
@@ -375,7 +377,7 @@ pub proof fn finds_the_nearest(
   found: [Size],
 ) {
   require are_training(records), columns.is_of(records, description), space.is_of(columns)
-  require slot < records.size, space.are_nearest(slot, found)
+  require slot < records.size, space.ranks_first(slot, found)
 
   claim nearness.are_enough(records, description, slot, space.count, found)
   claim if space.is_exact(records, description) {

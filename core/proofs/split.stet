@@ -18,12 +18,12 @@ pub proof fn keeps_neighborhoods_right(
   prove every slot, at in split.positions {
     if placed[at] is some(found) {
       found.is_classed_rightly(records, records[at].label)
-        and are_nearest(records, description, at, count, found.neighbors)
+        and are_nearest_if_exact(records, description, at, count, found.neighbors)
     }
   } by {
     if around[slot] is some(found) and placed[at] is some(moved) {
       keeps_kind(split, records, found, moved, records[at].label)
-      keeps_nearest(split, records, description, slot, count, found, moved)
+      keeps_neighbors(split, records, description, slot, count, found, moved)
     }
   }
 }
@@ -40,7 +40,7 @@ proof fn keeps_order(split: Split, records: [Record], description: Description, 
   }
 }
 
-proof fn keeps_nearest(
+proof fn keeps_neighbors(
   split: Split,
   records: [Record],
   description: Description,
@@ -50,9 +50,9 @@ proof fn keeps_nearest(
   placed: Neighborhood,
 ) {
   require split.is_of(records), 0 <= own < split.positions.size, split.places_one(found, placed)
-  require are_nearest(split.training, description, own, count, found.neighbors)
+  require are_nearest_if_exact(split.training, description, own, count, found.neighbors)
 
-  claim are_nearest(records, description, split.positions[own], count, placed.neighbors)
+  claim are_nearest_if_exact(records, description, split.positions[own], count, placed.neighbors)
 
   keeps_order(split, records, description, own)
   prove identical(training_of(split.training), training_of(records))

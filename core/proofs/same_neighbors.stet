@@ -1,12 +1,12 @@
 // Why neither a feature of weight 0 nor a step decides a record's kind or neighbors. It's only for
 // claims.
 
-import ./classes { Targets, is_rare, training_count }
-import ./columns { Columns }
-import ./features { Description, Weights, weight_of }
-import ./nearness { counted_categories, counted_numbers, feature_of }
-import ./records as input { Record, are_training, slot_of, training_of }
-import ./survey { Neighborhood, are_nearest, are_right }
+import ../classes { Targets, is_rare, training_count }
+import ../columns { Columns }
+import ../features { Description, Weights, weight_of }
+import ../nearness { counted_categories, counted_numbers, feature_of }
+import ../records as input { Record, are_training, slot_of, training_of }
+import ../survey { Neighborhood, are_nearest_if_exact, are_right }
 
 // Whether two inputs differ only in what their features of weight 0 hold.
 pub spec fn are_alike(weights: Weights, a: [Record], b: [Record]) -> Bool {
@@ -48,7 +48,7 @@ pub proof fn neighborhoods_agree(
     if in_a[at] is some(one) and in_b[at] is some(other) { identical(one, other) }
   } by {
     if in_a[at] is some(one) and in_b[at] is some(other) {
-      keeps_nearest(a, b, for_a, for_b, at, count, one.neighbors, other.neighbors)
+      neighbors_agree(a, b, for_a, for_b, at, count, one.neighbors, other.neighbors)
     }
   }
 }
@@ -62,7 +62,7 @@ pub proof fn keeps_rarity(weights: Weights, a: [Record], b: [Record], targets: T
 }
 
 // The search is given the same columns for either input.
-proof fn keeps_nearest(
+proof fn neighbors_agree(
   a: [Record],
   b: [Record],
   for_a: Description,
@@ -73,7 +73,8 @@ proof fn keeps_nearest(
   in_b: [Size],
 ) {
   require measure_alike(for_a, for_b), are_alike(for_a.weights, a, b)
-  require are_nearest(a, for_a, own, count, in_a), are_nearest(b, for_b, own, count, in_b)
+  require are_nearest_if_exact(a, for_a, own, count, in_a),
+    are_nearest_if_exact(b, for_b, own, count, in_b)
 
   claim in_a == in_b
 
