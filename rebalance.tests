@@ -1,22 +1,13 @@
 import fnv
 import ./core/plain { Ruler }
 import ./core/samples { any_description, held_out, line, look_alikes, scatter }
-
-// A cluster of faulty parts that ends among good ones, and one faulty part that's far from the
-// rest.
-fn parts() -> List<Record> {
-  line("faulty", [0.0, 1.0, 2.0, 3.0, 7.0, 30.0])
-    + line("good", [8.0, 9.0, 20.0, 21.0, 28.0, 29.0, 31.0, 32.0])
-}
-
-const three = Options { neighbors: 3 }
-
-fn kinds(neighborhoods: [Neighborhood?]) -> List<Kind> {
-  neighborhoods.filter_map(found => found?.kind)
+import ./tests/helpers {
+  classed, count_of, drowned, invented, kept, kinds, lineages, new_values, options_of, part, parts,
+  points, scratched, targets_of, thousand_good,
 }
 
 test "rare records are safe, borderline or isolated" {
-  found = classify(parts(), "faulty", three)
+  found = classify(parts(), "faulty", options_of(neighbors: 3))
   expect kinds(found) == [:safe, :safe, :safe, :safe, :borderline, :isolated]
   expect found[4] == Neighborhood { kind: :borderline, neighbors: [6, 7, 3] }
   expect found[6..].all(other => other is none)
@@ -34,7 +25,8 @@ test "a record with no neighbors is isolated" {
 
 test "test records aren't classed, and don't keep a record from being isolated" {
   records = parts() + held_out(line("faulty", [30.0, 30.0]))
-  expect classify(records, "faulty", three) == classify(parts(), "faulty", three) + [none, none]
+  options = options_of(neighbors: 3)
+  expect classify(records, "faulty", options) == classify(parts(), "faulty", options) + [none, none]
 }
 
 test "a test record is nobody's neighbor" {
@@ -43,12 +35,8 @@ test "a test record is nobody's neighbor" {
 }
 
 test "records with only categories are classed" {
-  records = [("a", "x"), ("a", "x"), ("a", "y"), ("b", "y")].map(((label, category)) => Record {
-    label,
-    categories: [category],
-  })
-
-  expect kinds(classify(records, "a", Options { neighbors: 1 })) == [:safe, :safe, :isolated]
+  records = [part("a", [], "x"), part("a", [], "x"), part("a", [], "y"), part("b", [], "y")]
+  expect kinds(classify(records, "a", options_of(neighbors: 1))) == [:safe, :safe, :isolated]
 }
 
 test "a bad record is refused before anything is classed" {
@@ -66,23 +54,11 @@ test "a feature counts as much when its numbers are large and close together" {
   expect kinds(classify(records, "faulty")) == List.filled(10, Kind.safe)
 }
 
-fn targets_of(pairs: [(Text, Size)]) -> Targets { Map.of_pairs(pairs) }
-
-fn Dataset.count(self, label: Str) -> Int { @rows.count(row => row.record.label == label) }
-
-fn Dataset.kept(self) -> List<Size> {
-  @rows.filter_map(row => if row.origin is :original(at) { some(at) } else { none })
-}
-
-fn Dataset.lineages(self) -> List<Lineage> {
-  @rows.filter_map(row => if row.origin is :invented(from) { some(from) } else { none })
-}
-
 test "a rare class grows, and a common one is thinned from the border" {
-  dataset = to_targets(parts(), targets_of([("faulty", 20), ("good", 6)]), three)
-  expect dataset.count("faulty") == 20 and dataset.count("good") == 6
-  expect dataset.kept() == [0, 1, 2, 3, 4, 5, 8, 9, 10, 11, 12, 13]
-  expect dataset.neighborhoods == classify(parts(), "faulty", three)
+  dataset = to_targets(parts(), targets_of([("faulty", 20), ("good", 6)]), options_of(neighbors: 3))
+  expect count_of(dataset, "faulty") == 20 and count_of(dataset, "good") == 6
+  expect kept(dataset) == [0, 1, 2, 3, 4, 5, 8, 9, 10, 11, 12, 13]
+  expect dataset.neighborhoods == classify(parts(), "faulty", options_of(neighbors: 3))
   for row in dataset.rows[12..] {
     expect row.origin is :invented(_) and 0.0 <= row.record.numbers[0] <= 7.0
   }
@@ -91,13 +67,14 @@ test "a rare class grows, and a common one is thinned from the border" {
 test "an isolated record is no parent, however wild another record's number is" {
   // The largest float is what some tools put in place of an infinity or a missing value.
   wild = each(1e30, F64.max_value(), -F64.max_value())
-  dataset = to_targets(parts() + line("good", [wild]), targets_of([("faulty", 40)]), three)
-  expect dataset.lineages().all(from => from.first != 5 and from.second != 5)
-  expect dataset.neighborhoods == classify(parts(), "faulty", three) + [none]
+  options = options_of(neighbors: 3)
+  dataset = to_targets(parts() + line("good", [wild]), targets_of([("faulty", 40)]), options)
+  expect lineages(dataset).all(from => from.first != 5 and from.second != 5)
+  expect dataset.neighborhoods == classify(parts(), "faulty", options) + [none]
 }
 
 test "thinning starts at the border even if no class grows" {
-  expect to_targets(parts(), targets_of([("good", 6)]), three).kept()
+  expect kept(to_targets(parts(), targets_of([("good", 6)]), options_of(neighbors: 3)))
     == [0, 1, 2, 3, 4, 5, 8, 9, 10, 11, 12, 13]
 }
 
@@ -114,7 +91,8 @@ test "a target of zero removes a class, or is already met" {
 test "test records are handed back, and don't count toward a target" {
   test = held_out(line("faulty", [1.5, 2.5]) + line("good", [9.0]))
   dataset = to_targets(test + parts(), targets_of([("faulty", 7), ("good", 0)]))
-  expect dataset.test == test and dataset.count("faulty") == 7 and dataset.count("good") == 0
+  expect dataset.test == test
+  expect count_of(dataset, "faulty") == 7 and count_of(dataset, "good") == 0
 }
 
 test "a class that can't grow is explained, but one that needn't grow needs no parents" {
@@ -133,12 +111,12 @@ test "a class that can't grow is explained, but one that needn't grow needs no p
     ..,
   }
 
-  expect to_targets(records, targets_of([("cracked", 1)])).count("cracked") == 1
+  expect count_of(to_targets(records, targets_of([("cracked", 1)])), "cracked") == 1
 }
 
 test "a class with only test records can't grow, but meets a target of zero" {
   (good, worn) = (line("good", [0.0, 1.0]), held_out(line("worn", [5.0, 6.0])))
-  one = Options { neighbors: 1 }
+  one = options_of(neighbors: 1)
   var message = ""
   _ = to_targets(good + worn, targets_of([("worn", 1)]), one) catch problem {
     message = "{problem}"
@@ -155,10 +133,10 @@ test "a class with only test records can't grow, but meets a target of zero" {
 test "labels that differ only in case or spaces are different classes" {
   other = each("Faulty", "faulty ")
   records = line("faulty", [0.0, 2.0]) + line(other, [1.0])
-  expect kinds(classify(records, "faulty", Options { neighbors: 1 })) == [:isolated, :isolated]
+  expect kinds(classify(records, "faulty", options_of(neighbors: 1))) == [:isolated, :isolated]
 
   dataset = to_targets(records, targets_of([("faulty", 4)]))
-  expect dataset.count("faulty") == 4 and dataset.count(other) == 1
+  expect count_of(dataset, "faulty") == 4 and count_of(dataset, other) == 1
 }
 
 test "a bad record is refused before anything is drawn" {
@@ -182,7 +160,7 @@ test "every bit of the seed counts" {
 test "two classes that grow don't share their draws" {
   records = line("faulty", [0.0, 1.0]) + line("worn", [8.0, 9.0])
   dataset = to_targets(records, targets_of([("faulty", 12), ("worn", 12)]))
-  expect Set.of(dataset.lineages().map(from => from.blend.bits())).size == 20
+  expect Set.of(lineages(dataset).map(from => from.blend.bits())).size == 20
 }
 
 test "of several classes that lack parents, the earliest in the input is named" {
@@ -192,8 +170,7 @@ test "of several classes that lack parents, the earliest in the input is named" 
 }
 
 test "entering an isolated record twice doesn't make it a parent" {
-  records =
-    line("good", List.filled_by(1000, at => F64(at))) + line("faulty", [100.5, 500.5, 900.5, 500.5])
+  records = thousand_good() + line("faulty", [100.5, 500.5, 900.5, 500.5])
   expect to_targets(records, targets_of([("faulty", 1000)])) fails NoParents {
     label: "faulty",
     reason: :too_isolated,
@@ -212,15 +189,15 @@ test "rare records that look just like the common ones are isolated" {
 
 test "copies are kept, and may be another record's neighbors and partners" {
   records = line("faulty", [0.0, 0.0, 1.0]) + line("good", [10.0, 11.0, 12.0])
-  dataset = to_targets(records, targets_of([("faulty", 10)]), Options { neighbors: 2 })
+  dataset = to_targets(records, targets_of([("faulty", 10)]), options_of(neighbors: 2))
   expect dataset.neighborhoods[each(0, 1)] == Neighborhood { kind: :borderline, neighbors: [2, 3] }
   expect dataset.neighborhoods[2] == Neighborhood { kind: :safe, neighbors: [0, 1] }
-  expect dataset.kept() == [0, 1, 2, 3, 4, 5] and dataset.lineages().size == 7
-  expect dataset.lineages().all(from => from.first == 2 or from.second == 2)
+  expect kept(dataset) == [0, 1, 2, 3, 4, 5] and lineages(dataset).size == 7
+  expect lineages(dataset).all(from => from.first == 2 or from.second == 2)
 }
 
 test "another label or category makes a record no copy, but the sign of a zero doesn't" {
-  steel = Record { label: "faulty", numbers: [0.0], categories: ["steel"] }
+  steel = part("faulty", [0.0], "steel")
   records = [
     steel,
     Record { ..steel, categories: ["brass"] },
@@ -236,14 +213,14 @@ test "another label or category makes a record no copy, but the sign of a zero d
 test "numbers that differ by however little aren't copies" {
   (x, next) = each((0.0, 5e-324), (0.3, 0.1 + 0.2))
   records = line("faulty", [x, next]) + line("good", [each(9.0, F64.max_value())])
-  found = classify(records, "faulty", Options { neighbors: 1 })
+  found = classify(records, "faulty", options_of(neighbors: 1))
   expect found[0] == Neighborhood { kind: :safe, neighbors: [1] }
 }
 
 test "a class of nothing but copies is kept, and can't grow" {
   records = line("faulty", [7.0, 7.0, 7.0])
   expect classify(records, "faulty")[each(0..3)] == Neighborhood { kind: :isolated, neighbors: [] }
-  expect to_targets(records, targets_of([("faulty", 3)])).kept() == [0, 1, 2]
+  expect kept(to_targets(records, targets_of([("faulty", 3)]))) == [0, 1, 2]
   expect to_targets(records, targets_of([("faulty", 4)])) fails NoParents {
     label: "faulty",
     reason: :too_isolated,
@@ -260,55 +237,39 @@ fn two_grades() -> List<Record> {
     + line("B", [28.0, 29.0, 31.0, 32.0])
 }
 
-fn Dataset.classed(self) -> List<Size> {
-  List.filled_by(@neighborhoods.size, at => Size(at)).filter(at => @neighborhoods[at] is not none)
-}
-
 test "a class that's thinned isn't rare, though it's smaller than another" (seed: Int) {
   targets = targets_of([("A", 4), ("B", 3)])
-  dataset = to_targets(two_grades(), targets, Options { neighbors: 2, seed })
-  expect dataset.kept()[..6] == [0, 1, 3, 4, 5, 6]
-  expect dataset.classed() == [0, 1]
+  dataset = to_targets(two_grades(), targets, options_of(neighbors: 2, seed: seed))
+  expect kept(dataset)[..6] == [0, 1, 3, 4, 5, 6]
+  expect classed(dataset) == [0, 1]
 }
 
 test "a class that stays at its size is rare if it's smaller than one that's thinned" (seed: Int) {
   targets = each(targets_of([("A", 4), ("B", 4)]), targets_of([("A", 4)]))
-  dataset = to_targets(two_grades(), targets, Options { neighbors: 2, seed })
-  expect dataset.kept() == [0, 1, 2, 4, 5, 6, 7, 8, 9, 10]
-  expect dataset.classed() == [0, 1, 7, 8, 9, 10]
-}
-
-fn points(label: Str, pairs: [(F64, F64)]) -> List<Record> {
-  pairs.map(((x, y)) => Record { label, numbers: [x, y] })
-}
-
-fn weighing(pairs: [(Feature, F64)], neighbors: NeighborCount = 5) -> Options {
-  Options { neighbors, weights: Map.of_pairs(pairs) }
-}
-
-// Number 0 tells the classes apart, and number 1 drowns it.
-fn drowned() -> List<Record> {
-  points("faulty", [(0.0, 0.0), (1.0, 100.0)]) + points("good", [(10.0, 0.0), (11.0, 100.0)])
+  dataset = to_targets(two_grades(), targets, options_of(neighbors: 2, seed: seed))
+  expect kept(dataset) == [0, 1, 2, 4, 5, 6, 7, 8, 9, 10]
+  expect classed(dataset) == [0, 1, 7, 8, 9, 10]
 }
 
 test "a lighter idle number lets a class grow, and is still blended" {
   targets = targets_of([("faulty", 5)])
-  expect to_targets(drowned(), targets, Options { neighbors: 1 }) fails NoParents {
+  expect to_targets(drowned(), targets, options_of(neighbors: 1)) fails NoParents {
     isolated: 2,
     ..,
   }
 
-  dataset = to_targets(drowned(), targets, weighing([(:number(1), each(0.5, 0.0))], 1))
+  options = options_of(neighbors: 1, weights: [(:number(1), each(0.5, 0.0))])
+  dataset = to_targets(drowned(), targets, options)
   expect dataset.neighborhoods[0] == Neighborhood { kind: :safe, neighbors: [1] }
   expect dataset.neighborhoods[1] == Neighborhood { kind: :safe, neighbors: [0] }
-  expect dataset.lineages().size == 3
+  expect lineages(dataset).size == 3
   for row in dataset.rows[4..] {
     expect row.record.numbers[1].is_near(100.0 * row.record.numbers[0], 1e-12)
   }
 }
 
 test "if no feature counts, a class's records are all copies" {
-  options = weighing([(:number(0), 0.0), (:number(1), each(0.0, -0.0))], 1)
+  options = options_of(neighbors: 1, weights: [(:number(0), 0.0), (:number(1), each(0.0, -0.0))])
   expect classify(drowned(), "faulty", options)[each(0, 1)]
     == Neighborhood { kind: :isolated, neighbors: [2] }
   expect to_targets(drowned(), targets_of([("faulty", 5)]), options) fails NoParents {
@@ -318,13 +279,12 @@ test "if no feature counts, a class's records are all copies" {
 }
 
 test "a row that's repeated under a new serial number of weight 0 is a copy" {
-  var records =
-    line("good", List.filled_by(1000, at => F64(at))) + line("faulty", [100.5, 500.5, 900.5, 500.5])
+  var records = thousand_good() + line("faulty", [100.5, 500.5, 900.5, 500.5])
   for at, edit record in records { record.numbers.push(F64(at)) }
 
   targets = targets_of([("faulty", 1000)])
-  expect to_targets(records, targets).count("faulty") == 1000
-  expect to_targets(records, targets, weighing([(:number(1), 0.0)])) fails NoParents {
+  expect count_of(to_targets(records, targets), "faulty") == 1000
+  expect to_targets(records, targets, options_of(weights: [(:number(1), 0.0)])) fails NoParents {
     label: "faulty",
     reason: :too_isolated,
     training: 4,
@@ -337,11 +297,11 @@ test "of many copies, the earliest are the neighbors, and so are thinned first" 
   records = points("faulty", [(1.0, 0.0)])
     + points("good", [(0.0, 1.0), (-0.0, 2.0), (0.0, 3.0), (-0.0, 4.0), (0.0, 5.0)])
     + points("faulty", [(2.0, 6.0)])
-  options = Options { ..weighing([(:number(1), 0.0)], 3), seed }
+  options = options_of(neighbors: 3, seed: seed, weights: [(:number(1), 0.0)])
   found = classify(records, "faulty", options)
   expect found[0] == Neighborhood { kind: :borderline, neighbors: [6, 1, 2] }
   expect found[6] == Neighborhood { kind: :borderline, neighbors: [0, 1, 2] }
-  expect to_targets(records, targets_of([("good", 3)]), options).kept() == [0, 3, 4, 5, 6]
+  expect kept(to_targets(records, targets_of([("good", 3)]), options)) == [0, 3, 4, 5, 6]
 }
 
 test "a weight that isn't allowed, or is for no feature, is refused" {
@@ -354,7 +314,7 @@ test "a weight that isn't allowed, or is for no feature, is refused" {
     (Feature.category(0), 1.0, Objection.no_such_feature),
   )
 
-  expect_refused(weighing([(feature, weight)]), BadDescription { feature, reason })
+  expect_refused(options_of(weights: [(feature, weight)]), BadDescription { feature, reason })
 }
 
 // Rebalancing is tried with no rare class, and with one that lacks parents.
@@ -373,49 +333,45 @@ fn expect_refused(options: Options, expected: BadDescription, records: [Record] 
 
 test "the least and the greatest weights are allowed" {
   (weight, kind) = each((0.001, Kind.safe), (1000.0, Kind.isolated))
-  expect kinds(classify(drowned(), "faulty", weighing([(:number(1), weight)], 1))) == [kind, kind]
+  options = options_of(neighbors: 1, weights: [(:number(1), weight)])
+  expect kinds(classify(drowned(), "faulty", options)) == [kind, kind]
 }
 
 test "a NaN makes a bad record whatever its weight, and that's reported first" {
   var records = drowned()
   records[3].numbers[1] = F64.nan()
-  options = weighing([(:number(1), each(-1.0, 0.0))])
+  options = options_of(weights: [(:number(1), each(-1.0, 0.0))])
   expect classify(records, "faulty", options) fails BadRecord { position: 3, flaw: :not_finite(1) }
   expect to_targets(records, Map(), options) fails BadRecord { position: 3, flaw: :not_finite(1) }
-}
-
-fn in_units(column: Size, unit: F64, options: Options = Options {}) -> Options {
-  Options { ..options, units: Map.of_pairs([(column, unit)]) }
 }
 
 test "a unit keeps one wild reading from flattening its feature" (seed: Int) {
   records = points("faulty", [(0.0, 0.0), (1.0, 1.0)])
     + points("good", [(10.0, 0.0), (11.0, 1.0), (999999.0, 0.0)])
-  one = Options { neighbors: 1 }
+  one = options_of(neighbors: 1)
   flattened = classify(records, "faulty", one)
   expect flattened[0] == Neighborhood { kind: :isolated, neighbors: [2] }
   expect flattened[1] == Neighborhood { kind: :isolated, neighbors: [3] }
-  expect kinds(classify(records, "faulty", in_units(0, 1.0, one))) == [:safe, :safe]
+  expect kinds(classify(records, "faulty", options_of(neighbors: 1, units: [(0, 1.0)])))
+    == [:safe, :safe]
 
-  dataset =
-    to_targets(records, targets_of([("good", 2)]), in_units(0, 1.0, Options { neighbors: 2, seed }))
+  options = options_of(neighbors: 2, seed: seed, units: [(0, 1.0)])
+  dataset = to_targets(records, targets_of([("good", 2)]), options)
   expect kinds(dataset.neighborhoods) == [:borderline, :borderline]
-  expect dataset.kept() == [0, 1, 3, 4]
+  expect kept(dataset) == [0, 1, 3, 4]
 }
 
 test "a rare record is safe among its own class, however far away they are" {
   records = line("good", [0.0, 1.0]) + line("faulty", [10.0, 11.0, 9999999.0])
-  expect classify(records, "faulty", in_units(0, 1.0, Options { neighbors: 1 }))[4]
+  expect classify(records, "faulty", options_of(neighbors: 1, units: [(0, 1.0)]))[4]
     == Neighborhood { kind: :safe, neighbors: [3] }
 }
 
 test "distances that are equal only as they're typed needn't tie" {
   records = line("faulty", [20.2, 20.3]) + line("good", [20.1, 30.0])
-  expect classify(records, "faulty", Options { neighbors: 1 })[0]
+  expect classify(records, "faulty", options_of(neighbors: 1))[0]
     == Neighborhood { kind: :isolated, neighbors: [2] }
 }
-
-fn thousand_good() -> List<Record> { line("good", List.filled_by(1000, at => F64(at))) }
 
 test "a rare record with a huge number is isolated, and no parent" {
   (huge, options) = each(
@@ -423,26 +379,25 @@ test "a rare record with a huge number is isolated, and no parent" {
     (1e17, Options {}),
     (3.4e38, Options {}),
     (F64.max_value(), Options {}),
-    (1e20, in_units(0, 1.0)),
+    (1e20, options_of(units: [(0, 1.0)])),
   )
 
   records = thousand_good() + line("faulty", [-10.0, -11.0, -12.0, -13.0, -14.0, huge])
   dataset = to_targets(records, targets_of([("faulty", 1006)]), options)
   expect dataset.neighborhoods[1005]
     == Neighborhood { kind: :isolated, neighbors: [999, 998, 997, 996, 995] }
-  expect dataset.invented().size == 1000
-  expect dataset.new_values(0).all(x => -14.0 <= x <= -10.0)
+  expect invented(dataset).size == 1000
+  expect new_values(dataset, 0).all(x => -14.0 <= x <= -10.0)
 }
 
 test "a number still decides beside a category, however little a huge one makes it count" {
-  records = (
-    List.filled_by(1000, at => ("good", F64(at), "steel")) + [
-      ("faulty", 100.5, "brass"),
-      ("faulty", 500.5, "tin"),
-      ("faulty", 900.5, "zinc"),
-      ("good", each(1e13, 1e12, 1e20, F64.max_value()), "steel"),
-    ]
-  ).map(((label, x, metal)) => Record { label, numbers: [x], categories: [metal] })
+  records = List.filled_by(1000, at => part("good", [F64(at)], "steel")) + [
+    part("faulty", [100.5], "brass"),
+    part("faulty", [500.5], "tin"),
+    part("faulty", [900.5], "zinc"),
+    part("good", [each(1e13, 1e12, 1e20, F64.max_value())], "steel"),
+  ]
+
   expect classify(records, "faulty")[1001]
     == Neighborhood { kind: :isolated, neighbors: [500, 501, 499, 502, 498] }
   expect to_targets(records, targets_of([("faulty", 1000)])) fails NoParents {
@@ -456,20 +411,19 @@ test "a number still decides beside a category, however little a huge one makes 
 test "gaps are ordered rightly where floats round their squares the wrong way" {
   // The squares are 2.56e-324 twice, against 6.76e-324, and a float rounds each to 5e-324.
   records = points("faulty", [(0.0, 0.0), (1.6e-162, 1.6e-162)]) + points("good", [(2.6e-162, 0.0)])
-  options = Options { neighbors: 1, units: Map.of_pairs([(0, 1.0), (1, 1.0)]) }
+  options = options_of(neighbors: 1, units: [(0, 1.0), (1, 1.0)])
   expect classify(records, "faulty", options)[0] == Neighborhood { kind: :safe, neighbors: [1] }
 }
 
 // Beside the tiny gaps to the good parts, both that category and that number overflow in the sieve.
 test "a record of the same category is nearest, though its number is far beyond the others'" {
-  var parts = List.filled_by(5000, at => ("good", F64(at), Text("steel")))
+  var records = List.filled_by(5000, at => part("good", [F64(at)], "steel"))
   for lot in 0..10 {
-    for x in [100.0 * F64(lot) + 0.5, 1e300] { parts.push(("faulty", x, "lot {lot}")) }
+    for x in [100.0 * F64(lot) + 0.5, 1e300] { records.push(part("faulty", [x], "lot {lot}")) }
   }
 
-  parts.push(("good", F64.max_value(), "steel"))
-  records = parts.map(((label, x, metal)) => Record { label, numbers: [x], categories: [metal] })
-  found = classify(records, "faulty", Options { neighbors: 1 })
+  records.push(part("good", [F64.max_value()], "steel"))
+  found = classify(records, "faulty", options_of(neighbors: 1))
   for first in 5000..5020 by 2 {
     expect found[first] == Neighborhood { kind: :safe, neighbors: [first + 1] }
     expect found[first + 1] == Neighborhood { kind: :safe, neighbors: [first] }
@@ -479,19 +433,23 @@ test "a record of the same category is nearest, though its number is far beyond 
 test "a number ties with a category at just the weight that its exact deviation gives" {
   // The deviation is exactly 1.
   records = [
-    ("faulty", 0.0, "steel"),
-    ("good", 2.0, "steel"),
-    ("faulty", 0.0, "brass"),
-    ("good", 2.0, "tin"),
-  ].map(((label, x, metal)) => Record { label, numbers: [x], categories: [metal] })
-  expect classify(records, "faulty", weighing([(:number(0), 0.5)], 1))[0]
-    == Neighborhood { kind: :safe, neighbors: [2] }
-  expect classify(records, "faulty", weighing([(:number(0), 0.49999999999999994)], 1))[0]
-    == Neighborhood { kind: :isolated, neighbors: [1] }
+    part("faulty", [0.0], "steel"),
+    part("good", [2.0], "steel"),
+    part("faulty", [0.0], "brass"),
+    part("good", [2.0], "tin"),
+  ]
+
+  (weight, expected) = each(
+    (0.5, Neighborhood { kind: :safe, neighbors: [2] }),
+    (0.49999999999999994, Neighborhood { kind: :isolated, neighbors: [1] }),
+  )
+
+  options = options_of(neighbors: 1, weights: [(:number(0), weight)])
+  expect classify(records, "faulty", options)[0] == expected
 }
 
 test "an exact tie goes to the record's own class" {
-  one = Options { neighbors: 1 }
+  one = options_of(neighbors: 1)
   own_class = Neighborhood { kind: :safe, neighbors: [1] }
 
   // The two numbers have the same deviation.
@@ -500,59 +458,64 @@ test "an exact tie goes to the record's own class" {
   expect classify(mirrored, "faulty", one)[0] == own_class
 
   unit = each(3.0, 7.0)
-  options = Options { ..one, units: Map.of_pairs([(0, unit), (1, unit)]) }
+  options = options_of(neighbors: 1, units: [(0, unit), (1, unit)])
   records = points("faulty", [(0.0, 0.0), (5.0, 0.0)]) + points("good", [(3.0, 4.0)])
   expect classify(records, "faulty", options)[0] == own_class
 }
 
 test "a category's weight is set against a number's weighted units" {
   records = [
-    ("faulty", 0.0, "steel"),
-    ("good", 3.0, "steel"),
-    ("good", 0.0, "brass"),
-    ("good", 5.0, "steel"),
-  ].map(((label, x, metal)) => Record { label, numbers: [x], categories: [metal] })
+    part("faulty", [0.0], "steel"),
+    part("good", [3.0], "steel"),
+    part("good", [0.0], "brass"),
+    part("good", [5.0], "steel"),
+  ]
+
   (weight, expected) = each((0.0, [2, 1, 3]), (1.0, [2, 1, 3]), (2.0, [1, 2, 3]), (3.0, [1, 3, 2]))
-  options = in_units(0, 4.0, weighing([(:number(0), 2.0), (:category(0), weight)]))
+  options = options_of(weights: [(:number(0), 2.0), (:category(0), weight)], units: [(0, 4.0)])
   expect classify(records, "faulty", options)[0]
     == Neighborhood { kind: :isolated, neighbors: expected.map(at => Size(at)) }
 }
 
 test "a unit that isn't allowed, or is too small for the values, is refused" {
   for unit in [0.0, -1.0, F64.infinity(), F64.nan()] {
-    expect_refused(in_units(1, unit), BadDescription { feature: :number(1), reason: :bad_unit })
+    expect_refused(options_of(units: [(1, unit)]), BadDescription {
+      feature: :number(1),
+      reason: :bad_unit,
+    })
   }
 
-  expect_refused(in_units(1, 1e-99), BadDescription {
+  expect_refused(options_of(units: [(1, 1e-99)]), BadDescription {
     feature: :number(1),
     reason: :too_many_units(1),
   })
 
-  expect_refused(in_units(2, 1.0), BadDescription { feature: :number(2), reason: :no_such_feature })
+  expect_refused(options_of(units: [(2, 1.0)]), BadDescription {
+    feature: :number(2),
+    reason: :no_such_feature,
+  })
 }
 
 test "a unit may be tiny, and as tiny as it likes if its weight is 0" {
   (unit, weight, kind) = each((1e-97, 1.0, Kind.isolated), (1e-99, 0.0, Kind.safe))
-  options = in_units(1, unit, weighing([(:number(1), weight)], 1))
+  options = options_of(neighbors: 1, weights: [(:number(1), weight)], units: [(1, unit)])
   expect kinds(classify(drowned(), "faulty", options)) == [kind, kind]
 }
 
-fn in_steps(pairs: [(Size, F64)], seed: Int = 0) -> Options {
-  Options { neighbors: 1, seed, steps: Map.of_pairs(pairs) }
-}
-
-fn scratched() -> List<Record> { line("faulty", [2.0, 6.0]) + line("good", [100.0, 101.0]) }
-
 test "a step that isn't allowed, or is for no number, is refused" {
-  options = in_steps([(0, each(0.0, -1.0, F64.infinity(), F64.nan()))])
-  expect_refused(options, BadDescription { feature: :number(0), reason: :bad_step }, scratched())
+  step = each(0.0, -1.0, F64.infinity(), F64.nan())
   expect_refused(
-    in_units(0, -1.0, options),
+    options_of(neighbors: 1, steps: [(0, step)]),
+    BadDescription { feature: :number(0), reason: :bad_step },
+    scratched(),
+  )
+  expect_refused(
+    options_of(neighbors: 1, units: [(0, -1.0)], steps: [(0, step)]),
     BadDescription { feature: :number(0), reason: :bad_unit },
     scratched(),
   )
   expect_refused(
-    in_steps([(1, 1.0)]),
+    options_of(neighbors: 1, steps: [(1, 1.0)]),
     BadDescription { feature: :number(1), reason: :no_such_feature },
     scratched(),
   )
@@ -561,25 +524,9 @@ test "a step that isn't allowed, or is for no number, is refused" {
 test "a bad record is reported before a bad step" {
   var records = scratched()
   records[3].numbers[0] = F64.nan()
-  options = in_steps([(0, 0.0)])
+  options = options_of(neighbors: 1, steps: [(0, 0.0)])
   expect classify(records, "faulty", options) fails BadRecord { position: 3, flaw: :not_finite(0) }
   expect to_targets(records, Map(), options) fails BadRecord { position: 3, flaw: :not_finite(0) }
-}
-
-fn Dataset.invented(self) -> List<(Lineage, List<F64>)> {
-  @rows.filter_map(row => if row.origin is :invented(from) {
-    some((from, row.record.numbers))
-  } else {
-    none
-  })
-}
-
-// The values that a number has in the new rows, in order. By their bits, -0 isn't 0.
-fn Dataset.new_values(self, column: Size) -> List<F64> {
-  Set.of(@invented().map(((_, numbers)) => numbers[column].ordered_bits()))
-    .keys()
-    .sorted()
-    .map(bits => F64.from_ordered_bits(bits))
 }
 
 // The dataset with these numbers blanked in its new rows.
@@ -596,9 +543,10 @@ fn Dataset.apart_from(self, columns: [Size]) -> Dataset {
 fn thousand_more() -> Targets { targets_of([("faulty", 1002)]) }
 
 test "a count comes out whole" (seed: Int) {
-  dataset = to_targets(scratched(), thousand_more(), in_steps([(0, 1.0)], seed))
-  expect dataset.invented().size == 1000 and dataset.new_values(0) == [2.0, 3.0, 4.0, 5.0, 6.0]
-  for (from, numbers) in dataset.invented() {
+  options = options_of(neighbors: 1, seed: seed, steps: [(0, 1.0)])
+  dataset = to_targets(scratched(), thousand_more(), options)
+  expect invented(dataset).size == 1000 and new_values(dataset, 0) == [2.0, 3.0, 4.0, 5.0, 6.0]
+  for (from, numbers) in invented(dataset) {
     passed = F64([0.125, 0.375, 0.625, 0.875].count(edge => from.blend >= edge))
     expect numbers[0] == if from.first == 0 { 2.0 + passed } else { 6.0 - passed }
   }
@@ -606,42 +554,47 @@ test "a count comes out whole" (seed: Int) {
 
 test "each number has its own step, whose multiples count from 0 both ways" (seed: Int) {
   records = [
-    ("faulty", -10.0, 0.5, "steel"),
-    ("faulty", 15.0, 1.25, "brass"),
-    ("good", 200.0, 9.0, "tin"),
-    ("good", 205.0, 9.5, "tin"),
-  ].map(((label, x, y, metal)) => Record { label, numbers: [x, y], categories: [metal] })
-  targets = targets_of([("faulty", 1002), ("good", 1)])
-  plain = to_targets(records, targets, in_steps([], seed))
+    part("faulty", [-10.0, 0.5], "steel"),
+    part("faulty", [15.0, 1.25], "brass"),
+    part("good", [200.0, 9.0], "tin"),
+    part("good", [205.0, 9.5], "tin"),
+  ]
 
-  one = to_targets(records, targets, in_steps([(0, 5.0)], seed))
-  expect one.new_values(0) == [-10.0, -5.0, 0.0, 5.0, 10.0, 15.0]
-  expect one.new_values(0)[2].bits() == 0
+  targets = targets_of([("faulty", 1002), ("good", 1)])
+  plain = to_targets(records, targets, options_of(neighbors: 1, seed: seed))
+
+  one = to_targets(records, targets, options_of(neighbors: 1, seed: seed, steps: [(0, 5.0)]))
+  expect new_values(one, 0) == [-10.0, -5.0, 0.0, 5.0, 10.0, 15.0]
+  expect new_values(one, 0)[2].bits() == 0
   expect one.apart_from([0]) == plain.apart_from([0])
 
-  both = to_targets(records, targets, in_steps([(0, 5.0), (1, 0.25)], seed))
-  expect both.new_values(1) == [0.5, 0.75, 1.0, 1.25]
+  both =
+    to_targets(records, targets, options_of(neighbors: 1, seed: seed, steps: [(0, 5.0), (1, 0.25)]))
+  expect new_values(both, 1) == [0.5, 0.75, 1.0, 1.25]
   expect both.apart_from([1]) == one.apart_from([1])
 }
 
 test "tenths come out as they're typed" (seed: Int) {
   records = line("faulty", [20.1, 20.5]) + line("good", [30.0, 31.0])
-  expect to_targets(records, thousand_more(), in_steps([(0, 0.1)], seed)).new_values(0)
+  options = options_of(neighbors: 1, seed: seed, steps: [(0, 0.1)])
+  expect new_values(to_targets(records, thousand_more(), options), 0)
     == [20.1, 20.2, 20.3, 20.4, 20.5]
 }
 
 test "steps of 0.3 come out as they're typed, and steps of a third as thirds" {
   records = points("faulty", [(0.3, 0.0), (1.5, 1.0)]) + points("good", [(30.0, 9.0), (31.0, 9.0)])
-  dataset = to_targets(records, thousand_more(), in_steps([(0, 0.3), (1, 1.0 / 3.0)]))
-  expect dataset.new_values(0) == [0.3, 0.6, 0.9, 1.2, 1.5]
-  expect dataset.new_values(1) == [0.0, 1.0 / 3.0, 2.0 / 3.0, 1.0]
+  options = options_of(neighbors: 1, steps: [(0, 0.3), (1, 1.0 / 3.0)])
+  dataset = to_targets(records, thousand_more(), options)
+  expect new_values(dataset, 0) == [0.3, 0.6, 0.9, 1.2, 1.5]
+  expect new_values(dataset, 1) == [0.0, 1.0 / 3.0, 2.0 / 3.0, 1.0]
 }
 
 test "a new row that equals a record is still invented, and counts" (seed: Int) {
   records = line("faulty", [3.0, 4.0]) + line("good", [100.0, 101.0])
-  dataset = to_targets(records, targets_of([("faulty", 10)]), in_steps([(0, 1.0)], seed))
-  expect dataset.count("faulty") == 10 and dataset.invented().size == 8
-  for (from, numbers) in dataset.invented() {
+  options = options_of(neighbors: 1, seed: seed, steps: [(0, 1.0)])
+  dataset = to_targets(records, targets_of([("faulty", 10)]), options)
+  expect count_of(dataset, "faulty") == 10 and invented(dataset).size == 8
+  for (from, numbers) in invented(dataset) {
     expect numbers == records[if from.blend < 0.5 { from.first } else { from.second }].numbers
   }
 }
@@ -649,27 +602,27 @@ test "a new row that equals a record is still invented, and counts" (seed: Int) 
 test "a step works with a unit and a weight of 0" (seed: Int) {
   records =
     points("faulty", [(0.0, 20.0), (1.0, 60.0)]) + points("good", [(10.0, 20.0), (11.0, 60.0)])
-  options = in_units(1, 3.0, Options { ..weighing([(:number(1), 0.0)], 1), seed })
+  options = options_of(neighbors: 1, seed: seed, weights: [(:number(1), 0.0)], units: [(1, 3.0)])
   dataset =
     to_targets(records, thousand_more(), Options { ..options, steps: Map.of_pairs([(1, 10.0)]) })
   expect kinds(dataset.neighborhoods) == [:safe, :safe]
-  expect dataset.new_values(1) == [20.0, 30.0, 40.0, 50.0, 60.0]
+  expect new_values(dataset, 1) == [20.0, 30.0, 40.0, 50.0, 60.0]
   expect dataset.apart_from([1]) == to_targets(records, thousand_more(), options).apart_from([1])
 }
 
 test "a step that's too fine to show changes nothing" (seed: Int) {
   records = line("faulty", [1e300, 2e300]) + line("good", [-1e300, -2e300])
   targets = targets_of([("faulty", 10)])
-  expect to_targets(records, targets, in_steps([(0, 1e-300)], seed))
-    == to_targets(records, targets, in_steps([], seed))
+  expect to_targets(records, targets, options_of(neighbors: 1, seed: seed, steps: [(0, 1e-300)]))
+    == to_targets(records, targets, options_of(neighbors: 1, seed: seed))
 }
 
 test "records that aren't in whole steps are kept as they are, and no row goes beyond them" {
   (faulty, expected) = each(([2.3, 4.7], [3.0, 4.0]), ([2.3, 2.6], [2.3, 2.6]))
   test = held_out(line("faulty", [3.3]))
   records = line("faulty", faulty) + line("good", [100.5, 101.5])
-  dataset = to_targets(records + test, thousand_more(), in_steps([(0, 1.0)]))
-  expect dataset.new_values(0) == expected
+  dataset = to_targets(records + test, thousand_more(), options_of(neighbors: 1, steps: [(0, 1.0)]))
+  expect new_values(dataset, 0) == expected
   expect dataset.rows[..4].map(row => row.record) == records and dataset.test == test
 }
 
@@ -681,7 +634,8 @@ test "a new number stays between its parents', even if one is only a hair off it
   )
 
   records = line("faulty", faulty) + line("good", good)
-  expect to_targets(records, thousand_more(), in_steps([(0, step)])).new_values(0) == expected
+  options = options_of(neighbors: 1, steps: [(0, step)])
+  expect new_values(to_targets(records, thousand_more(), options), 0) == expected
 }
 
 test "times from a clock that ticks 1,024 times a second come out in whole ticks" {
@@ -701,9 +655,11 @@ test "a large number that's close to a parent isn't a whole step off" {
 
 // Returns the new rows for a step of 1 over `parts`. That's a power of two, so nothing here rounds.
 fn expect_nearest_parts(records: [Record], parts: F64) -> List<(Lineage, List<F64>)> {
-  rounded = to_targets(records, thousand_more(), in_steps([(0, 1.0 / parts)])).invented()
+  plain = options_of(neighbors: 1)
+  stepped = options_of(neighbors: 1, steps: [(0, 1.0 / parts)])
+  rounded = invented(to_targets(records, thousand_more(), stepped))
   expect rounded.size == 1000
-  for at, (from, numbers) in to_targets(records, thousand_more(), in_steps([])).invented() {
+  for at, (from, numbers) in invented(to_targets(records, thousand_more(), plain)) {
     toward = (records[from.second].numbers[0] - records[from.first].numbers[0]).sign()
     expect rounded[at].1[0] == toward * (toward * numbers[0] * parts).round_half_ceiling() / parts
   }
@@ -713,18 +669,14 @@ fn expect_nearest_parts(records: [Record], parts: F64) -> List<(Lineage, List<F6
 
 fn inspected() -> List<Record> {
   [
-    ("faulty", [8.0, 0.0, 7.0, 1.0], "steel"),
-    ("faulty", [9.0, 9.0, 7.0, 2.0], "brass"),
-    ("good", [1.0, 3.0, 7.0, 1.0], "steel"),
-    ("good", [2.0, 4.0, 7.0, 2.0], "steel"),
-    ("good", [3.0, 5.0, 7.0, 2.0], "steel"),
-    ("good", [8.0, 6.0, 7.0, 1.0], "steel"),
-    ("good", [4.0, 9.0, 7.0, 9.0], "tin"),
-  ].map(((label, numbers, metal)) => Record {
-    label,
-    numbers: numbers.map(x => x),
-    categories: [metal],
-  })
+    part("faulty", [8.0, 0.0, 7.0, 1.0], "steel"),
+    part("faulty", [9.0, 9.0, 7.0, 2.0], "brass"),
+    part("good", [1.0, 3.0, 7.0, 1.0], "steel"),
+    part("good", [2.0, 4.0, 7.0, 2.0], "steel"),
+    part("good", [3.0, 5.0, 7.0, 2.0], "steel"),
+    part("good", [8.0, 6.0, 7.0, 1.0], "steel"),
+    part("good", [4.0, 9.0, 7.0, 9.0], "tin"),
+  ]
 }
 
 test "a suggested weight is the square of a feature's separation" (
@@ -757,7 +709,7 @@ test "a bad record is refused before any weight is suggested" {
 
 test "suggested weights can be passed on as they are" {
   options = Options { neighbors: 1, weights: suggest_weights(drowned(), "faulty") }
-  expect to_targets(drowned(), targets_of([("faulty", 5)]), options).count("faulty") == 5
+  expect count_of(to_targets(drowned(), targets_of([("faulty", 5)]), options), "faulty") == 5
 }
 
 // The tests below run on generated datasets.
@@ -870,10 +822,10 @@ test "no record is thinned while one that crowds more rare records is kept" (job
     .filter(at => records[at].label == label and not records[at].is_test)
   for target in 0..members.size {
     dataset = to_targets(records, targets_of([(label, target)]), job.options(records))
-    kept = dataset.kept()
+    left = kept(dataset)
     most_kept =
-      members.filter(at => kept.has(at)).map(at => dataset.crowding(records, at)).max() else 0
-    expect members.all(at => kept.has(at) or dataset.crowding(records, at) >= most_kept)
+      members.filter(at => left.has(at)).map(at => dataset.crowding(records, at)).max() else 0
+    expect members.all(at => left.has(at) or dataset.crowding(records, at) >= most_kept)
   }
 }
 
@@ -892,8 +844,8 @@ test "where a thinned class lies, away from the rare records, doesn't decide whi
     if record.label == label and not near_faulty.has(at) { record.numbers[0] += 1000.0 }
   }
 
-  expect to_targets(moved, targets, job.options(records)).kept()
-    == to_targets(records, targets, job.options(records)).kept()
+  expect kept(to_targets(moved, targets, job.options(records)))
+    == kept(to_targets(records, targets, job.options(records)))
 }
 
 test "each record starts its share of the new rows, with each of its partners" (job: Job) {
@@ -916,7 +868,7 @@ test "each record starts its share of the new rows, with each of its partners" (
   })
 
   target = around.count(found => found is not none) + shares.sum()
-  drawn = to_targets(records, targets_of([("worn", target)]), job.options(records)).lineages()
+  drawn = lineages(to_targets(records, targets_of([("worn", target)]), job.options(records)))
   for at, share in shares {
     seconds = drawn.filter(from => from.first == at).map(from => from.second)
     expect seconds.size == share and Set.of(seconds).keys().sorted() == partners[at]
@@ -963,8 +915,8 @@ fn fingerprint(run: fn(Job, [Record]) -> Dataset?) -> u64 {
 
     for records in [job.records(), fine] {
       dataset = run(job, records) else continue
-      text.add("{dataset.neighborhoods.filter_map(found => found)} {dataset.kept()}")
-      text.add("{dataset.lineages()}")
+      text.add("{dataset.neighborhoods.filter_map(found => found)} {kept(dataset)}")
+      text.add("{lineages(dataset)}")
     }
   }
 
@@ -999,7 +951,7 @@ test "the job that's left out of the fingerprint has exact neighbors" {
   records = job.records()
   ruler = Ruler.new(records, Description {})
   dataset = job.run(records) else panic("the job can be met")
-  for at in dataset.classed() {
+  for at in classed(dataset) {
     expect dataset.neighborhoods[at]?.neighbors
       == ruler.nearest(records, at, job.options(records).neighbors)
   }
@@ -1077,9 +1029,9 @@ test "a new number is the nearest of all the multiples between its parents'" (jo
   plain = job.run(records) else return
   tenths = each(1, 3, 10, 25, 40)
   options = Options { ..job.options(records), steps: Map.of_pairs([(0, F64(tenths) / 10.0)]) }
-  rounded = to_targets(records, job.targets(), options).invented()
+  rounded = invented(to_targets(records, job.targets(), options))
   multiples = List.filled_by(100, count => F64(count * tenths) / 10.0)
-  for at, (from, numbers) in plain.invented() {
+  for at, (from, numbers) in invented(plain) {
     (a, b) = (records[from.first].numbers[0], records[from.second].numbers[0])
     expected = multiples
       .filter(x => min(a, b) <= x <= max(a, b))
