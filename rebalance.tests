@@ -1,10 +1,9 @@
-import fnv
-import ./core/plain { Ruler }
-import ./core/samples { any_description, held_out, line, look_alikes, scatter }
+import ./core/samples { held_out, line, look_alikes }
 import ./tests/helpers {
   classed, count_of, drowned, invented, kept, kinds, lineages, new_values, options_of, part, parts,
   points, scratched, targets_of, thousand_good,
 }
+import ./tests/jobs { Job }
 
 test "rare records are safe, borderline or isolated" {
   found = classify(parts(), "faulty", options_of(neighbors: 3))
@@ -142,25 +141,6 @@ test "labels that differ only in case or spaces are different classes" {
 test "a bad record is refused before anything is drawn" {
   records = parts() + [Record { label: "good" }]
   expect to_targets(records, Map()) fails BadRecord { position: 14, flaw: :number_count(1, 0) }
-}
-
-test "the seed decides the dataset, and the order of the targets doesn't" {
-  dataset = to_targets(parts(), targets_of([("faulty", 20), ("good", 3)]))
-  reversed = targets_of([("good", 3), ("faulty", 20)])
-  expect to_targets(parts(), reversed) == dataset
-  expect to_targets(parts(), reversed, Options { seed: 1 }) != dataset
-}
-
-test "every bit of the seed counts" {
-  targets = targets_of([("faulty", 20)])
-  seed = each(1 << 8, 1 << 32, 1 << 62, Int.min_value())
-  expect to_targets(parts(), targets, Options { seed }) != to_targets(parts(), targets)
-}
-
-test "two classes that grow don't share their draws" {
-  records = line("faulty", [0.0, 1.0]) + line("worn", [8.0, 9.0])
-  dataset = to_targets(records, targets_of([("faulty", 12), ("worn", 12)]))
-  expect Set.of(lineages(dataset).map(from => from.blend.bits())).size == 20
 }
 
 test "of several classes that lack parents, the earliest in the input is named" {
@@ -714,35 +694,6 @@ test "suggested weights can be passed on as they are" {
 
 // The tests below run on generated datasets.
 
-data Job {
-  seed: Int,
-  size: u8,
-  neighbors: u8,
-  good: u8,
-  worn: u8,
-  faulty: u8,
-  is_described: Bool = false,
-}
-
-fn Job.records(self) -> List<Record> { scatter(@seed, 20 + @size % 40) }
-
-fn Job.targets(self) -> Targets {
-  targets_of([("good", @good % 40), ("worn", @worn % 40), ("faulty", @faulty % 40)])
-}
-
-fn Job.options(self, records: [Record]) -> Options {
-  options = Options { neighbors: 1 + @neighbors % 7, seed: @seed }
-  first = records.first_where(record => not record.is_test) else return options
-  if not @is_described { return options }
-  Description { weights, units, .. } = any_description(@seed, first)
-  Options { ..options, weights, units }
-}
-
-// Returns none if a class lacks parents.
-fn Job.run(self, records: [Record]) -> Dataset? {
-  to_targets(records, @targets(), @options(records)) catch NoParents(_) { return none }
-}
-
 test "an invented row is just what its parents and blend give" (job: Job) {
   records = job.records()
   dataset = job.run(records) else return
@@ -763,11 +714,6 @@ test "test records have no effect on the training rows" (job: Job, extra: Record
   without = job.run(records.filter(record => not record.is_test))
   expect with_test.map(dataset => dataset.rows.map(row => row.record))
     == without.map(dataset => dataset.rows.map(row => row.record))
-}
-
-// With only one feature, no change in its deviation can reorder the neighbors.
-fn Job.records_in_line(self) -> List<Record> {
-  @records().map(record => Record { ..record, numbers: [record.numbers[0]], categories: [] })
 }
 
 test "entering a record again changes neither its kind nor its neighbors" (job: Job, times: u8) {
@@ -875,15 +821,6 @@ test "each record starts its share of the new rows, with each of its partners" (
   }
 }
 
-test "the generated jobs include both successes and refusals" {
-  met = List.filled_by(100, seed => {
-    job = Job { seed, size: u8(seed), neighbors: u8(seed), good: 10, worn: 20, faulty: 20 }
-    job.run(job.records()) is not none
-  })
-
-  expect 50 < met.count(is_met => is_met) < 100
-}
-
 test "any finite numbers can be rebalanced, unless the rare ones are all equal" (
   rare: [F64; 3],
   common: [F64; 2],
@@ -897,80 +834,6 @@ test "any finite numbers can be rebalanced, unless the rare ones are all equal" 
   } else {
     expect to_targets(records, targets).rows.all(row => row.record.numbers[0].is_finite())
   }
-}
-
-// This job had wrong neighbors before distances were exact.
-const mended_seed = 143
-
-// A hash of the neighborhoods and the rows' origins, over many jobs.
-fn fingerprint(run: fn(Job, [Record]) -> Dataset?) -> u64 {
-  var text = ""
-  for seed in 0..200 {
-    if seed == mended_seed { continue }
-    job = Job { seed, size: u8(seed), neighbors: u8(seed), good: 10, worn: 20, faulty: 20 }
-    fine = job.records().map(record => Record {
-      ..record,
-      numbers: record.numbers + [(record.numbers[0] + record.numbers[1]).sqrt()],
-    })
-
-    for records in [job.records(), fine] {
-      dataset = run(job, records) else continue
-      text.add("{dataset.neighborhoods.filter_map(found => found)} {kept(dataset)}")
-      text.add("{lineages(dataset)}")
-    }
-  }
-
-  fnv.hash_64(text)
-}
-
-// These jobs gave the same before features could be described, and before distances were exact.
-const first_fingerprint: u64 = 18030063468730532126
-
-test "each seed gives the dataset that it always has" {
-  expect fingerprint((job, records) => job.run(records)) == first_fingerprint
-}
-
-test "weights of 1 change no seed's dataset" {
-  expect fingerprint((job, records) => {
-    weights: Weights = Map.of_pairs([(:number(0), 1.0), (:number(1), 1.0), (:category(0), 1.0)])
-    options = Options { ..job.options(records), weights }
-    to_targets(records, job.targets(), options) catch NoParents(_) { return none }
-  }) == first_fingerprint
-}
-
-test "the job that's left out of the fingerprint has exact neighbors" {
-  job = Job {
-    seed: mended_seed,
-    size: mended_seed,
-    neighbors: mended_seed,
-    good: 10,
-    worn: 20,
-    faulty: 20,
-  }
-
-  records = job.records()
-  ruler = Ruler.new(records, Description {})
-  dataset = job.run(records) else panic("the job can be met")
-  for at in classed(dataset) {
-    expect dataset.neighborhoods[at]?.neighbors
-      == ruler.nearest(records, at, job.options(records).neighbors)
-  }
-}
-
-// This was taken before numbers could have steps.
-test "each seed gives the features that it always has, bit for bit" {
-  var text = ""
-  for seed in 0..200 {
-    plain = Job { seed, size: u8(seed), neighbors: u8(seed), good: 10, worn: 20, faulty: 20 }
-    for job in [plain, Job { ..plain, is_described: true }] {
-      dataset = job.run(job.records()) else continue
-      for row in dataset.rows {
-        text.add("{row.origin} {row.record.numbers.map(x => x.bits())} {row.record.categories}")
-      }
-    }
-  }
-
-  expect fnv.hash_64(text) == 609378090447784942
 }
 
 // All that's decided about a job, which leaves out just the rows' features.
