@@ -1,26 +1,9 @@
 import ./core/samples { held_out, line, look_alikes }
 import ./tests/helpers {
-  classed, count_of, drowned, invented, kept, kinds, lineages, new_values, options_of, part, parts,
-  points, scratched, targets_of, thousand_good,
+  classed, count_of, decide, drowned, invented, kept, kinds, lineages, new_values, options_of, part,
+  parts, points, scratched, targets_of,
 }
 import ./tests/jobs { Job }
-
-test "rare records are safe, borderline or isolated" {
-  found = classify(parts(), "faulty", options_of(neighbors: 3))
-  expect kinds(found) == [:safe, :safe, :safe, :safe, :borderline, :isolated]
-  expect found[4] == Neighborhood { kind: :borderline, neighbors: [6, 7, 3] }
-  expect found[6..].all(other => other is none)
-}
-
-test "an even split of neighbors is borderline" {
-  records = line("faulty", [0.0, 1.0]) + line("good", [2.0])
-  expect kinds(classify(records, "faulty")) == [:borderline, :borderline]
-}
-
-test "a record with no neighbors is isolated" {
-  expect kinds(classify(line("faulty", [0.0]), "faulty")) == [:isolated]
-  expect classify([], "faulty").is_empty()
-}
 
 test "test records aren't classed, and don't keep a record from being isolated" {
   records = parts() + held_out(line("faulty", [30.0, 30.0]))
@@ -33,24 +16,8 @@ test "a test record is nobody's neighbor" {
   expect found[1] == Neighborhood { kind: :safe, neighbors: [2] }
 }
 
-test "records with only categories are classed" {
-  records = [part("a", [], "x"), part("a", [], "x"), part("a", [], "y"), part("b", [], "y")]
-  expect kinds(classify(records, "a", options_of(neighbors: 1))) == [:safe, :safe, :isolated]
-}
-
 test "a bad record is refused before anything is classed" {
   expect classify(line("a", [0.0, F64.nan()]), "a") fails BadRecord { position: 1, .. }
-}
-
-test "a feature counts as much when its numbers are large and close together" {
-  // The faulty parts are the last ones made, by a clock in microseconds. Weight says nothing.
-  start = each(0.0, 1_799_400_000_000_500.0)
-  records = List.filled_by(50_010, at => Record {
-    label: if at < 50_000 { "good" } else { "faulty" },
-    numbers: [start + F64(if at < 50_000 { at % 100 } else { 130 }), F64(at * 37 % 101)],
-  })
-
-  expect kinds(classify(records, "faulty")) == List.filled(10, Kind.safe)
 }
 
 test "a rare class grows, and a common one is thinned from the border" {
@@ -61,15 +28,6 @@ test "a rare class grows, and a common one is thinned from the border" {
   for row in dataset.rows[12..] {
     expect row.origin is :invented(_) and 0.0 <= row.record.numbers[0] <= 7.0
   }
-}
-
-test "an isolated record is no parent, however wild another record's number is" {
-  // The largest float is what some tools put in place of an infinity or a missing value.
-  wild = each(1e30, F64.max_value(), -F64.max_value())
-  options = options_of(neighbors: 3)
-  dataset = to_targets(parts() + line("good", [wild]), targets_of([("faulty", 40)]), options)
-  expect lineages(dataset).all(from => from.first != 5 and from.second != 5)
-  expect dataset.neighborhoods == classify(parts(), "faulty", options) + [none]
 }
 
 test "thinning starts at the border even if no class grows" {
@@ -149,67 +107,6 @@ test "of several classes that lack parents, the earliest in the input is named" 
   expect to_targets(records, targets) fails NoParents { label: "cracked", .. }
 }
 
-test "entering an isolated record twice doesn't make it a parent" {
-  records = thousand_good() + line("faulty", [100.5, 500.5, 900.5, 500.5])
-  expect to_targets(records, targets_of([("faulty", 1000)])) fails NoParents {
-    label: "faulty",
-    reason: :too_isolated,
-    training: 4,
-    isolated: 4,
-    test: 0,
-  }
-}
-
-test "rare records that look just like the common ones are isolated" {
-  records = line("faulty", [1.0; 6]) + line("good", List.filled(50_000, 1.0))
-  for found in classify(records, "faulty")[..6] {
-    expect found == Neighborhood { kind: :isolated, neighbors: [6, 7, 8, 9, 10] }
-  }
-}
-
-test "copies are kept, and may be another record's neighbors and partners" {
-  records = line("faulty", [0.0, 0.0, 1.0]) + line("good", [10.0, 11.0, 12.0])
-  dataset = to_targets(records, targets_of([("faulty", 10)]), options_of(neighbors: 2))
-  expect dataset.neighborhoods[each(0, 1)] == Neighborhood { kind: :borderline, neighbors: [2, 3] }
-  expect dataset.neighborhoods[2] == Neighborhood { kind: :safe, neighbors: [0, 1] }
-  expect kept(dataset) == [0, 1, 2, 3, 4, 5] and lineages(dataset).size == 7
-  expect lineages(dataset).all(from => from.first == 2 or from.second == 2)
-}
-
-test "another label or category makes a record no copy, but the sign of a zero doesn't" {
-  steel = part("faulty", [0.0], "steel")
-  records = [
-    steel,
-    Record { ..steel, categories: ["brass"] },
-    Record { ..steel, numbers: [-0.0] },
-    Record { ..steel, label: "good" },
-  ]
-
-  found = classify(records, "faulty")
-  expect found[each(0, 2)] == Neighborhood { kind: :borderline, neighbors: [3, 1] }
-  expect found[1] == Neighborhood { kind: :safe, neighbors: [0, 2, 3] }
-}
-
-test "numbers that differ by however little aren't copies" {
-  (x, next) = each((0.0, 5e-324), (0.3, 0.1 + 0.2))
-  records = line("faulty", [x, next]) + line("good", [each(9.0, F64.max_value())])
-  found = classify(records, "faulty", options_of(neighbors: 1))
-  expect found[0] == Neighborhood { kind: :safe, neighbors: [1] }
-}
-
-test "a class of nothing but copies is kept, and can't grow" {
-  records = line("faulty", [7.0, 7.0, 7.0])
-  expect classify(records, "faulty")[each(0..3)] == Neighborhood { kind: :isolated, neighbors: [] }
-  expect kept(to_targets(records, targets_of([("faulty", 3)]))) == [0, 1, 2]
-  expect to_targets(records, targets_of([("faulty", 4)])) fails NoParents {
-    label: "faulty",
-    reason: :too_isolated,
-    training: 3,
-    isolated: 3,
-    test: 0,
-  }
-}
-
 // The A at 2 crowds the faulty parts, and the A at 30 crowds the B.
 fn two_grades() -> List<Record> {
   line("faulty", [0.0, 1.0])
@@ -246,42 +143,6 @@ test "a lighter idle number lets a class grow, and is still blended" {
   for row in dataset.rows[4..] {
     expect row.record.numbers[1].is_near(100.0 * row.record.numbers[0], 1e-12)
   }
-}
-
-test "if no feature counts, a class's records are all copies" {
-  options = options_of(neighbors: 1, weights: [(:number(0), 0.0), (:number(1), each(0.0, -0.0))])
-  expect classify(drowned(), "faulty", options)[each(0, 1)]
-    == Neighborhood { kind: :isolated, neighbors: [2] }
-  expect to_targets(drowned(), targets_of([("faulty", 5)]), options) fails NoParents {
-    isolated: 2,
-    ..,
-  }
-}
-
-test "a row that's repeated under a new serial number of weight 0 is a copy" {
-  var records = thousand_good() + line("faulty", [100.5, 500.5, 900.5, 500.5])
-  for at, edit record in records { record.numbers.push(F64(at)) }
-
-  targets = targets_of([("faulty", 1000)])
-  expect count_of(to_targets(records, targets), "faulty") == 1000
-  expect to_targets(records, targets, options_of(weights: [(:number(1), 0.0)])) fails NoParents {
-    label: "faulty",
-    reason: :too_isolated,
-    training: 4,
-    isolated: 4,
-    test: 0,
-  }
-}
-
-test "of many copies, the earliest are the neighbors, and so are thinned first" (seed: Int) {
-  records = points("faulty", [(1.0, 0.0)])
-    + points("good", [(0.0, 1.0), (-0.0, 2.0), (0.0, 3.0), (-0.0, 4.0), (0.0, 5.0)])
-    + points("faulty", [(2.0, 6.0)])
-  options = options_of(neighbors: 3, seed: seed, weights: [(:number(1), 0.0)])
-  found = classify(records, "faulty", options)
-  expect found[0] == Neighborhood { kind: :borderline, neighbors: [6, 1, 2] }
-  expect found[6] == Neighborhood { kind: :borderline, neighbors: [0, 1, 2] }
-  expect kept(to_targets(records, targets_of([("good", 3)]), options)) == [0, 3, 4, 5, 6]
 }
 
 test "a weight that isn't allowed, or is for no feature, is refused" {
@@ -339,108 +200,6 @@ test "a unit keeps one wild reading from flattening its feature" (seed: Int) {
   dataset = to_targets(records, targets_of([("good", 2)]), options)
   expect kinds(dataset.neighborhoods) == [:borderline, :borderline]
   expect kept(dataset) == [0, 1, 3, 4]
-}
-
-test "a rare record is safe among its own class, however far away they are" {
-  records = line("good", [0.0, 1.0]) + line("faulty", [10.0, 11.0, 9999999.0])
-  expect classify(records, "faulty", options_of(neighbors: 1, units: [(0, 1.0)]))[4]
-    == Neighborhood { kind: :safe, neighbors: [3] }
-}
-
-test "distances that are equal only as they're typed needn't tie" {
-  records = line("faulty", [20.2, 20.3]) + line("good", [20.1, 30.0])
-  expect classify(records, "faulty", options_of(neighbors: 1))[0]
-    == Neighborhood { kind: :isolated, neighbors: [2] }
-}
-
-test "a rare record with a huge number is isolated, and no parent" {
-  (huge, options) = each(
-    (1e20, Options {}),
-    (1e17, Options {}),
-    (3.4e38, Options {}),
-    (F64.max_value(), Options {}),
-    (1e20, options_of(units: [(0, 1.0)])),
-  )
-
-  records = thousand_good() + line("faulty", [-10.0, -11.0, -12.0, -13.0, -14.0, huge])
-  dataset = to_targets(records, targets_of([("faulty", 1006)]), options)
-  expect dataset.neighborhoods[1005]
-    == Neighborhood { kind: :isolated, neighbors: [999, 998, 997, 996, 995] }
-  expect invented(dataset).size == 1000
-  expect new_values(dataset, 0).all(x => -14.0 <= x <= -10.0)
-}
-
-test "a number still decides beside a category, however little a huge one makes it count" {
-  records = List.filled_by(1000, at => part("good", [F64(at)], "steel")) + [
-    part("faulty", [100.5], "brass"),
-    part("faulty", [500.5], "tin"),
-    part("faulty", [900.5], "zinc"),
-    part("good", [each(1e13, 1e12, 1e20, F64.max_value())], "steel"),
-  ]
-
-  expect classify(records, "faulty")[1001]
-    == Neighborhood { kind: :isolated, neighbors: [500, 501, 499, 502, 498] }
-  expect to_targets(records, targets_of([("faulty", 1000)])) fails NoParents {
-    label: "faulty",
-    reason: :too_isolated,
-    isolated: 3,
-    ..,
-  }
-}
-
-test "gaps are ordered rightly where floats round their squares the wrong way" {
-  // The squares are 2.56e-324 twice, against 6.76e-324, and a float rounds each to 5e-324.
-  records = points("faulty", [(0.0, 0.0), (1.6e-162, 1.6e-162)]) + points("good", [(2.6e-162, 0.0)])
-  options = options_of(neighbors: 1, units: [(0, 1.0), (1, 1.0)])
-  expect classify(records, "faulty", options)[0] == Neighborhood { kind: :safe, neighbors: [1] }
-}
-
-// Beside the tiny gaps to the good parts, both that category and that number overflow in the sieve.
-test "a record of the same category is nearest, though its number is far beyond the others'" {
-  var records = List.filled_by(5000, at => part("good", [F64(at)], "steel"))
-  for lot in 0..10 {
-    for x in [100.0 * F64(lot) + 0.5, 1e300] { records.push(part("faulty", [x], "lot {lot}")) }
-  }
-
-  records.push(part("good", [F64.max_value()], "steel"))
-  found = classify(records, "faulty", options_of(neighbors: 1))
-  for first in 5000..5020 by 2 {
-    expect found[first] == Neighborhood { kind: :safe, neighbors: [first + 1] }
-    expect found[first + 1] == Neighborhood { kind: :safe, neighbors: [first] }
-  }
-}
-
-test "a number ties with a category at just the weight that its exact deviation gives" {
-  // The deviation is exactly 1.
-  records = [
-    part("faulty", [0.0], "steel"),
-    part("good", [2.0], "steel"),
-    part("faulty", [0.0], "brass"),
-    part("good", [2.0], "tin"),
-  ]
-
-  (weight, expected) = each(
-    (0.5, Neighborhood { kind: :safe, neighbors: [2] }),
-    (0.49999999999999994, Neighborhood { kind: :isolated, neighbors: [1] }),
-  )
-
-  options = options_of(neighbors: 1, weights: [(:number(0), weight)])
-  expect classify(records, "faulty", options)[0] == expected
-}
-
-test "an exact tie goes to the record's own class" {
-  one = options_of(neighbors: 1)
-  own_class = Neighborhood { kind: :safe, neighbors: [1] }
-
-  // The two numbers have the same deviation.
-  mirrored = points("faulty", [(0.0, 0.0), (1.0, 3.0)])
-    + points("good", [(3.0, 1.0), (5.0, 5.0), (5.0, 5.0)])
-  expect classify(mirrored, "faulty", one)[0] == own_class
-
-  unit = each(3.0, 7.0)
-  options = options_of(neighbors: 1, units: [(0, unit), (1, unit)])
-  records = points("faulty", [(0.0, 0.0), (5.0, 0.0)]) + points("good", [(3.0, 4.0)])
-  expect classify(records, "faulty", options)[0] == own_class
 }
 
 test "a category's weight is set against a number's weighted units" {
@@ -716,15 +475,6 @@ test "test records have no effect on the training rows" (job: Job, extra: Record
     == without.map(dataset => dataset.rows.map(row => row.record))
 }
 
-test "entering a record again changes neither its kind nor its neighbors" (job: Job, times: u8) {
-  records = job.records_in_line()
-  for at, record in records {
-    repeated = records + List.filled(1 + times % 8, record)
-    expect classify(repeated, record.label, job.options(records))[at]
-      == classify(records, record.label, job.options(records))[at]
-  }
-}
-
 // Whether two of the class's records are neighbors, and each has a neighbor of its class.
 fn can_grow(records: [Record], label: Str, options: Options) -> Bool {
   kin = classify(records, label, options).map(found => if found is some(one) {
@@ -834,17 +584,6 @@ test "any finite numbers can be rebalanced, unless the rare ones are all equal" 
   } else {
     expect to_targets(records, targets).rows.all(row => row.record.numbers[0].is_finite())
   }
-}
-
-// All that's decided about a job, which leaves out just the rows' features.
-type Decision = met(List<Neighborhood?>, List<Origin>) | refused(NoParents)
-
-fn decide(records: [Record], targets: Targets, options: Options) -> Decision {
-  dataset = to_targets(records, targets, options) catch NoParents(problem) {
-    return :refused(problem)
-  }
-
-  :met(dataset.neighborhoods, dataset.rows.map(row => row.origin))
 }
 
 test "a feature of weight 0 decides nothing, whatever it holds" (

@@ -1,7 +1,8 @@
 // What the tests of the public calls share: records, options, and ways to read a dataset.
 
 import rebalance {
-  Dataset, Feature, Kind, Lineage, NeighborCount, Neighborhood, Options, Record, Targets,
+  Dataset, Feature, Kind, Lineage, NeighborCount, Neighborhood, NoParents, Options, Origin, Record,
+  Targets, to_targets,
 }
 import ../core/samples { line }
 
@@ -88,4 +89,15 @@ pub fn new_values(dataset: Dataset, column: Size) -> List<F64> {
     .keys()
     .sorted()
     .map(bits => F64.from_ordered_bits(bits))
+}
+
+// All that's decided in a call of `to_targets`, which leaves out just the rows' features.
+pub type Decision = met(List<Neighborhood?>, List<Origin>) | refused(NoParents)
+
+pub fn decide(records: [Record], targets: Targets, options: Options) -> Decision {
+  dataset = to_targets(records, targets, options) catch NoParents(problem) {
+    return :refused(problem)
+  }
+
+  :met(dataset.neighborhoods, dataset.rows.map(row => row.origin))
 }
