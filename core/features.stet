@@ -5,7 +5,8 @@ import ./records { Record, are_usable, training_of }
 const min_weight = 0.001
 const max_weight = 1000.0
 
-// Within this many units of 0, the squares of any gaps add up without overflowing.
+// A training value may be at most this many of its units from 0. That's a rule of the package, and
+// no part of the arithmetic, whose distances can't overflow.
 const max_units = 1e100
 
 // A feature's position among a record's numbers, or among its categories.

@@ -1,5 +1,6 @@
 import big { Integer }
 import random
+import ./plain { whole_of }
 
 fn nearest(x: F64, step: F64) -> F64 { multiples_near(x, step, true).0 }
 
@@ -80,12 +81,10 @@ test "any step gives a multiple on each side of any number" (
   expect first.abs() == F64.infinity() or (first - x).abs() <= step
 }
 
-// The ticket's rule for a step of `top / bottom`, in whole numbers of any size.
+// How many steps of `top / bottom` come nearest to `x`, worked out in whole numbers of any size.
 fn exact_count(x: F64, top: Integer, bottom: Integer, prefers_higher: Bool) -> Integer {
-  (fraction, exponent) = x.frexp()
-  whole_x = (Integer.from_float(fraction.ldexp(53)) else panic("x is finite")).shl(exponent + 1074)
-  whole_step = top.shl(1127)
-  division = whole_x.mul(bottom).div_rem_floor(whole_step) else panic("a step is above 0")
+  whole_step = whole_of(1.0).mul(top)
+  division = whole_of(x).mul(bottom).div_rem_floor(whole_step) else panic("a step is above 0")
   side = division.remainder.mul_int(2).compare(whole_step)
   division.quotient.add_int(Int(side > 0 or (side == 0 and prefers_higher)))
 }

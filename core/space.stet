@@ -219,8 +219,8 @@ fn Space.candidate(self, slot: Size, other: Size) -> Candidate {
   }
 }
 
-// In a tie, the record's own class comes first. If position alone decided, a file that's sorted by
-// label could make identical rare records look isolated.
+// In a tie, the record's own class comes first, and then the earlier record. If position alone
+// decided, a record's kind could depend on which class comes first in the file.
 inline fn Space.is_farther(self, slot: Size, a: Candidate, b: Candidate) -> Bool {
   // A heap's order has to be defined for any two candidates, even those that it's never given.
   if max(slot, max(a.slot, b.slot)) >= @points.size { return false }

@@ -2,51 +2,57 @@ import ./plain { Ruler }
 import ./samples { any_description, awkward, line, look_alikes, scatter, training_in }
 import ./split { Split }
 
-// Records that can be searched for any number of neighbors.
-data Searched { records: List<Record>, description: Description }
-
-fn space_of(records: [Record], description: Description = Description {}) -> Searched {
-  Searched { records: copy records, description }
+fn space_of(records: [Record], count: Int, description: Description = Description {}) -> Space {
+  Space.new(Columns.new(training_in(records), description), count)
 }
 
-fn Searched.space(self, count: Int) -> Space {
-  Space.new(Columns.new(training_in(@records), @description), count)
+fn Space.estimate(self, slot: Size, other: Size) -> F64 {
+  @candidate(slot, other).estimate.to_float()
 }
 
-fn Searched.nearest(self, slot: Size, count: Int) -> List<Size> { @space(count).nearest(slot) }
+// Compares every `step`th training record's neighbors with the plain version's.
+fn expect_plain_answers(records: [Record], description: Description, count: Size, step: Int = 1) {
+  positions = Split.new(records).positions
+  (space, ruler) = (space_of(records, count, description), Ruler.new(records, description))
+  for slot in 0..positions.size by step {
+    expect space.nearest(slot).map(other => positions[other])
+      == ruler.nearest(records, positions[slot], count)
+  }
+}
 
-fn Searched.distance(self, slot: Size, other: Size) -> F64 {
-  @space(1).candidate(slot, other).estimate.to_float()
+// No description, and then one that's drawn from the seed.
+fn descriptions_for(records: [Record], seed: Int) -> List<Description> {
+  [Description {}, any_description(seed, records.first() else Record { label: "" })]
 }
 
 test "neighbors come nearest first, without the record itself" {
-  space = space_of(line("a", [0.0, 9.0, 2.0, 1.0]))
-  expect space.nearest(0, 2) == [3, 2]
-  expect space.nearest(0, Int.max_value()) == [3, 2, 1]
-  expect space_of(line("a", [0.0])).nearest(0, 5).is_empty()
+  records = line("a", [0.0, 9.0, 2.0, 1.0])
+  expect space_of(records, 2).nearest(0) == [3, 2]
+  expect space_of(records, Int.max_value()).nearest(0) == [3, 2, 1]
+  expect space_of(line("a", [0.0]), 5).nearest(0).is_empty()
 }
 
 test "a tie goes to the record's own class, and then to the earlier record" {
-  space = space_of(line("a", [1.0, 3.0]) + line("b", [2.0, 3.0, 1.0]))
-  expect space.nearest(2, 3) == [3, 4, 0]
+  records = line("a", [1.0, 3.0]) + line("b", [2.0, 3.0, 1.0])
+  expect space_of(records, 3).nearest(2) == [3, 4, 0]
 }
 
 test "a feature's unit doesn't matter, however large or small it is" {
   unit = each(1.0, 1000.0, -4e307, 5e-324)
   points = [(0.0, 0.0), (0.0, 3.0), (4.0, 0.0), (1.0, 1.0), (-4.0, 4.0)]
-  space = space_of(points.map(((x, y)) => Record { label: "a", numbers: [x * unit, y] }))
-  expect space.nearest(0, 4) == [3, 2, 1, 4]
+  records = points.map(((x, y)) => Record { label: "a", numbers: [x * unit, y] })
+  expect space_of(records, 4).nearest(0) == [3, 2, 1, 4]
 }
 
 test "a feature that never varies doesn't matter" {
   constant = each(0.0, 0.1, F64.max_value())
-  space = space_of([0.0, 9.0, 2.0].map(x => Record { label: "a", numbers: [constant, x] }))
-  expect space.nearest(0, 2) == [2, 1]
+  records = [0.0, 9.0, 2.0].map(x => Record { label: "a", numbers: [constant, x] })
+  expect space_of(records, 2).nearest(0) == [2, 1]
 }
 
-test "finite numbers are a finite distance apart" (xs: [F64; 4]) {
-  space = space_of(line("a", xs.map(x => if x.is_finite() { x } else { F64.max_value() })))
-  for other in 0..4 { expect space.distance(0, other).is_finite() }
+test "the estimate of a distance between finite numbers is finite" (xs: [F64; 4]) {
+  space = space_of(line("a", xs.map(x => if x.is_finite() { x } else { F64.max_value() })), 1)
+  for other in 0..4 { expect space.estimate(0, other).is_finite() }
 }
 
 test "a different category counts as one standard deviation" {
@@ -54,7 +60,7 @@ test "a different category counts as one standard deviation" {
   brass = Record { label: "a", numbers: [0.0], categories: ["brass"] }
   steel =
     [0.0, 3.0, -2.0, -3.0, 3.0].map(x => Record { ..brass, numbers: [x], categories: ["steel"] })
-  expect space_of(steel + [brass]).nearest(0, 3) == [2, 5, 1]
+  expect space_of(steel + [brass], 3).nearest(0) == [2, 5, 1]
 }
 
 test "a difference of one unit ties with a category, whatever the unit" {
@@ -63,20 +69,20 @@ test "a difference of one unit ties with a category, whatever the unit" {
   for unit in List.filled_by(200, i => F64(i + 1)) + [0.1, 5e-324, F64.max_value()] {
     wider = Record { ..steel, numbers: [unit] }
     description = Description { units: Map.of_pairs([(0, unit)]) }
-    expect space_of([steel, brass, wider, brass], description).nearest(0, 3) == [1, 2, 3]
+    expect space_of([steel, brass, wider, brass], 3, description).nearest(0) == [1, 2, 3]
   }
 }
 
-test "numbers that are within 1e100 units of 0 are a finite distance apart" {
+test "the estimate is close even for numbers that are 1e100 units from 0" {
   (x, unit) = each((1e100, 1.0), (F64.max_value(), 1e209), (1e-224, 5e-324))
   description = Description {
     weights: Map.of_pairs([(:number(0), 1000.0)]),
     units: Map.of_pairs([(0, unit)]),
   }
 
-  space = space_of(line("a", [x, -x]), description)
-  expect space.distance(0, 0) == 0.0
-  expect space.distance(0, 1).is_near(4e6 * (x / unit).powi(2), 1e195)
+  space = space_of(line("a", [x, -x]), 1, description)
+  expect space.estimate(0, 0) == 0.0
+  expect space.estimate(0, 1).is_near(4e6 * (x / unit).powi(2), 1e195)
 }
 
 test "the least differences are ordered in the greatest unit, at the least weight" {
@@ -85,7 +91,7 @@ test "the least differences are ordered in the greatest unit, at the least weigh
     units: Map.of_pairs([(0, F64.max_value())]),
   }
 
-  expect space_of(line("a", [0.0, 1.5e-323, 1.0, 5e-324, 1e-323]), description).nearest(0, 4)
+  expect space_of(line("a", [0.0, 1.5e-323, 1.0, 5e-324, 1e-323]), 4, description).nearest(0)
     == [3, 4, 1, 2]
 }
 
@@ -93,40 +99,27 @@ test "every category counts toward the distance" {
   rows = [["a", "b", "c"], ["a", "x", "x"], ["x", "x", "x"], ["a", "b", "x"], ["a", "b", "c"]]
   var records = rows.map(row => Record { label: "a", categories: row.map(text => Text(text)) })
   records[4].label = "b"
-  expect space_of(records).nearest(0, 4) == [4, 3, 1, 2]
+  expect space_of(records, 4).nearest(0) == [4, 3, 1, 2]
 }
 
 test "labels and categories are compared exactly" {
   (text, other) = each(("steel", "Steel"), ("steel", "steel "), ("\u{e9}", "e\u{301}"), ("", " "))
   texts = [text, other, text]
-  expect space_of(texts.map(label => Record { label })).nearest(0, 2) == [1]
-  expect space_of(line(text, [0.0]) + line(other, [1.0]) + line(text, [1.0])).nearest(0, 2)
+  expect space_of(texts.map(label => Record { label }), 2).nearest(0) == [1]
+  expect space_of(line(text, [0.0]) + line(other, [1.0]) + line(text, [1.0]), 2).nearest(0)
     == [2, 1]
 
   var records = texts.map(one => Record { label: "a", categories: [one] })
-  expect space_of(records).nearest(0, 2) == [1]
+  expect space_of(records, 2).nearest(0) == [1]
   records[0].label = "b"
-  expect space_of(records).nearest(0, 2) == [2, 1]
-}
-
-// Tries the records with nothing described, and with a description that's drawn from the seed.
-fn expect_plain_answers(records: [Record], seed: Int, count: Size, step: Int) {
-  split = Split.new(records)
-  for description in [
-    Description {},
-    any_description(seed, records.first() else Record { label: "" }),
-  ] {
-    space = Space.new(Columns.new(split.training, description), count)
-    ruler = Ruler.new(records, description)
-    for slot in 0..split.training.size by step {
-      expect space.nearest(slot).map(other => split.positions[other])
-        == ruler.nearest(records, split.positions[slot], count)
-    }
-  }
+  expect space_of(records, 2).nearest(0) == [2, 1]
 }
 
 test "the search gives the plain version's answers" (seed: Int, size: u8, count: u8) {
-  expect_plain_answers(scatter(seed, size % 40), seed, 1 + count % 12, 1)
+  records = scatter(seed, size % 40)
+  for description in descriptions_for(records, seed) {
+    expect_plain_answers(records, description, 1 + count % 12)
+  }
 }
 
 test "the search gives the plain version's answers for any features" (
@@ -134,7 +127,10 @@ test "the search gives the plain version's answers for any features" (
   size: u8,
   count: u8,
 ) {
-  expect_plain_answers(look_alikes(seed, size % 40), seed, 1 + count % 12, 1)
+  records = look_alikes(seed, size % 40)
+  for description in descriptions_for(records, seed) {
+    expect_plain_answers(records, description, 1 + count % 12)
+  }
 }
 
 // A batch ends at 496, and the next two have one and two of the sieve's blocks.
@@ -146,13 +142,27 @@ test "the search gives the plain version's answers across batches and blocks" {
     for at, edit record in records { record.numbers[1] += F64(at * 37 % 101) }
   }
 
-  expect_plain_answers(records, size, each(5, 600), size / 8)
+  count = each(5, 600)
+  for description in descriptions_for(records, size) {
+    expect_plain_answers(records, description, count, size / 8)
+  }
+}
+
+test "records are in the order that exact arithmetic gives, whatever their numbers" (seed: Int) {
+  size = Size(2 + seed.floor_mod(11))
+  (records, description) = awkward(seed, size)
+  expect_plain_answers(records, description, size)
+}
+
+test "the nearest few of many are the ones that exact arithmetic gives" (seed: Int, count: u8) {
+  (records, description) = awkward(seed, 80)
+  expect_plain_answers(records, description, 1 + count % 8, 20)
 }
 
 // The proofs of the neighbors' order hold only where this does.
 test "the search's arithmetic is exact, as nearness.stet defines it" (seed: Int) {
   (records, description) = awkward(seed, 4)
-  space = space_of(records, description).space(2)
+  space = space_of(records, 2, description)
   claim space.is_exact(records, description)
   expect space.nearest(0) == Ruler.new(records, description).nearest(records, 0, 2)
 }
