@@ -3,6 +3,8 @@
 
 pub module
 
+part core/proofs/rebalance
+
 import ./core/classes
 import ./core/features
 import ./core/parents
@@ -177,47 +179,21 @@ pub fn to_targets(records: [Record], targets: Targets, options: Options = Option
     identical(result.test, records.filter(record => record.is_test))
   }
 
-  input.check(records)
-  description = Description { weights: options.weights, units: options.units, steps: options.steps }
-  description.check(records)
-  split = Split.new(records)
-  groups = classes.group(split.training, targets)
-  around = survey.survey(
-    split.training,
-    description,
-    classes.rare_labels(groups, targets),
-    options.neighbors,
-  )
-  neighborhoods = split.place_neighborhoods(around)
-  proof splits.keeps_neighborhoods_right(
-    split, records, description, options.neighbors, around, neighborhoods,
-  )
-  resampled = rows.resample(split.training, targets, groups, around, options.seed) catch problem {
-    proof splits.adds_no_pair(split, records, problem.label, around, neighborhoods)
+  checked = Checked.new(records, options)
+  training = checked.split.training
+  groups = classes.group(training, targets)
+  (around, neighborhoods) = checked.survey(classes.rare_labels(groups, targets))
+  resampled = rows.resample(training, targets, groups, around, options.seed) catch problem {
     refusal = parents.explain(records, neighborhoods, problem.label)
-    proof parents.holds_for_any_survey(
-      records, description, options.neighbors, neighborhoods, refusal,
-    )
+    proof refusal_is_true(checked, around, neighborhoods, refusal)
     fail refusal
   }
 
-  proof survey.counts_no_copies(records, description, options.neighbors, neighborhoods)
-  proof classes.show_the_rare(records, targets, groups)
-  prove every record in split.training { groups.has(record.label) }
-  prove every slot, record in split.training {
-    (around[slot] is not none) == classes.is_rare(records, targets, record.label)
-  }
-
   spec unrounded = resampled
-  rounded = rows.round_to_steps(split.training, options.steps, resampled)
-  proof rows.rounding_keeps_counts(split.training, options.steps, unrounded, rounded)
-  spec by_slot = rounded
-  placed = split.place_rows(rounded)
-  proof splits.keeps_rows_sound(
-    split, records, around, neighborhoods, options.steps, by_slot, placed,
-  )
-  proof splits.keeps_counts(split, by_slot, placed)
+  placed = checked.split.place_rows(rows.round_to_steps(training, options.steps, resampled))
 
+  proof rare_records_are_classed(checked, targets, groups, around, neighborhoods)
+  proof rows_stay_right(checked, around, neighborhoods, unrounded, placed)
   Dataset { rows: placed, test: records.filter(record => record.is_test), neighborhoods }
 }
 
@@ -255,17 +231,7 @@ pub fn classify(records: [Record], label: Str, options: Options = Options {}) ->
     }
   }
 
-  input.check(records)
-  description = Description { weights: options.weights, units: options.units, steps: options.steps }
-  description.check(records)
-  var rare = Set<Text>()
-  rare.add(label)
-  split = Split.new(records)
-  around = survey.survey(split.training, description, rare, options.neighbors)
-  neighborhoods = split.place_neighborhoods(around)
-  proof splits.keeps_neighborhoods_right(
-    split, records, description, options.neighbors, around, neighborhoods,
-  )
+  (_, neighborhoods) = Checked.new(records, options).survey(Set.of([label]))
   neighborhoods
 }
 
@@ -294,4 +260,27 @@ pub fn suggest_weights(records: [Record], label: Str) -> Weights fails BadRecord
 
   input.check(records)
   suggestion.weights_for(Split.new(records).training, label)
+}
+
+// What `to_targets` and `classify` both start from: records and options that can be used, with the
+// test records set aside.
+type Checked { records: [Record], description: Description, neighbors: NeighborCount, split: Split }
+  claim @split.is_of(@records) and input.are_training(@split.training)
+
+fn Checked.new(records: [Record], options: Options) -> Checked fails BadRecord | BadDescription {
+  input.check(records)
+  description = Description { weights: options.weights, units: options.units, steps: options.steps }
+  description.check(records)
+  Checked { records, description, neighbors: options.neighbors, split: Split.new(records) }
+}
+
+// Finds the neighborhoods of these classes' training records. Returns them by slot, and then by
+// position.
+fn Checked.survey(self, rare: Set<Text>) -> (List<Neighborhood?>, List<Neighborhood?>) {
+  claim survey.are_right(@records, @description, @neighbors, result.1)
+
+  around = survey.survey(@split.training, @description, rare, @neighbors)
+  placed = @split.place_neighborhoods(around)
+  proof splits.keeps_neighborhoods_right(@split, @records, @description, @neighbors, around, placed)
+  (around, placed)
 }
