@@ -3,6 +3,7 @@
 
 import random
 import rebalance { Options, Record }
+import ./made_up { Sizes, make_parts }
 
 data TooSlow { title: Text, time: Duration, usual: Duration }
 data WrongNeighbors { title: Text }
@@ -32,22 +33,13 @@ fn expect_within(
   }
 }
 
-// One part in eleven is faulty, and those come first. Their numbers are larger by 1 on average.
-fn make_parts(faulty: Size, numbers: Size) -> List<Record> {
-  var rng = random.new(1)
-  List.filled_by(11 * faulty, at => Record {
-    label: if at < faulty { "faulty" } else { "good" },
-    numbers: List.filled_by(numbers, _ => rng.normal() + if at < faulty { 1.0 } else { 0.0 }),
-  })
-}
-
 fn with_wild(parts: [Record], label: Str, wild: F64) -> List<Record> {
   parts + [Record { ..parts[0], label, numbers: parts[0].numbers.map(_ => wild) }]
 }
 
 fn check_the_largest_float() {
   title = "A record full of the largest float"
-  parts = make_parts(5000, 20)
+  parts = make_parts(Sizes { faulty: 5000, good: 50_000 }, [1.0; 20])
   wild = with_wild(parts, "good", F64.max_value())
   expect_within(3, title, wild, parts)
 
@@ -60,7 +52,7 @@ fn check_the_largest_float() {
 // or all but tie.
 fn check_any_wild_record() {
   var rng = random.new(2)
-  parts = make_parts(2000, 20)
+  parts = make_parts(Sizes { faulty: 2000, good: 20_000 }, [1.0; 20])
   sorts = [
     ("fine numbers", parts),
     (

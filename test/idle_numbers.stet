@@ -2,25 +2,14 @@
 // The suggested weights have to find the two. It prints the times. To try another size, pass the
 // numbers of faulty and good parts.
 
-import random
 import rebalance { Feature, Options, Record }
+import ../bench/made_up { Sizes, make_parts }
 
 data WrongWeight { feature: Feature, weight: F64 }
 data TooManyIsolated { count: Int }
 
 const telling = 2
 const idle = 20
-
-fn make_parts(faulty: Size, good: Size) -> List<Record> {
-  var rng = random.new(1)
-  List.filled_by(faulty + good, at => Record {
-    label: if at < faulty { "faulty" } else { "good" },
-    numbers: List.filled_by(
-      telling + idle,
-      column => rng.normal() + if at < faulty and column < telling { 2.6 } else { 0.0 },
-    ),
-  })
-}
 
 // Rebalances the parts, and returns how many are isolated.
 fn count_isolated(title: Str, parts: [Record], options: Options) -> Int {
@@ -33,9 +22,8 @@ fn count_isolated(title: Str, parts: [Record], options: Options) -> Int {
 }
 
 fn main() {
-  sizes = Env.args().map(arg => Size(arg.to_int() else panic("a size must be a number")))
-  faulty = sizes.get(0) else 50
-  parts = make_parts(faulty, sizes.get(1) else 50_000)
+  sizes = Sizes.from_arguments()
+  parts = make_parts(sizes, List.filled(telling, 2.6) + List.filled(idle, 0.0))
 
   start = Clock.monotonic()
   weights = rebalance.suggest_weights(parts, "faulty")
@@ -53,6 +41,6 @@ fn main() {
     count_isolated("With the weights", parts, Options { weights }),
     count_isolated("With units too", parts, Options { weights, units }),
   ] {
-    if count * 50 >= faulty * 30 { fail TooManyIsolated { count } }
+    if count * 50 >= sizes.faulty * 30 { fail TooManyIsolated { count } }
   }
 }

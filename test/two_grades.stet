@@ -2,8 +2,8 @@
 // neither is searched for neighbors, so it counts the searches. It prints the time, and that for
 // one common class of the same size.
 
-import random
-import rebalance { Record }
+import rebalance
+import ../bench/made_up { Sizes, make_parts }
 
 data WrongRecordsClassed { count: Int }
 
@@ -11,11 +11,10 @@ const faulty = 50
 const common = 200_000
 
 fn thin_grades(grade_b: Size) {
-  var rng = random.new(1)
-  parts = List.filled_by(faulty + common, at => Record {
-    label: if at < faulty { "faulty" } else if at < faulty + common - grade_b { "A" } else { "B" },
-    numbers: List.filled_by(24, _ => rng.normal() + if at < faulty { 1.0 } else { 0.0 }),
-  })
+  var parts = make_parts(Sizes { faulty, good: common }, [1.0; 24])
+  for at, edit part in parts[faulty..] {
+    part.label = if at < common - grade_b { "A" } else { "B" }
+  }
 
   targets: rebalance.Targets =
     Map.of_pairs([("faulty", 5000), ("A", 5000), ("B", min(grade_b, 5000))])
