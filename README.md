@@ -2,7 +2,14 @@
 A Stet package that evens out lopsided labeled data. It classes each rare record as safe, borderline or isolated, draws new records between rare neighbors, and thins the common classes, concentrating on the borders between them. Each invented row comes with its parents and blend.
 
 ## Using it
-Add this folder to your project with `stet add PATH/TO/THIS/FOLDER data/rebalance`. Then:
+In an empty folder, start a project and add this package to it:
+
+```sh
+stet new . tool empty
+stet add PATH/TO/THIS/FOLDER data/rebalance
+```
+
+Put this program in src/main.stet. It has three faulty parts, fifty good ones and one that's marked for testing, and it asks for ten training rows of each class.
 
 ```stet
 import data/rebalance { Record }
@@ -24,6 +31,19 @@ fn main() {
     Console.print("{row.record.numbers} is {from.blend} of the way from {from.first} to {from.second}")
   }
 }
+```
+
+Then `stet run src/main.stet` prints the seven new faulty rows. Each line has a row's width, its blend, and its parents' positions in `parts`.
+
+```text
+20 rows to train on, and 1 to test on
+[20.624342596187912] is 0.9188580127069649 of the way from 2 to 0
+[20.886553621797315] is 0.06723189101342542 of the way from 2 to 1
+[20.665483316765453] is 0.6548331676545119 of the way from 0 to 1
+[20.67036347536709] is 0.2963652463291121 of the way from 1 to 0
+[20.737737267279307] is 0.18868633639653964 of the way from 1 to 2
+[20.605779835581494] is 0.0577983558149211 of the way from 0 to 1
+[20.649367185577937] is 0.49367185577934036 of the way from 0 to 1
 ```
 
 demo/main.stet has fifty faulty parts among fifty thousand good ones. Its classifier catches 31 of 100 faulty parts before rebalancing and 89 after, at the cost of rejecting 2 of 100 good ones. Build it with `stet build demo/main.stet -o tmp/demo`, and run `tmp/demo`.
