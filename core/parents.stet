@@ -196,6 +196,7 @@ pub fn explain(records: [Record], around: [Neighborhood?], label: Str) -> NoPare
 
   var training: Size = 0, isolated: Size = 0, test: Size = 0
   for at, record in records {
+    // Each count is right for the records so far.
     invariant training == records[..at].count(one => one.label == label and not one.is_test)
     invariant test == records[..at].count(one => one.label == label and one.is_test)
     invariant isolated == range_list(0, at).count(one => is_isolated(records, around, label, one))

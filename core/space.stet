@@ -86,6 +86,7 @@ pub fn Space.nearest(self, slot: Size) -> List<Size> {
   // The farthest candidate is on top. It changes less and less often, so each batch is longer.
   var best = Heap<Candidate>(), start: Size = 0
   while start < @sieve.slots.size {
+    // The heap has the nearest of the slots before `start`.
     invariant start <= @sieve.slots.size and @is_heap_of(slot, best.items())
     invariant @are_best(slot, @sieve.slots[..start], [], slots_of(best.items()))
     decreases @sieve.slots.size - start

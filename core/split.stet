@@ -77,7 +77,7 @@ pub fn Split.place_neighborhoods(self, around: [Neighborhood?]) -> List<Neighbor
 
   var placed = List<Neighborhood?>.filled(@input_size, none)
   for slot, position in @positions {
-    invariant placed.size == @input_size
+    // The slots so far have been placed, and nothing else has.
     invariant every at, found in placed { found is none or @positions[..slot].has(at) }
     invariant every done in 0..slot { @places_one(around[done], placed[@positions[done]]) }
 

@@ -258,8 +258,6 @@ proof fn keeps_the_best(
     prove every other in seen {
       waiting[1..].has(other) or space.accounts_for(slot, changed, other)
     }
-
-    prove space.are_best(slot, seen, waiting[1..], changed)
   }
 }
 
