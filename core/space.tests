@@ -12,11 +12,12 @@ fn Space.estimate(self, slot: Size, other: Size) -> F64 {
 
 // Compares every `step`th training record's neighbors with the plain version's.
 fn expect_plain_answers(records: [Record], description: Description, count: Size, step: Int = 1) {
-  positions = Split.new(records).positions
-  (space, ruler) = (space_of(records, count, description), Ruler.new(records, description))
-  for slot in 0..positions.size by step {
-    expect space.nearest(slot).map(other => positions[other])
-      == ruler.nearest(records, positions[slot], count)
+  split = Split.new(records)
+  space = Space.new(Columns.new(split.training, description), count)
+  ruler = Ruler.new(records, description)
+  for slot in 0..split.training.size by step {
+    expect space.nearest(slot).map(other => split.positions[other])
+      == ruler.nearest(records, split.positions[slot], count)
   }
 }
 
